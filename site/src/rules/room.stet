@@ -1,0 +1,140 @@
+// The desks in a classroom, and which of them are neighbors. Rows are counted from the board, and
+// columns from the left of someone who faces it.
+
+pub const max_span = 12
+
+pub type Span = Int where 1 <= it <= max_span
+pub type Position = Int where 0 <= it < max_span
+
+pub data Desk { row: Position, column: Position }
+
+// A style adds desks a whole group at a time, and the numbers are the size of that group.
+pub table Style | label: Str    | group_columns: Span | group_rows: Span {
+  rows          | "Rows"        | 1                   | 1
+  pairs         | "Pairs"       | 2                   | 1
+  fours         | "Tables of 4" | 2                   | 2
+  sixes         | "Tables of 6" | 2                   | 3
+}
+
+pub type Wall = front | right | back | left
+
+pub table Door | label: Str                   | wall: Wall {
+  left_front   | "Left wall, near the board"  | :left
+  left_back    | "Left wall, at the back"     | :left
+  right_front  | "Right wall, near the board" | :right
+  right_back   | "Right wall, at the back"    | :right
+  back_left    | "Back wall, on the left"     | :back
+  back_right   | "Back wall, on the right"    | :back
+}
+
+pub data Room {
+  style: Style,
+  columns: Span,
+  rows: Span,
+  // The columns that have an aisle on their right. Only a room of rows chooses its own.
+  aisles: List<Int> = [],
+  // Places where a desk has been taken away, as for a pillar.
+  gaps: List<Desk> = [],
+  door: Door = :right_front,
+}
+
+pub fn Room.has_tables(self) -> Bool { @style is :fours | :sixes }
+
+pub fn Room.has(self, desk: Desk) -> Bool {
+  desk.row < @rows and desk.column < @columns and not @gaps.has(desk)
+}
+
+// Every place where a desk could stand, from the front to the back.
+pub fn Room.places(self) -> List<Desk> {
+  var places = List<Desk>()
+  for row in 0..@rows {
+    for column in 0..@columns { places.push(Desk { row, column }) }
+  }
+
+  places
+}
+
+pub fn Room.desks(self) -> List<Desk> {
+  claim every desk in result { @has(desk) }
+
+  @places().filter(desk => @has(desk))
+}
+
+pub fn Room.has_aisle_after(self, column: Int) -> Bool {
+  if @style == :rows { @aisles.has(column) } else { column % 2 == 1 }
+}
+
+// Which row of desks or of tables a desk belongs to. The front one is 0.
+pub fn Room.tier(self, desk: Desk) -> Int {
+  match @style {
+    :rows | :pairs => desk.row
+    :fours => desk.row / 2
+    :sixes => desk.row / 3
+  }
+}
+
+// The wall that a pupil faces. At a table, the two sides face each other.
+pub fn Room.facing(self, desk: Desk) -> Wall {
+  if not @has_tables() { :front } else if desk.column % 2 == 0 { :right } else { :left }
+}
+
+// Where a neighbor sits: at a pupil's own left or right elbow, elsewhere at their table, or
+// directly in front or behind.
+pub type Contact = left_elbow | right_elbow | same_table | in_line
+
+// Where `other` is for the pupil at `desk`, or none if they aren't neighbors.
+pub fn Room.contact(self, desk: Desk, other: Desk) -> Contact? {
+  if desk == other or not @has(desk) or not @has(other) { return none }
+  if @has_tables() { @contact_at_table(desk, other) } else { @contact_in_rows(desk, other) }
+}
+
+fn Room.contact_in_rows(self, desk: Desk, other: Desk) -> Contact? {
+  match (other.row - desk.row, other.column - desk.column) {
+    (0, -1) if not @has_aisle_after(other.column) => :left_elbow
+    (0, 1) if not @has_aisle_after(desk.column) => :right_elbow
+    (-1, 0) | (1, 0) => :in_line
+    else => none
+  }
+}
+
+fn Room.contact_at_table(self, desk: Desk, other: Desk) -> Contact? {
+  if not @share_table(desk, other) { return none }
+  if desk.column != other.column or (desk.row - other.row).abs() > 1 { return :same_table }
+
+  // Someone who faces the right wall has the board on their left.
+  is_nearer_board = other.row < desk.row
+  if is_nearer_board == (@facing(desk) == :right) { :left_elbow } else { :right_elbow }
+}
+
+fn Room.share_table(self, desk: Desk, other: Desk) -> Bool {
+  if desk.column / 2 != other.column / 2 or @tier(desk) != @tier(other) { return false }
+  if (desk.row - other.row).abs() <= 1 { return true }
+
+  // A long table falls into two if both of its middle desks are taken away.
+  (row, column) = ((desk.row + other.row) / 2, desk.column / 2 * 2)
+  @has(Desk { row, column }) or @has(Desk { row, column: column + 1 })
+}
+
+pub fn Room.are_neighbors(self, desk: Desk, other: Desk) -> Bool {
+  @contact(desk, other) is not none
+}
+
+// Partners work together, so they're the neighbors whose desks are joined.
+pub fn Room.are_partners(self, desk: Desk, other: Desk) -> Bool {
+  @contact(desk, other) is some(contact) and contact != :in_line
+}
+
+pub proof fn neighbors_are_mutual(room: Room, a: Desk, b: Desk) {
+  claim room.are_neighbors(a, b) == room.are_neighbors(b, a)
+  claim room.are_partners(a, b) == room.are_partners(b, a)
+  claim (room.contact(a, b) == some(:left_elbow)) == (room.contact(b, a) == some(:right_elbow))
+}
+
+pub proof fn aisles_part_neighbors(room: Room, a: Desk, b: Desk, column: Int) {
+  claim if a.column <= column < b.column and room.has_aisle_after(column) {
+    not room.are_neighbors(a, b)
+  }
+
+  claim if room.has_tables() and room.tier(a) != room.tier(b) { not room.are_neighbors(a, b) }
+  claim if not room.has(a) { not room.are_neighbors(a, b) }
+}
