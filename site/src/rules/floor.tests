@@ -1,0 +1,43 @@
+import ./room { Position }
+
+fn desk_at(row: Position, column: Position) -> Desk { Desk { row, column } }
+
+fn looked_past(room: Room, desk: Desk) -> List<Desk> {
+  room.desks().filter(other => is_in_sight_line(room, desk, other))
+}
+
+test "an aisle moves the desks beyond it, and widens the room" {
+  room = Room { style: :rows, columns: 3, rows: 2, aisles: [1] }
+  expect room.desks().map(desk => center(room, desk).x) == [118, 218, 366, 118, 218, 366]
+  expect far_corner(room) == Point { x: 484, y: 440 }
+}
+
+test "a pupil sits behind a desk, or on the outside of a table" {
+  expect head(Room { style: :pairs, columns: 2, rows: 1 }, desk_at(0, 0))
+    == Point { x: 118, y: 224 }
+  tables = Room { style: :fours, columns: 2, rows: 2 }
+  expect head(tables, desk_at(0, 0)) == Point { x: 80, y: 168 }
+  expect head(tables, desk_at(1, 1)) == Point { x: 320, y: 240 }
+}
+
+test "a sight line runs straight from the middle, and slants from the side" {
+  room = Room { style: :rows, columns: 7, rows: 3 }
+  expect looked_past(room, desk_at(2, 3)) == [desk_at(0, 3), desk_at(1, 3)]
+  expect looked_past(room, desk_at(1, 0)) == [desk_at(0, 1)]
+  expect looked_past(room, desk_at(1, 6)) == [desk_at(0, 5)]
+  expect looked_past(room, desk_at(0, 0)) == []
+}
+
+test "the teacher is heard on the right from the left of the room" {
+  room = Room { style: :rows, columns: 4, rows: 1 }
+  expect room.desks().map(desk => teacher_side(room, desk))
+    == [some(:right), none, none, some(:left)]
+}
+
+test "at a table, the side that the teacher is on goes by which way a pupil faces" {
+  room = Room { style: :fours, columns: 4, rows: 2 }
+  for desk in room.desks() {
+    expect teacher_side(room, desk)
+      == some(if desk.column % 2 == 0 { Side.left } else { Side.right })
+  }
+}
