@@ -1,0 +1,74 @@
+import random
+import ./chart { Chart }
+import ./floor { Side }
+import ./pupil { Height, Notes }
+import ./room { Desk, Door, Position, Room, Span, Style }
+
+pub fn desk_at(row: Position, column: Position) -> Desk { Desk { row, column } }
+
+// Builds a chart from its rows, front first, such as ["Ann:short:left Bo", "- Cy:pinned"]. A dash
+// is an empty desk. The ids count from 1, in the order that the names are written.
+pub fn chart_of(style: Style, rows: [Str], aisles: List<Int> = []) -> Chart {
+  cells = rows.map(row => row.words().list())
+  var chart = Chart(Room { style, columns: cells[0].size, rows: rows.size, aisles })
+  for desk in chart.room.desks() {
+    words = cells[desk.row][desk.column].split(':').list()
+    if words[0] == "-" { continue }
+    id = chart.add(words[0])
+    chart.describe(id, words[0], notes_of(words[1..]))
+    chart.swap(chart.pupils[id - 1].desk, desk)
+    chart.set_pinned(id, words.has("pinned"))
+  }
+
+  chart
+}
+
+fn notes_of(words: [Str]) -> Notes {
+  Notes {
+    height: Height.all.first_where(height => words.has(height.name)) else :average,
+    is_left_handed: words.has("left"),
+    better_ear: Side.all.first_where(side => words.has("{side.name}_ear")),
+    needs_front: words.has("front"),
+    is_chatty: words.has("chatty"),
+  }
+}
+
+pub fn rows_of(chart: Chart) -> List<Text> {
+  names = chart.room.places().map(desk => "{chart.pupil_at(desk)?.name else "-"}")
+  names.chunks(chart.room.columns).map(row => row.join(" "))
+}
+
+// A small class with many needs, in a room of any style that has aisles, gaps and empty desks.
+pub fn random_chart(seed: u16) -> Chart {
+  var rng = random.new(seed)
+  style = Style.all[rng.below(4)]
+  var room = Room {
+    style,
+    columns: Span(2 + 2 * rng.below(3)),
+    rows: Span(style.group_rows * (1 + rng.below(4 / style.group_rows))),
+    aisles: [rng.below(5)],
+    door: Door.all[rng.below(6)],
+  }
+
+  room.gaps = room.places().filter(_ => rng.chance(0.1))
+
+  var chart = Chart(room)
+  for _ in 0..room.desks().size - rng.below(4) {
+    id = chart.add("")
+    chart.describe(id, "P{id}", random_notes(edit rng, id))
+    chart.set_pinned(id, rng.chance(0.15))
+  }
+
+  chart
+}
+
+fn random_notes(edit rng: random.Rng, id: Int) -> Notes {
+  Notes {
+    height: Height.all[rng.below(3)],
+    is_left_handed: rng.chance(0.3),
+    better_ear: Side.all.get(rng.below(8)),
+    needs_front: rng.chance(0.15),
+    is_chatty: rng.chance(0.3),
+    keep_from: if id > 1 and rng.chance(0.2) { [1 + rng.below(id - 1)] } else { [] },
+  }
+}

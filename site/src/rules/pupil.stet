@@ -1,0 +1,23 @@
+// A pupil, and what their teacher has noted about them.
+import ./floor { Side }
+import ./room { Desk }
+
+pub table Height | label: Str | rank: Int {
+  short          | "Short"    | 0
+  average        | "Average"  | 1
+  tall           | "Tall"     | 2
+}
+
+// All of these are private, and stay off the printed charts.
+pub data Notes {
+  height: Height = :average,
+  is_left_handed: Bool = false,
+  better_ear: Side? = none,
+  needs_front: Bool = false,
+  is_chatty: Bool = false,
+  // The ids of the pupils who shouldn't be neighbors of this one.
+  keep_from: List<Int> = [],
+  remark: Text = "",
+}
+
+pub data Pupil { key id: Int, name: Text, notes: Notes, desk: Desk, is_pinned: Bool = false }
