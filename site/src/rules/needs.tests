@@ -1,0 +1,59 @@
+import ./helpers { chart_of }
+
+fn found(chart: Chart) -> List<Text> {
+  problems(chart).map(it => "{it.need.name} {it.pupil.name} {it.other?.name else "-"}")
+}
+
+test "a class with no notes has no problems" {
+  expect found(chart_of(:rows, ["Ann Bo", "Cy Di"])) == []
+  expect found(chart_of(:rows, ["- -"])) == []
+}
+
+test "the front is the first row of desks, or of tables" {
+  rows = ["Ann:front -", "Bo:front -", "Cy:front -", "- -"]
+  expect found(chart_of(:pairs, rows)) == ["front Bo -", "front Cy -"]
+  expect found(chart_of(:fours, rows)) == ["front Cy -"]
+}
+
+test "the teacher mustn't be on a pupil's weaker side" {
+  expect found(chart_of(:rows, ["Ann:right_ear Bo:right_ear Cy:right_ear"])) == ["hearing Cy -"]
+  expect found(chart_of(:rows, ["Ann:left_ear Bo:left_ear Cy:left_ear"])) == ["hearing Ann -"]
+  expect found(chart_of(:fours, ["Ann:right_ear Bo:right_ear", "- -"])) == ["hearing Ann -"]
+}
+
+test "each step in height blocks a view for one more row" {
+  expect found(chart_of(:rows, ["Ann:tall", "Bo"])) == ["sight Bo Ann"]
+  expect found(chart_of(:rows, ["Ann", "Bo:short"])) == ["sight Bo Ann"]
+  expect found(chart_of(:rows, ["Ann:tall", "-", "Bo:short"])) == ["sight Bo Ann"]
+  expect found(chart_of(:rows, ["Ann:tall", "-", "Bo"])) == []
+  expect found(chart_of(:rows, ["Ann:tall", "-", "-", "Bo:short"])) == []
+  expect found(chart_of(:rows, ["Ann:short", "Bo:tall", "Cy:tall"])) == []
+}
+
+test "from the side of the room, the pupil in the way is the one toward the board" {
+  chart = chart_of(:rows, ["Ann:tall Bo:tall - - - - -", "Cy - - - - - -"])
+  expect found(chart) == ["sight Cy Bo"]
+}
+
+test "a left-hander bumps a right-hander on their left, unless there's an aisle" {
+  expect found(chart_of(:rows, ["Ann Bo:left Cy:left Di"])) == ["elbows Bo Ann"]
+  expect found(chart_of(:rows, ["Ann Bo:left"], aisles: [0])) == []
+}
+
+test "at a table, a pupil's left goes by the way that they face" {
+  expect found(chart_of(:fours, ["Ann Bo", "Cy:left Di:left"])) == ["elbows Cy Ann"]
+  expect found(chart_of(:fours, ["Ann:left Bo:left", "Cy Di"])) == ["elbows Bo Di"]
+}
+
+test "two chatty neighbors count once, and not across an aisle" {
+  rows = ["Ann Bo:chatty Cy:chatty Di", "Ed:chatty Flo Gus:chatty Hal"]
+  expect found(chart_of(:rows, rows)) == ["quiet Bo Cy", "quiet Cy Gus"]
+  expect found(chart_of(:pairs, rows)) == ["quiet Cy Gus"]
+  expect found(chart_of(:fours, rows)) == ["quiet Bo Ed", "quiet Cy Gus"]
+}
+
+test "pupils who are kept apart mustn't be neighbors" {
+  var chart = chart_of(:rows, ["Ann Bo Cy"])
+  chart.describe(3, "Cy", Notes { keep_from: [1, 2] })
+  expect found(chart) == ["distance Bo Cy"]
+}
