@@ -1,6 +1,8 @@
 import random
+import time
 import ./chart { Chart }
 import ./floor { Side }
+import ./history { Partnerships }
 import ./pupil { Height, Notes }
 import ./room { Desk, Door, Position, Room, Span, Style }
 
@@ -71,4 +73,9 @@ fn random_notes(edit rng: random.Rng, id: Int) -> Notes {
     is_chatty: rng.chance(0.3),
     keep_from: if id > 1 and rng.chance(0.2) { [1 + rng.below(id - 1)] } else { [] },
   }
+}
+
+pub fn partnerships_in(charts: [Chart]) -> Partnerships {
+  day = time.Date.parse("2026-09-01") else panic("that's a date")
+  Partnerships(charts.map(chart => history.remember(chart, "Earlier", day)))
 }
