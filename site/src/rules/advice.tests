@@ -1,0 +1,56 @@
+import ./helpers { chart_of, desk_at, partnerships_in, random_chart, rows_of }
+
+fn advised(chart: Chart, earlier: [Chart] = []) -> List<Text>? {
+  swap = try suggest(chart, partnerships_in(earlier))
+  rows_of(chart.swapped(swap.from, swap.to))
+}
+
+test "nothing is suggested if no need is broken, or if no swap would help" {
+  expect advised(chart_of(:rows, ["- -", "Ann Bo"])) is none
+  expect advised(chart_of(:rows, ["Ann:front", "Bo:front"])) is none
+  expect advised(chart_of(:rows, ["-"])) is none
+}
+
+test "a suggestion goes round pinned pupils, and may use an empty desk" {
+  expect advised(chart_of(:rows, ["Ann:pinned -", "Bo:front Cy"])) == some(["Ann Bo", "- Cy"])
+  expect advised(chart_of(:rows, ["Ann:pinned", "Bo:front"])) is none
+  expect advised(chart_of(:rows, ["Ann", "Bo:front:pinned"])) is none
+}
+
+test "of two swaps that mend as much, the one with new partners is suggested" {
+  chart = chart_of(:pairs, ["Ann Bo", "Cy:front Di"])
+  with_bo = chart.swapped(desk_at(1, 0), desk_at(0, 0))
+  with_ann = chart.swapped(desk_at(1, 0), desk_at(0, 1))
+  expect advised(chart, [with_bo]) == some(["Ann Cy", "Bo Di"])
+  expect advised(chart, [with_ann]) == some(["Cy Bo", "Ann Di"])
+}
+
+test "the suggestion is as good as the best of all swaps, each counted in full" (seed: u16) {
+  set_time_limit(120s)
+  chart = random_chart(seed)
+  desks = chart.room.desks()
+  var fewest = problems(chart).size
+  for i, a in desks {
+    for b in desks[..i] { fewest = min(fewest, problems(chart.swapped(a, b)).size) }
+  }
+
+  match suggest(chart, Partnerships([])) {
+    some(swap) => {
+      expect problems(chart.swapped(swap.from, swap.to)).size == fewest
+      expect chart.pupil_at(swap.from) is not none
+    }
+    none => expect problems(chart).size == fewest
+  }
+}
+
+test "a forecast says what each swap really does" (seed: u16, choice: u8) {
+  chart = random_chart(seed)
+  desks = chart.room.desks()
+  desk = desks.get(Int(choice) % max(desks.size, 1)) else return
+  changes = forecast(chart, desk)
+  for other in desks {
+    change = problems(chart.swapped(desk, other)).size - problems(chart).size
+    is_possible = other != desk and chart.can_swap(desk, other)
+    expect changes.get(other) == if is_possible { some(change) } else { none }
+  }
+}
