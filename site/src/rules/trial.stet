@@ -1,15 +1,16 @@
 // A scratch copy of a chart, on which thousands of swaps can be tried quickly, since each desk
-// knows the few others that matter to it. It only proposes, and advice.stet decides.
+// knows the few others that matter to it. It can only propose moves, which the Chart makes.
 import ./chart { Chart }
 import ./history { Partnerships }
 import ./needs { Need, Outlook, Relation }
 import ./pupil { Pupil }
 import ./room { Desk, Room }
 
-// The lesser drawbacks are measured against sitting one row further back. Being alone weighs more
-// than an old partner, or the search would avoid old partners by giving pupils none.
-const old_partner_weight = 10
-const alone_weight = 40
+// What each drawback weighs, for each pupil. Being alone weighs most, or the search would avoid
+// old partners by giving pupils none.
+const old_partner_weight = 15
+const row_weight = 10
+const alone_weight = 50
 
 // `broken` counts needs. The drawbacks only decide between charts that break equally many.
 pub data Cost { broken: Int = 0, drawbacks: Int = 0 }
@@ -67,6 +68,10 @@ pub fn Trial.is_taken(self, seat: Size) -> Bool { @seats[seat].pupil is not none
 // The position of a seat's pupil in the chart's list.
 pub fn Trial.occupant(self, seat: Size) -> Size? { @seats[seat].pupil }
 
+pub fn Trial.joined_to(self, seat: Size) -> List<Size> {
+  @seats[seat].links.filter(link => link.is_partner).map(link => link.seat)
+}
+
 pub fn Trial.swap(edit self, a: Size, b: Size) {
   (@seats[a].pupil, @seats[b].pupil) = (@seats[b].pupil, @seats[a].pupil)
 }
@@ -94,7 +99,7 @@ fn Trial.add_cost(self, seat: Seat, edit cost: Cost) {
   index = seat.pupil else return
   pupil = @pupils[index]
   cost.broken += Need.all.count(need => need.is_broken_at(pupil.notes, seat.outlook))
-  cost.drawbacks += seat.tier
+  cost.drawbacks += row_weight * seat.tier
 
   var is_alone = true
   for link in seat.links {

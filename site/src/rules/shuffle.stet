@@ -1,0 +1,91 @@
+// Seats a whole class afresh, looking for few broken needs and then for new partners.
+import random { Rng }
+import ./chart { Chart, keeps_pins }
+import ./history { Partnerships }
+import ./trial { Cost, Trial }
+
+const tries_per_desk = 1000
+const max_tries = 40_000
+
+// The search is simulated annealing. While it's hot it accepts swaps that make things worse, and
+// so it can leave a chart that no single swap improves.
+const first_temperature = 120.0
+const last_temperature = 2.0
+const need_weight = 200
+
+pub fn shuffled(chart: Chart, past: Partnerships, seed: Int) -> Chart {
+  claim keeps_pins(chart, result) and result.room == chart.room
+
+  found = search(chart, past, seed)
+  var seated = chart
+  for seat, desk in found.desks {
+    index = found.occupant(seat) else continue
+    seated.swap(seated.pupils[index].desk, desk)
+  }
+
+  seated
+}
+
+fn search(chart: Chart, past: Partnerships, seed: Int) -> Trial {
+  var trial = Trial(chart, past), rng = random.new(seed)
+  anneal(edit trial, edit rng)
+  while improve(edit trial) {}
+
+  trial
+}
+
+fn anneal(edit trial: Trial, edit rng: Rng) {
+  tries = min(tries_per_desk * trial.unpinned.size, max_tries)
+  for tried in 0..tries {
+    a = rng.choice(trial.unpinned) else return
+    b = rng.choice(trial.unpinned) else return
+    if not trial.is_taken(a) and not trial.is_taken(b) { continue }
+
+    cooling = (last_temperature / first_temperature).pow(F64(tried) / F64(tries))
+    tolerance = -first_temperature * cooling * (1.0 - rng.float()).ln()
+    attempt(edit trial, swaps_for(trial, a, b, edit rng), tolerance)
+  }
+}
+
+// Sometimes each pupil takes a partner along. Otherwise a pair could only move by splitting up.
+fn swaps_for(trial: Trial, a: Size, b: Size, edit rng: Rng) -> List<(Size, Size)> {
+  if rng.chance(0.25)
+      and rng.choice(trial.joined_to(a)) is some(beside_a)
+      and rng.choice(trial.joined_to(b)) is some(beside_b)
+      and trial.unpinned.has(beside_a)
+      and trial.unpinned.has(beside_b) {
+    return [(a, b), (beside_a, beside_b)]
+  }
+
+  [(a, b)]
+}
+
+// Makes the swaps, and takes them back if they do more harm than the tolerance.
+fn attempt(edit trial: Trial, swaps: [(Size, Size)], tolerance: F64) {
+  var harm = 0
+  for (a, b) in swaps {
+    effect = trial.effect_of_swap(a, b)
+    harm += effect.broken * need_weight + effect.drawbacks
+    trial.swap(a, b)
+  }
+
+  if F64(harm) > tolerance {
+    for (a, b) in reverse swaps { trial.swap(a, b) }
+  }
+}
+
+// Makes each swap that helps, and returns whether there was one.
+fn improve(edit trial: Trial) -> Bool {
+  var has_improved = false
+  seats = copy trial.unpinned
+  for i, a in seats {
+    for b in seats[..i] {
+      if trial.effect_of_swap(a, b) < (Cost {}) {
+        trial.swap(a, b)
+        has_improved = true
+      }
+    }
+  }
+
+  has_improved
+}

@@ -1,0 +1,48 @@
+import ./advice
+import ./helpers { chart_of, partnerships_in, random_chart }
+import ./needs { problems }
+
+const crowded: List<Str> = [
+  "A:tall B:tall C:tall D:tall",
+  "E:short F:left G:chatty H:chatty",
+  "I J:left K:chatty L:right_ear",
+  "M:front N:front O:pinned P",
+]
+
+test "a shuffle meets every need, and gives everyone a new partner five times running" {
+  var charts: List<Chart> = [chart_of(:pairs, crowded)]
+  for seed in 0..5 {
+    past = partnerships_in(charts)
+    next = shuffled(charts[seed], past, seed)
+    expect problems(next) == [] and past.repeats(next) == []
+    expect next.pupil(15)?.desk == charts[0].pupil(15)?.desk
+    charts.push(next)
+  }
+}
+
+test "a need comes before a new partner" {
+  chart = chart_of(:pairs, ["Ann:front Bo:front", "Cy Di"])
+  expect problems(shuffled(chart, partnerships_in(List.filled(30, chart)), 1)) == []
+}
+
+test "spare desks are left at the back, and nobody sits alone" {
+  chart = chart_of(:pairs, ["- - - -", "Ann - - Bo", "Cy - Di -"])
+  expect shuffled(chart, Partnerships([]), each(0..5)).pupils.all(pupil => pupil.desk.row == 0)
+}
+
+test "a class with no notes is really mixed" {
+  chart = chart_of(:rows, ["A B C D", "E F G H"])
+  expect shuffled(chart, Partnerships([]), 1) != shuffled(chart, Partnerships([]), 2)
+}
+
+test "an empty or wholly pinned class is left as it is" {
+  chart = chart_of(:rows, [each("- -", "Ann:pinned Bo:pinned")])
+  expect shuffled(chart, Partnerships([]), 1) == chart
+}
+
+test "after a shuffle there's no swap left to suggest" {
+  seed = each(0..25)
+  chart = random_chart(u16(seed))
+  past = partnerships_in([chart])
+  expect advice.suggest(shuffled(chart, past, seed), past) is none
+}
