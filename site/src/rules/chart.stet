@@ -1,5 +1,6 @@
 // A seating chart. Pupils can only be moved by the functions here, so their claims cover every way
 // that the page has of moving someone.
+import json { Json }
 import ./pupil { Notes, Pupil }
 import ./room { Desk, Room }
 
@@ -14,6 +15,8 @@ pub type Chart { pub readonly room: Room, pub readonly pupils: List<Pupil>, next
   claim every i, a in @pupils {
     every j, b in @pupils { i == j or a.id != b.id }
   }
+
+pub Chart is Json
 
 pub type Refusal = too_few_desks | pinned(name: Text)
 
