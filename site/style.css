@@ -1,12 +1,31 @@
 @import "stet/look";
+@import "./styles/layout.css";
 @import "./styles/plan.css";
+@import "./styles/seating.css";
 
 @palette { color: #23664f; gray: warm }
 
 :root {
   --radius: 10px;
   --font-heading: "Iowan Old Style", Charter, Georgia, serif;
-  --paper: light-dark(#f7f3ea, #171a18);
+  --paper: #f6f1e6;
+  --floor: #fffdf7;
+  --wall: #d5cbb8;
+  --chair: #e9e3d6;
+  --wood: #f1dcb5;
+  --wood-edge: #c9a56b;
+  --chalkboard: #214b3c;
+  --ink: #2b2620;
 }
 
-body { background: var(--paper) }
+@media screen and (prefers-color-scheme: dark) {
+  :root {
+    --paper: #141715;
+    --floor: #222725;
+    --wall: #454c47;
+    --chair: #363d39;
+    --wood: #6d5a3c;
+    --wood-edge: #96794a;
+    --chalkboard: #275a48;
+  }
+}

@@ -1,16 +1,65 @@
-import ./rules/frame { Frame }
+// Classroom Seat Shuffle: a seating chart that checks sight lines, elbow room and chatty neighbors.
+import icons { Icon }
+import widgets/shortcuts { Command }
+import widgets/toasts
+import widgets/tooltips
+import ./seating
 import ./store
-import ./views/plan { NameCard, Plan }
+import ./views/seating_screen { SeatingScreen }
+
+type Shortcut = undo | redo | pin | let_go
+
+const commands: List<Command<Shortcut>> = [
+  Command { id: :undo, label: "Undo", keys: "mod+z" },
+  Command { id: :redo, label: "Redo", keys: "mod+shift+z" },
+  Command { id: :pin, label: "Pin or unpin the picked pupil", keys: "p" },
+  Command { id: :let_go, label: "Let go of the picked desk", keys: "escape" },
+]
+
+fn run(shortcut: Shortcut) {
+  match shortcut {
+    :undo => store.step_back()
+    :redo => store.step_forward()
+    :pin => seating.toggle_pin()
+    :let_go => store.pick(none)
+  }
+}
 
 view Page() {
-  room = store.chart.room
+  var listener = shortcuts.Listener()
 
-  <main class="flow">
-    <h1>{store.class.name}</h1>
-    <Plan room={room} frame={Frame(room)}>
-      for pupil in store.chart.pupils {
-        <NameCard room={room} frame={Frame(room)} desk={pupil.desk} name={pupil.name}/>
-      }
-    </Plan>
-  </main>
+  <div on.keydown={if @listener.press(event, commands) is some(shortcut) { run(shortcut) }}>
+    <div class="app">
+      <TopBar/>
+      <main><SeatingScreen/></main>
+      <toasts.ToastList/>
+      <tooltips.Tooltips/>
+    </div>
+  </div>
+}
+
+view TopBar() {
+  <header class="top-bar">
+    <h1><Icon name={icons.armchair}/><span>"Seat Shuffle"</span></h1>
+    <div class="tools">
+      <button
+        class="ghost icon"
+        aria-label="Undo"
+        data-tip="Undo"
+        disabled={not store.can_undo}
+        on.click={store.step_back()}
+      >
+        <Icon name={icons.undo_2}/>
+      </button>
+      <button
+        class="ghost icon"
+        aria-label="Redo"
+        data-tip="Redo"
+        disabled={not store.can_redo}
+        on.click={store.step_forward()}
+      >
+        <Icon name={icons.redo_2}/>
+      </button>
+    </div>
+  </header>
 }

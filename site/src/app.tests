@@ -1,4 +1,6 @@
 import test_tabs { css, open_tab }
+import ./driver { desk_in, desk_of, open_with, seated }
+import ./rules/helpers { chart_of }
 
 with test_tabs
 
@@ -6,4 +8,29 @@ test "a first visit shows the sample class at its desks" {
   tab = open_tab("/")
   expect tab.count(css("main .desk")) == 24
   expect tab.texts(css("main .name"))[..3] == ["Amara", "Ben", "Chloe"]
+}
+
+test "a change can be undone and redone, and outlasts a reload" {
+  tab = open_with(chart_of(:pairs, ["Ann Bo"]))
+  expect tab.is_disabled("Undo")
+  tab.click(desk_of("Ann"))
+  tab.click(desk_of("Bo"))
+  tab.click(desk_of("Bo"))
+  tab.click("Undo")
+  expect seated(tab) == "Ann Bo" and tab.is_visible("Click two desks to swap their pupils.")
+  tab.press("ctrl+shift+z")
+  tab.reload()
+  expect seated(tab) == "Bo Ann"
+}
+
+test "another tab's change drops a half-made swap, and can't be undone from here" {
+  tab = open_with(chart_of(:rows, ["Ann Bo Cy"]))
+  other = open_tab("/")
+  tab.click(desk_in(1, 1))
+  tab.click(desk_in(1, 2))
+  tab.click(desk_of("Cy"))
+  other.click(desk_of("Cy"))
+  other.click(desk_of("Ann"))
+  tab.click(desk_of("Bo"))
+  expect seated(tab) == "Bo Cy Ann" and tab.is_disabled("Undo")
 }

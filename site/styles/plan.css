@@ -1,8 +1,6 @@
 /* A plan is --across by --down floor units, and --unit is the length of one on the screen. */
 .plan {
   --unit: calc(100cqw / var(--across));
-  --floor: light-dark(#fffdf7, #232825);
-  --ink: #2b2620;
   container-type: inline-size;
   position: relative;
   width: min(100%, var(--plan-height, 80vh) * var(--across) / var(--down));
@@ -20,11 +18,11 @@
   dominant-baseline: central;
 }
 
-.floor { fill: var(--floor); stroke: light-dark(#d5cbb8, #454c47); stroke-width: 6 }
-.chair { fill: light-dark(#e6e0d2, #3a413d) }
-.desk, .teacher rect { fill: light-dark(#efd5a7, #b3976a); stroke: light-dark(#c9a56b, #77603b); stroke-width: 1.5 }
+.floor { fill: var(--floor); stroke: var(--wall); stroke-width: 6 }
+.chair { fill: var(--chair) }
+.desk, .teacher rect { fill: var(--wood); stroke: var(--wood-edge); stroke-width: 1.5 }
 .teacher text { fill: #46320f }
-.board rect { fill: light-dark(#23503f, #36755d) }
+.board rect { fill: var(--chalkboard) }
 .door rect { fill: #8a5a36 }
 .board text, .door text { fill: white }
 

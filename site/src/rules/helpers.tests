@@ -2,7 +2,7 @@ import random
 import time
 import ./chart { Chart }
 import ./floor { Side }
-import ./history { Partnerships }
+import ./history { EarlierChart, Partnerships }
 import ./pupil { Height, Notes }
 import ./room { Desk, Door, Position, Room, Span, Style }
 
@@ -75,7 +75,9 @@ fn random_notes(edit rng: random.Rng, id: Int) -> Notes {
   }
 }
 
-pub fn partnerships_in(charts: [Chart]) -> Partnerships {
+pub fn as_earlier(charts: [Chart]) -> List<EarlierChart> {
   day = time.Date.parse("2026-09-01") else panic("that's a date")
-  Partnerships(charts.map(chart => history.remember(chart, "Earlier", day)))
+  List.filled_by(charts.size, i => history.remember(charts[i], "Chart {i + 1}", day))
 }
+
+pub fn partnerships_in(charts: [Chart]) -> Partnerships { Partnerships(as_earlier(charts)) }

@@ -1,0 +1,30 @@
+// Helpers for the page tests.
+import json
+import test_tabs { BrowserTab, css, open_tab }
+import ./rules/chart { Chart }
+import ./rules/helpers { as_earlier }
+import ./rules/school { Class, School }
+
+pub fn open_with(chart: Chart, earlier: [Chart] = []) -> BrowserTab {
+  class = Class { name: "Class 4", chart, earlier: as_earlier(earlier) }
+  tab = open_tab("/")
+  tab.store(:unsent, "seat-shuffle", json.encode(School { classes: [class] }))
+  tab
+}
+
+pub fn desk_of(name: Str) -> Text { css(".desk-button[aria-label^='{name},']") }
+
+pub fn desk_in(row: Int, seat: Int) -> Text {
+  css(".desk-button[aria-label*='row {row}, seat {seat}']")
+}
+
+// Who is at each desk of the plan, a row at a time. A dash is an empty desk.
+pub fn seated(tab: BrowserTab) -> Text {
+  var names = List<Text>()
+  for position in 1..=tab.count(css(".desk-button")) {
+    label = tab.name_of(css(".spot:nth-of-type({position}) > .desk-button"))
+    names.push(label.cut(',').0.replace("Empty desk", "-"))
+  }
+
+  names.join(" ")
+}

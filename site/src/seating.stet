@@ -1,0 +1,27 @@
+// What the teacher does with the open chart.
+import widgets/toasts
+import ./rules/room { Desk }
+import ./store
+
+pub fn click_desk(desk: Desk) {
+  first = store.picked else return store.pick(desk)
+  if first == desk { return store.pick(none) }
+
+  pupils = store.chart.pupils.filter(pupil => pupil.desk == first or pupil.desk == desk)
+  if pupils.first_where(pupil => pupil.is_pinned) is some(pinned) {
+    toasts.show("{pinned.name} is pinned, so nobody moved.")
+    if pinned.desk == first { store.pick(desk) }
+  } else if pupils.is_empty() {
+    store.pick(desk)
+  } else {
+    swap(first, desk)
+  }
+}
+
+pub fn swap(a: Desk, b: Desk) { store.change(class => class.chart.swap(a, b)) }
+
+pub fn toggle_pin() {
+  desk = store.picked else return
+  pupil = copy (store.chart.pupil_at(desk) else return)
+  store.change(class => class.chart.set_pinned(pupil.id, not pupil.is_pinned))
+}

@@ -1,0 +1,50 @@
+// The plan on which pupils are swapped.
+import icons { Icon }
+import ../rules/floor
+import ../rules/frame { Frame }
+import ../rules/room { Desk }
+import ../seating
+import ../store
+import ./figure { Figure }
+import ./plan { NameCard, Plan, Spot, desk_size }
+
+live room = store.chart.room
+live frame = Frame(@room)
+
+pub view SeatingPlan() {
+  <Plan room={@room} frame={@frame} role="group" aria-label="Seating plan">
+    view drawing() {
+      for pupil in store.chart.pupils { <Figure room={@room} pupil={pupil}/> }
+    }
+    for desk in @room.desks() key desk { <DeskButton desk={desk}/> }
+
+    // The names are apart from the desks' buttons, so that they can slide from one to another.
+    for pupil in store.chart.pupils {
+      <NameCard
+        class="moving"
+        room={@room}
+        frame={@frame}
+        desk={pupil.desk}
+        name={pupil.name}
+        aria-hidden="true"
+      >
+        if pupil.is_pinned { <span class="pin"><Icon name={icons.pin}/></span> }
+      </NameCard>
+    }
+  </Plan>
+}
+
+view DeskButton(desk: Desk) {
+  who = store.chart.pupil_at(desk)?.name else "Empty desk"
+  pinned = if store.chart.is_pinned(desk) { ", pinned" } else { "" }
+
+  <Spot frame={@frame} at={floor.center(@room, desk)} size={desk_size}>
+    <button
+      class="plain desk-button"
+      class.neighbor={store.picked is some(picked) and @room.are_neighbors(picked, desk)}
+      aria-label="{who}, row {desk.row + 1}, seat {desk.column + 1}{pinned}"
+      aria-pressed={store.picked == desk}
+      on.click={seating.click_desk(desk)}
+    ></button>
+  </Spot>
+}

@@ -1,0 +1,44 @@
+.app { min-height: 100dvh; background: var(--paper) }
+.app main { max-width: 92rem; margin-inline: auto; padding: 0.75rem 1.5rem 1.25rem }
+
+.top-bar {
+  display: flex;
+  flex-wrap: wrap;
+  align-items: center;
+  gap: 0.25rem 1rem;
+  padding: 0.55rem 1.5rem;
+  border-bottom: 4px solid var(--wood-edge);
+  background: var(--chalkboard);
+  color: white;
+}
+
+.top-bar h1 { display: flex; align-items: center; gap: 0.5rem; margin: 0; font-size: 1.4rem }
+.top-bar .tools { display: flex; margin-inline-start: auto }
+.top-bar .ghost { color: white }
+.top-bar .ghost:is(:hover, [aria-expanded="true"]) { background: #ffffff22 }
+
+/* A plan, with a column of panels beside it. */
+.workspace { display: grid; grid-template-columns: minmax(0, 1fr) 24rem; gap: 1.5rem; align-items: start }
+.workspace > aside { display: grid; gap: 0.75rem; padding-top: 0.5rem }
+.stage { --plan-height: max(30rem, 100dvh - 9.5rem) }
+
+/* A large room scrolls, so that its names don't become too small to read. */
+.scroller { overflow-x: auto }
+.scroller .plan { min-width: calc(var(--across) * 0.55px) }
+
+.panel {
+  display: grid;
+  gap: 0.75rem;
+  padding: 1rem;
+  border: 1px solid var(--border);
+  border-radius: 14px;
+  background: var(--card);
+}
+
+.panel :is(h2, h3, p, ul) { margin: 0 }
+.panel h2 { font-size: 1.3rem }
+
+@media (max-width: 60rem) {
+  .workspace { grid-template-columns: minmax(0, 1fr); gap: 0.5rem }
+  .top-bar, .app main { padding-inline: 0.75rem }
+}

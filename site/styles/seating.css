@@ -1,0 +1,45 @@
+/* Its height is fixed, so that the desks don't move between the two clicks of a swap. */
+.pick-bar { display: flex; align-items: center; justify-content: center; gap: 0.4rem; height: 3.25rem }
+.pick-bar p { margin: 0 0.4rem 0 0; color: var(--muted-foreground); line-height: 1.15 }
+.pick-bar strong { color: var(--foreground) }
+.pick-bar button { flex: none }
+
+.figure { fill: oklch(0.78 0.07 var(--hue)); stroke-linecap: round; stroke-linejoin: round }
+.figure circle { fill: oklch(0.46 0.05 var(--hue)) }
+.figure .arms { fill: none; stroke: oklch(0.78 0.07 var(--hue)); stroke-width: 8 }
+.figure .pencil { stroke: #b8770a; stroke-width: 3.5 }
+
+.moving { pointer-events: none }
+
+@media (prefers-reduced-motion: no-preference) {
+  .moving { transition: left 0.45s ease-in-out, top 0.45s ease-in-out }
+  .figure { transition: transform 0.45s ease-in-out }
+}
+
+.spot > button {
+  position: relative;
+  width: 100%;
+  height: 100%;
+  min-height: 0;
+  padding: 0;
+  border-radius: calc(5 * var(--unit));
+  background: none;
+  cursor: pointer;
+}
+
+.spot > button:hover { background: #ffffff55 }
+.spot > .neighbor { background: #2f9e7740 }
+.spot > .desk-button[aria-pressed="true"] { background: #2f9e7780; box-shadow: 0 0 0 calc(4 * var(--unit)) var(--primary) }
+
+.pin {
+  position: absolute;
+  top: calc(-8 * var(--unit));
+  left: calc(3 * var(--unit));
+  display: grid;
+  padding: calc(4 * var(--unit));
+  border-radius: 50%;
+  background: var(--ink);
+  color: white;
+  font-size: calc(13 * var(--unit));
+  rotate: -25deg;
+}
