@@ -2,6 +2,7 @@
 @import "./styles/layout.css";
 @import "./styles/plan.css";
 @import "./styles/seating.css";
+@import "./styles/needs.css";
 
 @palette { color: #23664f; gray: warm }
 
@@ -14,6 +15,7 @@
   --chair: #e9e3d6;
   --wood: #f1dcb5;
   --wood-edge: #c9a56b;
+  --wood-ink: #6b4c17;
   --chalkboard: #214b3c;
   --ink: #2b2620;
 }
@@ -26,6 +28,7 @@
     --chair: #363d39;
     --wood: #6d5a3c;
     --wood-edge: #96794a;
+    --wood-ink: #f6e7c8;
     --chalkboard: #275a48;
   }
 }

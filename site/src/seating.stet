@@ -1,7 +1,21 @@
 // What the teacher does with the open chart.
 import widgets/toasts
+import ./rules/needs { Problem }
 import ./rules/room { Desk }
 import ./store
+
+pub live problems = needs.problems(store.chart)
+
+// The problem in the list that the pointer is on.
+var pointed: Problem? = none
+
+pub fn point_at(problem: Problem?) { @pointed = problem }
+
+// While one problem or one desk has the teacher's attention, the other problems fade.
+pub fn is_faded(problem: Problem) -> Bool {
+  if @pointed is some(pointed) and @problems.has(pointed) { return problem != pointed }
+  store.picked is some(desk) and not problem.involves(desk)
+}
 
 pub fn click_desk(desk: Desk) {
   first = store.picked else return store.pick(desk)

@@ -21,7 +21,7 @@
 .floor { fill: var(--floor); stroke: var(--wall); stroke-width: 6 }
 .chair { fill: var(--chair) }
 .desk, .teacher rect { fill: var(--wood); stroke: var(--wood-edge); stroke-width: 1.5 }
-.teacher text { fill: #46320f }
+.teacher text { fill: var(--wood-ink) }
 .board rect { fill: var(--chalkboard) }
 .door rect { fill: #8a5a36 }
 .board text, .door text { fill: white }

@@ -43,3 +43,14 @@
   font-size: calc(13 * var(--unit));
   rotate: -25deg;
 }
+
+.tag-icons {
+  position: absolute;
+  bottom: calc(4 * var(--unit));
+  display: flex;
+  gap: calc(2 * var(--unit));
+  color: var(--wood-ink);
+  font-size: calc(13 * var(--unit));
+}
+
+.plan .spot svg { width: 1em; height: 1em }

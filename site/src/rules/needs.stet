@@ -4,14 +4,7 @@ import ./floor { Side }
 import ./pupil { Notes, Pupil }
 import ./room { Contact, Desk, Room }
 
-pub table Need | label: Str {
-  front        | "Needs the front"
-  hearing      | "Hearing"
-  sight        | "Blocked view"
-  elbows       | "Elbow room"
-  quiet        | "Chatty neighbors"
-  distance     | "Keep apart"
-}
+pub type Need = front | hearing | sight | elbows | quiet | distance
 
 // One broken need. `other` is whoever else is involved.
 pub data Problem { need: Need, pupil: Pupil, other: Pupil? = none }

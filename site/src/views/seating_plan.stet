@@ -1,7 +1,10 @@
 // The plan on which pupils are swapped.
 import icons { Icon }
+import ./lines { ProblemBadge, ProblemLine }
+import ./tags { TagIcons, tags_for }
 import ../rules/floor
 import ../rules/frame { Frame }
+import ../rules/needs { Need, Problem }
 import ../rules/room { Desk }
 import ../seating
 import ../store
@@ -15,6 +18,9 @@ pub view SeatingPlan() {
   <Plan room={@room} frame={@frame} role="group" aria-label="Seating plan">
     view drawing() {
       for pupil in store.chart.pupils { <Figure room={@room} pupil={pupil}/> }
+      for problem in seating.problems key problem_key(problem) {
+        <ProblemLine room={@room} problem={problem} class.faded={seating.is_faded(problem)}/>
+      }
     }
     for desk in @room.desks() key desk { <DeskButton desk={desk}/> }
 
@@ -28,10 +34,19 @@ pub view SeatingPlan() {
         name={pupil.name}
         aria-hidden="true"
       >
+        <TagIcons notes={pupil.notes}/>
         if pupil.is_pinned { <span class="pin"><Icon name={icons.pin}/></span> }
       </NameCard>
     }
+    for problem in seating.problems key problem_key(problem) {
+      <ProblemBadge room={@room} problem={problem} class.faded={seating.is_faded(problem)}/>
+    }
   </Plan>
+}
+
+// A line that's in a new place gets a new key, and so fades in as the pupils arrive.
+fn problem_key(problem: Problem) -> (Need, Desk, Desk?) {
+  (problem.need, problem.pupil.desk, problem.other?.desk)
 }
 
 view DeskButton(desk: Desk) {
@@ -43,8 +58,14 @@ view DeskButton(desk: Desk) {
       class="plain desk-button"
       class.neighbor={store.picked is some(picked) and @room.are_neighbors(picked, desk)}
       aria-label="{who}, row {desk.row + 1}, seat {desk.column + 1}{pinned}"
+      data-tip={notes_tip(desk)}
       aria-pressed={store.picked == desk}
       on.click={seating.click_desk(desk)}
     ></button>
   </Spot>
+}
+
+fn notes_tip(desk: Desk) -> Text? {
+  found = tags_for(try store.chart.pupil_at(desk)?.notes)
+  if found.is_empty() { none } else { found.map(tag => tag.label).join(" · ") }
 }

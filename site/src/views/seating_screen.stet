@@ -1,4 +1,5 @@
 import icons { Icon }
+import ./needs_panel { NeedsPanel }
 import ../rules/pupil { Pupil }
 import ../seating
 import ../store
@@ -10,6 +11,7 @@ pub view SeatingScreen() {
       <PickBar/>
       <div class="scroller"><SeatingPlan key={store.class.name}/></div>
     </section>
+    <aside><NeedsPanel/></aside>
   </div>
 }
 

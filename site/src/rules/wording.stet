@@ -1,0 +1,20 @@
+// Puts problems into a teacher's words.
+import ./needs { Problem }
+
+pub fn explain(problem: Problem) -> Text {
+  name = problem.pupil.name
+  other = problem.other?.name else ""
+  match problem.need {
+    :front => "{name} needs to be at the front."
+    :hearing => {
+      weaker_side = if problem.pupil.notes.better_ear is some(:right) { "left" } else { "right" }
+      "{name} has you on the {weaker_side}, the weaker side."
+    }
+    :sight => "{name} can’t see past {other}."
+    :elbows => "{name} writes left-handed and bumps {other}."
+    :quiet => "{name} and {other} are both chatty."
+    :distance => "{name} and {other} should be kept apart."
+  }
+}
+
+pub fn broken_needs(count: Int) -> Text { count.with_noun("broken need", "broken needs") }

@@ -1,0 +1,40 @@
+import test_tabs { css }
+import ../driver { desk_of, open_with }
+import ../rules/helpers { chart_of }
+import ../rules/pupil { Notes }
+
+with test_tabs
+
+test "each broken need is listed, and has a line and a badge" {
+  var chart =
+    chart_of(:rows, ["Ann:chatty Bo:tall Cy:right_ear", "Di:chatty Ed:left Flo:front:tall"])
+  chart.describe(3, "Cy", Notes { better_ear: :right, keep_from: [6] })
+  tab = open_with(chart)
+  expect tab.texts(css(".needs h2")) == ["6 broken needs"]
+  expect tab.texts(css(".needs li")) == [
+    "Flo needs to be at the front.",
+    "Cy has you on the left, the weaker side.",
+    "Ed can’t see past Bo.",
+    "Ed writes left-handed and bumps Di.",
+    "Ann and Di are both chatty.",
+    "Cy and Flo should be kept apart.",
+  ]
+  for need in Need.all { expect tab.count(css(".plan [data-need={need.name}]")) == 2 }
+}
+
+test "a line joins the two pupils' heads, and goes when they're swapped" {
+  tab = open_with(chart_of(:pairs, ["Ann:tall Bo:left", "Cy -"]))
+  expect tab.attribute(css("g[data-need=sight] path:first-child"), "d") == "M118 356 L118 224"
+  expect tab.attribute(css("g[data-need=elbows] path"), "d") == "M218 224 Q168 224 118 224"
+  tab.click(desk_of("Ann"))
+  tab.click(desk_of("Bo"))
+  expect tab.count(css(".line")) == 0 and tab.texts(css(".needs h2")) == ["Every need is met"]
+}
+
+test "pointing at a problem, or picking a pupil, fades the other lines" {
+  tab = open_with(chart_of(:pairs, ["Ann:tall Bo:left", "Cy -"]))
+  tab.hover(css(".needs li", text: "Cy can’t see past Ann."))
+  expect tab.attribute(css(".line.faded"), "data-need") == "elbows"
+  tab.click(desk_of("Bo"))
+  expect tab.attribute(css(".line.faded"), "data-need") == "sight"
+}

@@ -1,0 +1,28 @@
+[data-need="front"] { --need: #0b8484 }
+[data-need="hearing"] { --need: #8a4fd0 }
+[data-need="sight"] { --need: #2572e0 }
+[data-need="elbows"] { --need: #d06a00 }
+[data-need="quiet"] { --need: #d6337f }
+[data-need="distance"] { --need: #d92d20 }
+
+.line path { fill: none; stroke: var(--need); stroke-width: 4; stroke-linecap: round }
+.line circle { fill: var(--need); stroke: white; stroke-width: 1.5 }
+.line .to-board { stroke-width: 2.5; stroke-dasharray: 1 7; opacity: 0.7 }
+
+.need-badge { border-radius: 50%; background: var(--need); color: white }
+.plan .need-badge { box-shadow: 0 0 0 calc(2 * var(--unit)) var(--floor); font-size: calc(15 * var(--unit)); pointer-events: none }
+.plan .faded { opacity: 0.22 }
+
+@media (prefers-reduced-motion: no-preference) {
+  .plan :is(.line, .need-badge) { animation: arrive 0.25s 0.3s backwards; transition: opacity 0.15s }
+}
+
+@keyframes arrive { from { opacity: 0 } }
+
+.needs h2 { display: flex; align-items: center; gap: 0.5rem; font-size: 1.55rem }
+.all-met h2 { color: var(--primary-text) }
+
+.problems { padding: 0; list-style: none }
+.problems li { display: flex; align-items: center; gap: 0.6rem; padding-block: 0.3rem; line-height: 1.3; overflow-wrap: anywhere }
+.problems .faded { opacity: 0.5 }
+.problems .need-badge { display: grid; flex: none; place-items: center; width: 1.65rem; height: 1.65rem }
