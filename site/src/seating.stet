@@ -1,10 +1,21 @@
 // What the teacher does with the open chart.
 import widgets/toasts
+import ./rules/advice
+import ./rules/history { Partnerships }
+import ./rules/shuffle { shuffled }
 import ./rules/needs { Problem }
 import ./rules/room { Desk }
 import ./store
 
 pub live problems = needs.problems(store.chart)
+pub live past = Partnerships(store.class.earlier)
+pub live suggestion = advice.suggest(store.chart, @past)
+
+pub live forecast = if store.picked is some(desk) {
+  advice.forecast(store.chart, desk)
+} else {
+  Map<Desk, Int>()
+}
 
 // The problem in the list that the pointer is on.
 var pointed: Problem? = none
@@ -38,4 +49,9 @@ pub fn toggle_pin() {
   desk = store.picked else return
   pupil = copy (store.chart.pupil_at(desk) else return)
   store.change(class => class.chart.set_pinned(pupil.id, not pupil.is_pinned))
+}
+
+pub fn shuffle_class() {
+  seed = Random.below(1 << 32)
+  store.change(class => class.chart = shuffled(class.chart, Partnerships(class.earlier), seed))
 }

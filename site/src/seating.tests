@@ -50,3 +50,36 @@ test "a picked pupil's neighbors are marked, and not the pupil across the aisle"
   expect tab.count(css(".neighbor")) == 2
   expect tab.count(css(".neighbor[aria-label^=Ann], .neighbor[aria-label^=Flo]")) == 2
 }
+
+test "a suggestion says what it will do, marks its desks and then does that" {
+  tab = open_with(chart_of(:pairs, ["Ann:pinned Bo", "Cy:front Di:front"]))
+  expect tab.is_visible("Swap Bo and Cy") and tab.is_visible("That leaves 1 broken need.")
+  expect tab.count(css(".suggested")) == 2
+  expect tab.count(css(".suggested[aria-label^=Bo], .suggested[aria-label^=Cy]")) == 2
+  tab.click("Do it")
+  expect seated(tab) == "Ann Cy Bo Di" and tab.texts(css(".needs h2")) == ["1 broken need"]
+  expect tab.has_text(css(".needs"), "No single swap would lower that.")
+}
+
+test "a suggestion can be a move to an empty desk" {
+  tab = open_with(chart_of(:pairs, ["Ann:pinned -", "Cy:front -"]))
+  expect tab.is_visible("Move Cy to row 1, seat 2")
+}
+
+test "with a pupil picked, each desk says what a swap would change" {
+  tab = open_with(chart_of(:rows, ["Ann Bo:front", "Cy:front Di"]))
+  tab.click(desk_of("Cy"))
+  expect tab.texts(css(".forecast")) == ["−1"]
+  expect tab.count(css("[aria-label^=Ann] + .forecast")) == 1
+  tab.click("Let go")
+  tab.click(desk_of("Di"))
+  expect tab.texts(css("[aria-label^=Bo] + .forecast")) == ["+1"]
+}
+
+test "a shuffle mends the chart round a pinned pupil, and is one step to undo" {
+  tab = open_with(chart_of(:pairs, ["Ann Bo:pinned", "Cy:front Di:left"]))
+  tab.click("Shuffle")
+  expect seated(tab) == "Cy Bo Di Ann" and tab.is_visible("Every need is met")
+  tab.click("Undo")
+  expect seated(tab) == "Ann Bo Cy Di"
+}

@@ -36,7 +36,8 @@
 }
 
 .panel :is(h2, h3, p, ul) { margin: 0 }
-.panel h2 { font-size: 1.3rem }
+.panel > header { display: flex; align-items: center; justify-content: space-between; gap: 0.5rem }
+.app h2 { font-family: var(--font-heading); font-size: 1.45rem }
 
 @media (max-width: 60rem) {
   .workspace { grid-template-columns: minmax(0, 1fr); gap: 0.5rem }

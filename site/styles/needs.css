@@ -19,10 +19,25 @@
 
 @keyframes arrive { from { opacity: 0 } }
 
-.needs h2 { display: flex; align-items: center; gap: 0.5rem; font-size: 1.55rem }
+.needs h2 { display: flex; align-items: center; gap: 0.5rem }
 .all-met h2 { color: var(--primary-text) }
 
-.problems { padding: 0; list-style: none }
+.suggestion {
+  display: flex;
+  align-items: center;
+  justify-content: space-between;
+  gap: 0.75rem;
+  padding: 0.7rem 0.8rem;
+  border: 2px dashed var(--primary-text);
+  border-radius: var(--radius);
+  background: #2f9e7714;
+  overflow-wrap: anywhere;
+}
+
+.suggestion small { display: block; color: var(--muted-foreground) }
+.suggestion button { flex: none }
+
+.problems { max-height: 19rem; overflow-y: auto; padding: 0; list-style: none }
 .problems li { display: flex; align-items: center; gap: 0.6rem; padding-block: 0.3rem; line-height: 1.3; overflow-wrap: anywhere }
 .problems .faded { opacity: 0.5 }
 .problems .need-badge { display: grid; flex: none; place-items: center; width: 1.65rem; height: 1.65rem }

@@ -2,6 +2,7 @@
 .pick-bar { display: flex; align-items: center; justify-content: center; gap: 0.4rem; height: 3.25rem }
 .pick-bar p { margin: 0 0.4rem 0 0; color: var(--muted-foreground); line-height: 1.15 }
 .pick-bar strong { color: var(--foreground) }
+.pick-bar small { display: block }
 .pick-bar button { flex: none }
 
 .figure { fill: oklch(0.78 0.07 var(--hue)); stroke-linecap: round; stroke-linejoin: round }
@@ -54,3 +55,20 @@
 }
 
 .plan .spot svg { width: 1em; height: 1em }
+
+.spot > .suggested { border: calc(3 * var(--unit)) dashed var(--primary-text) }
+
+.forecast {
+  position: absolute;
+  top: calc(-8 * var(--unit));
+  right: calc(5 * var(--unit));
+  padding: 0.1em 0.45em;
+  border-radius: 1em;
+  background: #fbe3df;
+  color: #9c1f14;
+  font-size: calc(14 * var(--unit));
+  font-weight: 700;
+  pointer-events: none;
+}
+
+.forecast.better { background: #17754f; color: white }

@@ -1,4 +1,6 @@
-// Puts problems into a teacher's words.
+// Puts problems and swaps into a teacher's words.
+import ./advice { Swap }
+import ./chart { Chart }
 import ./needs { Problem }
 
 pub fn explain(problem: Problem) -> Text {
@@ -18,3 +20,9 @@ pub fn explain(problem: Problem) -> Text {
 }
 
 pub fn broken_needs(count: Int) -> Text { count.with_noun("broken need", "broken needs") }
+
+pub fn describe_swap(chart: Chart, swap: Swap) -> Text {
+  mover = chart.pupil_at(swap.from)?.name else "nobody"
+  if chart.pupil_at(swap.to) is some(other) { return "Swap {mover} and {other.name}" }
+  "Move {mover} to row {swap.to.row + 1}, seat {swap.to.column + 1}"
+}

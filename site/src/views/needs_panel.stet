@@ -1,5 +1,8 @@
-// Lists the needs that the chart breaks.
+// Lists the needs that the chart breaks, and offers to mend them.
 import icons { Icon }
+import ../rules/advice { Swap }
+import ../store
+import ../rules/needs
 import ../rules/wording
 import ../seating
 import ./lines { icon_for }
@@ -8,15 +11,43 @@ pub view NeedsPanel() {
   count = seating.problems.size
 
   <section class="panel needs" class.all-met={count == 0}>
-    <h2 aria-live="polite">
-      if count == 0 {
-        <Icon name={icons.circle_check}/> "Every need is met"
+    <header>
+      <h2 aria-live="polite">
+        if count == 0 {
+          <Icon name={icons.circle_check}/> "Every need is met"
+        } else {
+          {wording.broken_needs(count)}
+        }
+      </h2>
+      <button data-tip="Seats everyone who isn’t pinned afresh" on.click={seating.shuffle_class()}>
+        <Icon name={icons.shuffle}/>"Shuffle"
+      </button>
+    </header>
+    if count > 0 {
+      if seating.suggestion is some(swap) {
+        <Suggestion swap={swap}/>
       } else {
-        {wording.broken_needs(count)}
+        <p class="muted">
+          "No single swap would lower that. Try a shuffle, fewer pins or more desks."
+        </p>
       }
-    </h2>
-    if count > 0 { <ProblemList/> }
+      <ProblemList/>
+    }
   </section>
+}
+
+view Suggestion(swap: Swap) {
+  remaining = needs.problems(store.chart.swapped(swap.from, swap.to)).size
+
+  <div class="suggestion">
+    <p>
+      <strong>{wording.describe_swap(store.chart, swap)}</strong>
+      <small>"That leaves {wording.broken_needs(remaining)}."</small>
+    </p>
+    <button class="primary" on.click={seating.swap(swap.from, swap.to)}>
+      <Icon name={icons.arrow_left_right}/>"Do it"
+    </button>
+  </div>
 }
 
 view ProblemList() {

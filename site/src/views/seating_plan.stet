@@ -57,12 +57,22 @@ view DeskButton(desk: Desk) {
     <button
       class="plain desk-button"
       class.neighbor={store.picked is some(picked) and @room.are_neighbors(picked, desk)}
+      class.suggested={store.picked is none and is_suggested(desk)}
       aria-label="{who}, row {desk.row + 1}, seat {desk.column + 1}{pinned}"
       data-tip={notes_tip(desk)}
       aria-pressed={store.picked == desk}
       on.click={seating.click_desk(desk)}
     ></button>
+    if seating.forecast.get(desk) is some(change) and change != 0 {
+      <span class="forecast" class.better={change < 0}>
+        if change < 0 { "−{-change}" } else { "+{change}" }
+      </span>
+    }
   </Spot>
+}
+
+fn is_suggested(desk: Desk) -> Bool {
+  seating.suggestion is some(swap) and (swap.from == desk or swap.to == desk)
 }
 
 fn notes_tip(desk: Desk) -> Text? {

@@ -26,6 +26,7 @@ view PickBar() {
             " is pinned to this desk."
           } else {
             " is picked. Click a desk to swap."
+            <small>"The numbers show the change in broken needs."</small>
           }
         } else {
           "Click the pupil who should move to this desk."
