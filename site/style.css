@@ -3,6 +3,7 @@
 @import "./styles/plan.css";
 @import "./styles/seating.css";
 @import "./styles/needs.css";
+@import "./styles/room.css";
 
 @palette { color: #23664f; gray: warm }
 

@@ -1,8 +1,11 @@
 // Classroom Seat Shuffle: a seating chart that checks sight lines, elbow room and chatty neighbors.
 import icons { Icon }
 import widgets/shortcuts { Command }
+import widgets/tabs
 import widgets/toasts
 import widgets/tooltips
+import ./screens { Screen }
+import ./views/room_screen { RoomScreen }
 import ./seating
 import ./store
 import ./views/seating_screen { SeatingScreen }
@@ -31,7 +34,14 @@ view Page() {
   <div on.keydown={if @listener.press(event, commands) is some(shortcut) { run(shortcut) }}>
     <div class="app">
       <TopBar/>
-      <main><SeatingScreen/></main>
+      <main>
+        <tabs.Panel id="screens">
+          match screens.current {
+            :seating => <SeatingScreen/>
+            :room => <RoomScreen/>
+          }
+        </tabs.Panel>
+      </main>
       <toasts.ToastList/>
       <tooltips.Tooltips/>
     </div>
@@ -40,7 +50,16 @@ view Page() {
 
 view TopBar() {
   <header class="top-bar">
-    <h1><Icon name={icons.armchair}/><span>"Seat Shuffle"</span></h1>
+    <h1><Icon name={icons.school}/><span>"Seat Shuffle"</span></h1>
+    <tabs.Tabs
+      id="screens"
+      aria-label="Screens"
+      items={Screen.all}
+      selected={screens.current}
+      on.select={screens.show(value)}
+    >
+      view label(screen) { <Icon name={screen.icon}/>{screen.label} }
+    </tabs.Tabs>
     <div class="tools">
       <button
         class="ghost icon"

@@ -17,6 +17,13 @@
 .top-bar .ghost { color: white }
 .top-bar .ghost:is(:hover, [aria-expanded="true"]) { background: #ffffff22 }
 
+.top-bar [role="tablist"] { gap: 0.2rem; border: 0; box-shadow: none }
+.top-bar [role="tab"] { margin: 0; padding: 0.45rem 0.85rem; border: 0; border-radius: 2rem; box-shadow: none; color: #dcebe3 }
+.top-bar [role="tab"]:hover { background: #ffffff22 }
+.top-bar [role="tab"][aria-selected="true"] { background: #f6f1e6; color: #214b3c }
+.top-bar :is([role="tab"], .ghost):focus-visible { outline-color: #e9b44c }
+.app [role="tabpanel"] { padding: 0 }
+
 /* A plan, with a column of panels beside it. */
 .workspace { display: grid; grid-template-columns: minmax(0, 1fr) 24rem; gap: 1.5rem; align-items: start }
 .workspace > aside { display: grid; gap: 0.75rem; padding-top: 0.5rem }

@@ -7,7 +7,7 @@ import ./room { Room }
 pub data Class { name: Text, chart: Chart, earlier: List<EarlierChart> = [] }
 
 pub fn Class.new(name: Str) -> Class {
-  Class { name, chart: Chart(Room { style: :pairs, columns: 6, rows: 4 }) }
+  Class { name, chart: Chart(Room { style: :pairs, columns: 6, rows: 4, aisles: [2] }) }
 }
 
 pub data School { classes: List<Class>, open: Size = 0 } where open < classes.size

@@ -1,6 +1,7 @@
-// Puts problems and swaps into a teacher's words.
+// Puts problems, swaps and refusals into a teacher's words.
+import ./room { Desk }
 import ./advice { Swap }
-import ./chart { Chart }
+import ./chart { Chart, Refusal }
 import ./needs { Problem }
 
 pub fn explain(problem: Problem) -> Text {
@@ -24,5 +25,14 @@ pub fn broken_needs(count: Int) -> Text { count.with_noun("broken need", "broken
 pub fn describe_swap(chart: Chart, swap: Swap) -> Text {
   mover = chart.pupil_at(swap.from)?.name else "nobody"
   if chart.pupil_at(swap.to) is some(other) { return "Swap {mover} and {other.name}" }
-  "Move {mover} to row {swap.to.row + 1}, seat {swap.to.column + 1}"
+  "Move {mover} to {place(swap.to)}"
+}
+
+pub fn place(desk: Desk) -> Text { "row {desk.row + 1}, seat {desk.column + 1}" }
+
+pub fn explain_refusal(refusal: Refusal) -> Text {
+  match refusal {
+    :too_few_desks => "There wouldn’t be a desk for everyone. Add some elsewhere first."
+    :pinned(name) => "{name} is pinned to a desk that would go. Unpin them first."
+  }
 }

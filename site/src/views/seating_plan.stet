@@ -1,5 +1,6 @@
 // The plan on which pupils are swapped.
 import icons { Icon }
+import ../rules/wording
 import ./lines { ProblemBadge, ProblemLine }
 import ./tags { TagIcons, tags_for }
 import ../rules/floor
@@ -58,7 +59,7 @@ view DeskButton(desk: Desk) {
       class="plain desk-button"
       class.neighbor={store.picked is some(picked) and @room.are_neighbors(picked, desk)}
       class.suggested={store.picked is none and is_suggested(desk)}
-      aria-label="{who}, row {desk.row + 1}, seat {desk.column + 1}{pinned}"
+      aria-label="{who}, {wording.place(desk)}{pinned}"
       data-tip={notes_tip(desk)}
       aria-pressed={store.picked == desk}
       on.click={seating.click_desk(desk)}

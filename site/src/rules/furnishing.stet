@@ -1,0 +1,59 @@
+// The changes that a teacher can make to her room.
+import ./chart { Chart, keeps_pins }
+import ./room { Desk, Door, Room, Span, Style }
+
+// `widen` and `deepen` count whole groups of desks, and a negative number takes some away.
+pub type Alteration =
+  | restyle(Style)
+  | widen(Int)
+  | deepen(Int)
+  | toggle_aisle(column: Int)
+  | toggle_desk(Desk)
+  | move_door(Door)
+
+pub fn alter(edit chart: Chart, alteration: Alteration) {
+  claim keeps_pins(old chart, chart)
+
+  room = altered(chart, alteration) else return
+  chart.refurnish(room)
+}
+
+// It's none if the room would be too large, or have no desks.
+pub fn altered(chart: Chart, alteration: Alteration) -> Room? {
+  var room = chart.room
+  match alteration {
+    :restyle(style) => room = restyled(chart, style)
+    :widen(groups) => room.columns = try Span.of(room.columns + groups * room.style.group_columns)
+    :deepen(groups) => room.rows = try Span.of(room.rows + groups * room.style.group_rows)
+    :toggle_aisle(column) => toggle(edit room.aisles, column)
+    :toggle_desk(desk) => toggle(edit room.gaps, desk)
+    :move_door(door) => room.door = door
+  }
+
+  (rows, columns) = (room.rows, room.columns)
+  room.gaps.retain(desk => desk.row < rows and desk.column < columns)
+  if room.desks().is_empty() { none } else { room }
+}
+
+// Everyone keeps their place, so the teacher can try each style without losing her chart.
+fn restyled(chart: Chart, style: Style) -> Room {
+  columns_used = chart.pupils.map(pupil => pupil.desk.column + 1).max() else 1
+  rows_used = chart.pupils.map(pupil => pupil.desk.row + 1).max() else 1
+  Room {
+    ..chart.room,
+    style,
+    columns: in_whole_groups(chart.room.columns, style.group_columns, columns_used),
+    rows: in_whole_groups(chart.room.rows, style.group_rows, rows_used),
+  }
+}
+
+// Rounds down, unless that would take away desks that are used.
+fn in_whole_groups(span: Span, group: Span, used: Int) -> Span {
+  Span(max(span / group, used.ceil_div(group)) * group)
+}
+
+fn toggle<T: Equal + Copy>(edit items: List<T>, item: T) {
+  from item
+
+  if items.has(item) { items.retain(other => other != item) } else { items.push(item) }
+}

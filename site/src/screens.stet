@@ -1,0 +1,15 @@
+// Which of the page's tabs is showing.
+import icons
+import ./store
+
+pub table Screen | label: Str | icon: icons.Drawing {
+  seating        | "Seating"  | icons.armchair
+  room           | "Room"     | icons.layout_grid
+}
+
+pub var current = Screen.seating
+
+pub fn show(screen: Screen) {
+  @current = screen
+  store.pick(none)
+}
