@@ -4,6 +4,7 @@
 @import "./styles/seating.css";
 @import "./styles/needs.css";
 @import "./styles/room.css";
+@import "./styles/pupils.css";
 
 @palette { color: #23664f; gray: warm }
 

@@ -5,9 +5,10 @@ import widgets/tabs
 import widgets/toasts
 import widgets/tooltips
 import ./screens { Screen }
-import ./views/room_screen { RoomScreen }
 import ./seating
 import ./store
+import ./views/pupils_screen { PupilsScreen }
+import ./views/room_screen { RoomScreen }
 import ./views/seating_screen { SeatingScreen }
 
 type Shortcut = undo | redo | pin | let_go
@@ -39,6 +40,7 @@ view Page() {
           match screens.current {
             :seating => <SeatingScreen/>
             :room => <RoomScreen/>
+            :pupils => <PupilsScreen/>
           }
         </tabs.Panel>
       </main>

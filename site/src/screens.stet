@@ -5,6 +5,7 @@ import ./store
 pub table Screen | label: Str | icon: icons.Drawing {
   seating        | "Seating"  | icons.armchair
   room           | "Room"     | icons.layout_grid
+  pupils         | "Pupils"   | icons.users
 }
 
 pub var current = Screen.seating

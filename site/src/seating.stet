@@ -2,9 +2,9 @@
 import widgets/toasts
 import ./rules/advice
 import ./rules/history { Partnerships }
-import ./rules/shuffle { shuffled }
 import ./rules/needs { Problem }
 import ./rules/room { Desk }
+import ./rules/shuffle { shuffled }
 import ./store
 
 pub live problems = needs.problems(store.chart)

@@ -52,8 +52,6 @@ fn in_whole_groups(span: Span, group: Span, used: Int) -> Span {
   Span(max(span / group, used.ceil_div(group)) * group)
 }
 
-fn toggle<T: Equal + Copy>(edit items: List<T>, item: T) {
-  from item
-
+fn toggle<T: Equal + Copy + Owned>(edit items: List<T>, item: T) {
   if items.has(item) { items.retain(other => other != item) } else { items.push(item) }
 }

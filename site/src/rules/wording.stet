@@ -1,8 +1,9 @@
 // Puts problems, swaps and refusals into a teacher's words.
-import ./room { Desk }
 import ./advice { Swap }
 import ./chart { Chart, Refusal }
 import ./needs { Problem }
+import ./room { Desk }
+import ./roster { Mistake }
 
 pub fn explain(problem: Problem) -> Text {
   name = problem.pupil.name
@@ -34,5 +35,13 @@ pub fn explain_refusal(refusal: Refusal) -> Text {
   match refusal {
     :too_few_desks => "There wouldn’t be a desk for everyone. Add some elsewhere first."
     :pinned(name) => "{name} is pinned to a desk that would go. Unpin them first."
+  }
+}
+
+pub fn explain_mistake(mistake: Mistake) -> Text {
+  match mistake {
+    :no_name => "Type a name first."
+    :name_taken(name) => "Two pupils would be called {name}. Add an initial to tell them apart."
+    :room_full => "The room can’t hold that many desks."
   }
 }

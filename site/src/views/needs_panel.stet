@@ -1,10 +1,10 @@
 // Lists the needs that the chart breaks, and offers to mend them.
 import icons { Icon }
 import ../rules/advice { Swap }
-import ../store
 import ../rules/needs
 import ../rules/wording
 import ../seating
+import ../store
 import ./lines { icon_for }
 
 pub view NeedsPanel() {

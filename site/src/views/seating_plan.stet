@@ -1,16 +1,16 @@
 // The plan on which pupils are swapped.
 import icons { Icon }
-import ../rules/wording
-import ./lines { ProblemBadge, ProblemLine }
-import ./tags { TagIcons, tags_for }
 import ../rules/floor
 import ../rules/frame { Frame }
 import ../rules/needs { Need, Problem }
 import ../rules/room { Desk }
+import ../rules/wording
 import ../seating
 import ../store
 import ./figure { Figure }
+import ./lines { ProblemBadge, ProblemLine }
 import ./plan { NameCard, Plan, Spot, desk_size }
+import ./tags { TagIcons, tags_for }
 
 live room = store.chart.room
 live frame = Frame(@room)

@@ -1,8 +1,8 @@
 import icons { Icon }
-import ./needs_panel { NeedsPanel }
 import ../rules/pupil { Pupil }
 import ../seating
 import ../store
+import ./needs_panel { NeedsPanel }
 import ./seating_plan { SeatingPlan }
 
 pub view SeatingScreen() {

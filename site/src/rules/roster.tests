@@ -1,0 +1,27 @@
+import ./helpers { chart_of, rows_of }
+
+test "a pasted list has a name on each line that isn't blank" {
+  expect names_in(" Ann\tLee \r\n\n\u{a0}\nSmith, Bo") == ["Ann Lee", "Smith, Bo"]
+}
+
+test "a full room gets another row" {
+  var chart = chart_of(:pairs, ["- Ann"])
+  enroll(edit chart, ["Bo", "Cy"])
+  expect rows_of(chart) == ["Bo Ann", "Cy -"]
+}
+
+test "a name can't be used twice, however it's typed" {
+  var chart = chart_of(:pairs, ["Zoë Bo"])
+  expect enroll(edit chart, ["Cy", "ZOË"]) fails :name_taken("ZOË")
+  expect enroll(edit chart, ["Cy", "cy"]) fails :name_taken("cy")
+  expect revise(edit chart, 2, " zoë ", Notes {}) fails :name_taken("zoë")
+  expect revise(edit chart, 2, " ", Notes {}) fails :no_name
+  revise(edit chart, 2, "BO", Notes {})
+  expect rows_of(chart) == ["Zoë BO"]
+}
+
+test "the largest room takes 144 pupils" {
+  var chart = chart_of(:fours, ["- -", "- -"])
+  enroll(edit chart, List.filled_by(144, i => "P{i}"))
+  expect enroll(edit chart, ["One more"]) fails :room_full
+}

@@ -1,0 +1,111 @@
+// The class list, where most notes take a single click.
+import fields
+import icons { Icon }
+import extra/data_table
+import widgets/toasts
+import ../rules/floor { Side }
+import ../rules/pupil { Height, Notes, Pupil }
+import ../store
+import ./add_pupils { AddPupils }
+
+// The table only sorts and searches by name. Each cell looks up its pupil's notes.
+data Row { id: Int, name: Text }
+Row is fields.Fields
+
+live columns = [
+  data_table.column("name", "Name"),
+  notes_column("height", "Height"),
+  notes_column("hearing", "Hears better"),
+  notes_column("hand", "Left-handed"),
+  notes_column("front", "Needs front"),
+  notes_column("chatty", "Chatty"),
+  data_table.actions_column("Actions", width: 96),
+]
+
+fn notes_column(field: Str, label: Str) -> data_table.Column {
+  data_table.column(field, label, sortable: false, has_data: false)
+}
+
+pub view PupilsScreen() {
+  live rows = store.chart.pupils.map(pupil => Row { id: pupil.id, name: pupil.name })
+  live table =
+    data_table.table(@rows, row => "{row.id}", @columns, default_sort: "name", is_paged: false)
+
+  <div class="workspace roster">
+    <section class="panel">
+      <header>
+        <h2>{@rows.size.with_noun("pupil", "pupils")}</h2>
+        <data_table.Search table={@table} label="Find a pupil"/>
+      </header>
+      <data_table.Table
+        table={@table}
+        label="Pupils"
+        empty="Nobody yet. Type or paste your class list."
+      >
+        view cell(row, field) {
+          if store.chart.pupil(row.id) is some(pupil) { <Cell pupil={pupil} field={field}/> }
+        }
+      </data_table.Table>
+    </section>
+    <aside><AddPupils/></aside>
+  </div>
+}
+
+fn note(pupil: Pupil, notes: Notes) {
+  store.change(class => class.chart.describe(pupil.id, pupil.name, notes))
+}
+
+view Cell(pupil: Pupil, field: Str) {
+  (name, notes) = (pupil.name, pupil.notes)
+
+  match field {
+    "name" => <strong>{name}</strong>
+    "height" => <select
+      aria-label="Height of {name}"
+      class.usual={notes.height == :average}
+      value={notes.height}
+      on.change={note(pupil, Notes { ..notes, height: value })}
+    >
+      for height in Height.all { <option value={height.name}>{height.label}</option> }
+    </select>
+    "hearing" => <select
+      aria-label="{name} hears better"
+      class.usual={notes.better_ear is none}
+      value={notes.better_ear}
+      on.change={note(pupil, Notes { ..notes, better_ear: value })}
+    >
+      <option value="">"Either side"</option>
+      for side in Side.all { <option value={side.name}>"On the {side.name}"</option> }
+    </select>
+    "hand" => <input
+      type="checkbox"
+      aria-label="{name} is left-handed"
+      checked={notes.is_left_handed}
+      on.change={note(pupil, Notes { ..notes, is_left_handed: checked })}
+    />
+    "front" => <input
+      type="checkbox"
+      aria-label="{name} needs the front"
+      checked={notes.needs_front}
+      on.change={note(pupil, Notes { ..notes, needs_front: checked })}
+    />
+    "chatty" => <input
+      type="checkbox"
+      aria-label="{name} is chatty"
+      checked={notes.is_chatty}
+      on.change={note(pupil, Notes { ..notes, is_chatty: checked })}
+    />
+    else => <RowButtons pupil={pupil}/>
+  }
+}
+
+fn remove(pupil: Pupil) {
+  toasts.show("{pupil.name} was removed. Undo brings them back.")
+  store.change(class => class.chart.remove(pupil.id))
+}
+
+view RowButtons(pupil: Pupil) {
+  <button class="ghost icon small" aria-label="Remove {pupil.name}" on.click={remove(pupil)}>
+    <Icon name={icons.trash_2}/>
+  </button>
+}

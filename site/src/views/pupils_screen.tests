@@ -1,0 +1,63 @@
+import test_tabs { css, role }
+import ../driver { open_with, seated }
+import ../rules/helpers { chart_of }
+
+with test_tabs
+
+const names_field = "Names, one on each line"
+
+test "a pasted list is seated, with more desks if it needs them" {
+  tab = open_with(chart_of(:pairs, ["- -"]))
+  tab.click("Pupils")
+  tab.type(names_field, "Cy\n\nAnn\nBo\n")
+  tab.click("Room")
+  tab.click("Pupils")
+  tab.click("Add 3 pupils")
+  expect tab.texts(css("td strong")) == ["Ann", "Bo", "Cy"] and tab.value(names_field) == ""
+  expect tab.is_visible("3 pupils")
+    and tab.is_visible("The room was full, so it has 2 more desks now.")
+  tab.click("Seating")
+  expect seated(tab) == "Cy Ann Bo -"
+}
+
+test "a list with a mistake adds nobody, and stays to be corrected" {
+  tab = open_with(chart_of(:pairs, ["Ann -"]))
+  tab.click("Pupils")
+  tab.click("Add pupil")
+  expect tab.is_visible("Type a name first.")
+  tab.type(names_field, "Bo\nann")
+  tab.click("Add 2 pupils")
+  expect tab.is_visible("Two pupils would be called ann. Add an initial to tell them apart.")
+  expect tab.is_visible("1 pupil") and tab.value(names_field) == "Bo\nann"
+}
+
+test "each note in the list counts on the chart" {
+  tab = open_with(chart_of(:rows, ["Ann Bo Cy", "Di Ed Flo"]))
+  tab.click("Pupils")
+  tab.type("Height of Ed", "Short")
+  tab.type("Ann hears better", "On the left")
+  tab.type("Di hears better", "On the left")
+  tab.type("Di hears better", "Either side")
+  for box in ["Ed is left-handed", "Flo needs the front", "Bo is chatty", "Cy is chatty"] {
+    tab.click(box)
+  }
+
+  tab.click("Seating")
+  expect tab.texts(css(".needs li")) == [
+    "Flo needs to be at the front.",
+    "Ann has you on the right, the weaker side.",
+    "Ed can’t see past Bo.",
+    "Ed writes left-handed and bumps Di.",
+    "Bo and Cy are both chatty.",
+  ]
+}
+
+test "a pupil who's removed leaves an empty desk, and Undo brings them back" {
+  tab = open_with(chart_of(:pairs, ["Ann Bo"]))
+  tab.click("Pupils")
+  tab.click("Remove Ann")
+  tab.click("Seating")
+  expect seated(tab) == "- Bo"
+  tab.click("Undo")
+  expect seated(tab) == "Ann Bo"
+}
