@@ -7,6 +7,7 @@ import widgets/tooltips
 import ./screens { Screen }
 import ./seating
 import ./store
+import ./views/pupil_dialog { PupilDialog }
 import ./views/pupils_screen { PupilsScreen }
 import ./views/room_screen { RoomScreen }
 import ./views/seating_screen { SeatingScreen }
@@ -44,6 +45,9 @@ view Page() {
           }
         </tabs.Panel>
       </main>
+      if store.noting is some(id) and store.chart.pupil(id) is some(pupil) {
+        <PupilDialog key={id} pupil={pupil}/>
+      }
       <toasts.ToastList/>
       <tooltips.Tooltips/>
     </div>

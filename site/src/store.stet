@@ -15,9 +15,11 @@ live saved = storage.slot(
 
 var steps = undo.History<School>.new(max_steps: 200)
 
-// The first of the two desks in a swap. Any change lets go of it, since someone else may sit there
-// by then.
+// The first of the two desks in a swap.
 pub var picked: Desk? = none
+
+// The id of the pupil whose notes are open.
+pub var noting: Int? = none
 
 pub live class = @saved.value.open_class()
 pub live chart = @class.chart
@@ -25,6 +27,11 @@ pub live can_undo = @steps.can_undo()
 pub live can_redo = @steps.can_redo()
 
 pub fn pick(desk: Desk?) { @picked = desk }
+
+pub fn open_notes(id: Int?) { @noting = id }
+
+// After any change, a desk or an id might stand for someone else.
+fn let_go() { (@picked, @noting) = (none, none) }
 
 pub fn change_school<E>(make_change: pure fn(edit School) fails E) fails E {
   before = @saved.change(school => {
@@ -34,7 +41,7 @@ pub fn change_school<E>(make_change: pure fn(edit School) fails E) fails E {
   })
 
   if before != @saved.value { @steps.record(before) }
-  @picked = none
+  let_go()
 }
 
 pub fn change<E>(make_change: pure fn(edit Class) fails E) fails E {
@@ -44,17 +51,17 @@ pub fn change<E>(make_change: pure fn(edit Class) fails E) fails E {
 pub fn step_back() {
   var school = copy @saved.value
   if @steps.undo(edit school) { @saved.set(school) }
-  @picked = none
+  let_go()
 }
 
 pub fn step_forward() {
   var school = copy @saved.value
   if @steps.redo(edit school) { @saved.set(school) }
-  @picked = none
+  let_go()
 }
 
 // After another tab has saved, Undo would erase its work.
 fn forget_steps() {
   @steps.clear()
-  @picked = none
+  let_go()
 }

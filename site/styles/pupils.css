@@ -4,6 +4,13 @@
 .roster select:not(.usual) { background-color: #2f9e771f; font-weight: 600 }
 .roster .usual { border-color: transparent; box-shadow: none; color: var(--muted-foreground) }
 
+.pupil-name { white-space: normal; overflow-wrap: anywhere }
+.pupil-name small { display: block; max-width: 14rem; color: var(--muted-foreground) }
+
+.pupil-form .halves { display: grid; grid-template-columns: 1fr 1fr; gap: 1rem }
+.pupil-form .row { --gap: 0.5rem 1.25rem }
+.pupil-form .field { display: grid; gap: 0.35rem }
+
 @media (min-width: 60.01rem) {
   .roster { grid-template-columns: minmax(0, 1fr) 18rem }
 }

@@ -3,10 +3,10 @@ import fields
 import icons { Icon }
 import extra/data_table
 import widgets/toasts
-import ../rules/floor { Side }
-import ../rules/pupil { Height, Notes, Pupil }
+import ../rules/pupil { Notes, Pupil }
 import ../store
 import ./add_pupils { AddPupils }
+import ./pupil_dialog { EarOptions, HeightOptions }
 
 // The table only sorts and searches by name. Each cell looks up its pupil's notes.
 data Row { id: Int, name: Text }
@@ -59,14 +59,14 @@ view Cell(pupil: Pupil, field: Str) {
   (name, notes) = (pupil.name, pupil.notes)
 
   match field {
-    "name" => <strong>{name}</strong>
+    "name" => <NameCell pupil={pupil}/>
     "height" => <select
       aria-label="Height of {name}"
       class.usual={notes.height == :average}
       value={notes.height}
       on.change={note(pupil, Notes { ..notes, height: value })}
     >
-      for height in Height.all { <option value={height.name}>{height.label}</option> }
+      <HeightOptions/>
     </select>
     "hearing" => <select
       aria-label="{name} hears better"
@@ -74,8 +74,7 @@ view Cell(pupil: Pupil, field: Str) {
       value={notes.better_ear}
       on.change={note(pupil, Notes { ..notes, better_ear: value })}
     >
-      <option value="">"Either side"</option>
-      for side in Side.all { <option value={side.name}>"On the {side.name}"</option> }
+      <EarOptions/>
     </select>
     "hand" => <input
       type="checkbox"
@@ -99,12 +98,32 @@ view Cell(pupil: Pupil, field: Str) {
   }
 }
 
+view NameCell(pupil: Pupil) {
+  avoided = store.chart.pupils.filter(other => pupil.notes.keep_from.has(other.id))
+
+  <div class="pupil-name">
+    <strong>{pupil.name}</strong>
+    if not avoided.is_empty() {
+      <small>"Apart from {avoided.map(other => other.name).join(", ")}"</small>
+    }
+    if not pupil.notes.remark.is_blank() { <small>{pupil.notes.remark}</small> }
+  </div>
+}
+
 fn remove(pupil: Pupil) {
   toasts.show("{pupil.name} was removed. Undo brings them back.")
   store.change(class => class.chart.remove(pupil.id))
 }
 
 view RowButtons(pupil: Pupil) {
+  <button
+    class="ghost icon small"
+    aria-label="Notes on {pupil.name}"
+    data-tip="Rename, keep apart or add a remark"
+    on.click={store.open_notes(pupil.id)}
+  >
+    <Icon name={icons.pencil}/>
+  </button>
   <button class="ghost icon small" aria-label="Remove {pupil.name}" on.click={remove(pupil)}>
     <Icon name={icons.trash_2}/>
   </button>

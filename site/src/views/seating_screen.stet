@@ -47,4 +47,7 @@ view PupilButtons(pupil: Pupil) {
     <Icon name={icons.pin}/>
     if pupil.is_pinned { "Unpin" } else { "Pin" }
   </button>
+  <button class="small" on.click={store.open_notes(pupil.id)}>
+    <Icon name={icons.pencil}/>"Notes"
+  </button>
 }

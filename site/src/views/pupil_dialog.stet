@@ -1,0 +1,73 @@
+// A form with all that's known about one pupil. Nothing changes until it's saved.
+import text_search
+import widgets/combobox { Option }
+import widgets/dialog
+import ../rules/floor { Side }
+import ../rules/pupil { Height, Pupil }
+import ../rules/roster
+import ../rules/wording
+import ../store
+
+pub view PupilDialog(pupil: Pupil) {
+  var name = copy pupil.name
+  var notes = copy pupil.notes
+  var complaint: Text? = none
+
+  fn save() {
+    (id, new_name, new_notes) = (pupil.id, copy @name, copy @notes)
+    store.change(class => roster.revise(edit class.chart, id, new_name, new_notes)) catch mistake {
+      @complaint = wording.explain_mistake(mistake)
+    }
+  }
+
+  <dialog.AlertDialog aria-label="Notes on {pupil.name}" on.close={store.open_notes(none)}>
+    <form class="pupil-form" on.submit={save()}>
+      <h2>"Notes on {pupil.name}"</h2>
+      <label>"Name" <input value={edit @name} on.input={@complaint = none}/></label>
+      if @complaint is some(complaint) { <p class="danger" role="alert">{complaint}</p> }
+      <div class="halves">
+        <label>"Height" <select value={edit @notes.height}><HeightOptions/></select></label>
+        <label>"Hears better" <select value={edit @notes.better_ear}><EarOptions/></select></label>
+      </div>
+      <div class="row">
+        <label><input type="checkbox" checked={edit @notes.is_left_handed}/>"Left-handed"</label>
+        <label><input type="checkbox" checked={edit @notes.needs_front}/>"Needs the front"</label>
+        <label><input type="checkbox" checked={edit @notes.is_chatty}/>"Chatty"</label>
+      </div>
+      <KeepApartField pupil={pupil} ids={edit @notes.keep_from}/>
+      <label>"Private remark" <textarea value={edit @notes.remark}></textarea></label>
+      <footer>
+        <button type="button" on.click={store.open_notes(none)}>"Cancel"</button>
+        <button class="primary">"Save"</button>
+      </footer>
+    </form>
+  </dialog.AlertDialog>
+}
+
+pub view HeightOptions() {
+  for height in Height.all { <option value={height.name}>{height.label}</option> }
+}
+
+pub view EarOptions() {
+  <option value="">"Either side"</option>
+  for side in Side.all { <option value={side.name}>"On the {side.name}"</option> }
+}
+
+view KeepApartField(pupil: Pupil, edit ids: List<Int>) {
+  var search = ""
+  live others = store.chart.pupils.filter(other => other.id != pupil.id)
+
+  <div class="field">
+    <label for="keep-from">"Keep apart from"</label>
+    <combobox.MultiSelect
+      id="keep-from"
+      chosen={@others.filter(other => @ids.has(other.id)).map(option_for)}
+      options={@others.filter(other => text_search.contains(other.name, @search)).map(option_for)}
+      no_options="Nobody else has that name."
+      on.search={@search = value}
+      on.change={@ids = value.filter_map(option => option.value.to_int())}
+    />
+  </div>
+}
+
+fn option_for(pupil: Pupil) -> Option { Option { value: "{pupil.id}", label: pupil.name } }
