@@ -1,14 +1,16 @@
 // What the teacher does with the open chart.
+import locale
 import widgets/toasts
 import ./rules/advice
 import ./rules/history { Partnerships }
 import ./rules/needs { Problem }
 import ./rules/room { Desk }
-import ./rules/shuffle { shuffled }
 import ./store
 
 pub live problems = needs.problems(store.chart)
 pub live past = Partnerships(store.class.earlier)
+pub live pairs = @past.pairs(store.chart)
+pub live repeats = @past.repeats(store.chart)
 pub live suggestion = advice.suggest(store.chart, @past)
 
 pub live forecast = if store.picked is some(desk) {
@@ -52,6 +54,14 @@ pub fn toggle_pin() {
 }
 
 pub fn shuffle_class() {
-  seed = Random.below(1 << 32)
-  store.change(class => class.chart = shuffled(class.chart, Partnerships(class.earlier), seed))
+  seed = new_seed()
+  store.change(class => class.shuffle(seed))
 }
+
+pub fn start_next_chart(title: Str) {
+  today = locale.local_date(Clock.now()) else panic("the clock is outside the calendar")
+  seed = new_seed()
+  store.change(class => class.start_next_chart(title, today, seed))
+}
+
+fn new_seed() -> Int { Random.below(1 << 32) }

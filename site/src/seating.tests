@@ -1,6 +1,6 @@
 import test_tabs { css }
 import ./driver { desk_in, desk_of, open_with, seated }
-import ./rules/helpers { chart_of }
+import ./rules/helpers { chart_of, desk_at }
 
 with test_tabs
 
@@ -82,4 +82,31 @@ test "a shuffle mends the chart round a pinned pupil, and is one step to undo" {
   expect seated(tab) == "Cy Bo Di Ann" and tab.is_visible("Every need is met")
   tab.click("Undo")
   expect seated(tab) == "Ann Bo Cy Di"
+}
+
+test "old partners are counted, listed and joined on the plan" {
+  chart = chart_of(:pairs, ["Ann Bo Cy Di Ed Flo"])
+  earlier = chart.swapped(desk_at(0, 3), desk_at(0, 4))
+  tab = open_with(chart, [earlier, earlier])
+  expect tab.is_visible("2 new pairings out of 3")
+  expect tab.texts(css(".partners li")) == ["Ann and Bo sat together in 2 earlier charts."]
+  expect tab.attribute(css("path.repeat"), "d") == "M118 144 L218 144"
+}
+
+test "the next charts have new partners until everyone has met" {
+  tab = open_with(chart_of(:pairs, ["Ann:pinned Bo Cy Di"]))
+  for verdict in ["Every pairing is new", "Every pairing is new", "0 new pairings out of 2"] {
+    tab.click("Start the next chart")
+    tab.click("Remember and shuffle")
+    expect tab.texts(css(".partners h2")) == [verdict] and seated(tab).starts_with("Ann")
+  }
+}
+
+test "a chart isn't remembered without a name, or after Cancel" {
+  tab = open_with(chart_of(:pairs, ["Ann Bo"]))
+  tab.click("Start the next chart")
+  tab.type("Remember the present chart as", " ")
+  expect tab.is_disabled("Remember and shuffle")
+  tab.click("Cancel")
+  expect tab.is_disabled("Undo")
 }

@@ -41,3 +41,8 @@
 .problems li { display: flex; align-items: center; gap: 0.6rem; padding-block: 0.3rem; line-height: 1.3; overflow-wrap: anywhere }
 .problems .faded { opacity: 0.5 }
 .problems .need-badge { display: grid; flex: none; place-items: center; width: 1.65rem; height: 1.65rem }
+
+.repeat { --need: #6f6a60 }
+path.repeat { stroke: var(--wood-ink); stroke-width: 2; stroke-dasharray: 4 4 }
+.plan .need-badge.repeat { box-shadow: none; font-size: calc(12 * var(--unit)) }
+.partners .problems { max-height: 10rem }

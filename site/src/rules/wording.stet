@@ -1,6 +1,7 @@
 // Puts problems, swaps and refusals into a teacher's words.
 import ./advice { Swap }
 import ./chart { Chart, Refusal }
+import ./history { Pair }
 import ./needs { Problem }
 import ./room { Desk }
 import ./roster { Mistake }
@@ -44,4 +45,15 @@ pub fn explain_mistake(mistake: Mistake) -> Text {
     :name_taken(name) => "Two pupils would be called {name}. Add an initial to tell them apart."
     :room_full => "The room can’t hold that many desks."
   }
+}
+
+pub fn new_pairings(fresh: Int, total: Int) -> Text {
+  if total == 0 { return "Nobody has a partner" }
+  if fresh == total { return "Every pairing is new" }
+  "{fresh.with_noun("new pairing", "new pairings")} out of {total}"
+}
+
+pub fn explain_repeat(pair: Pair) -> Text {
+  charts = pair.times.with_noun("earlier chart", "earlier charts")
+  "{pair.first.name} and {pair.second.name} sat together in {charts}."
 }

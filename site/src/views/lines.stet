@@ -2,11 +2,14 @@
 import icons { Icon }
 import ../rules/floor { Point }
 import ../rules/frame { Frame }
+import ../rules/history { Pair }
 import ../rules/needs { Need, Problem }
+import ../rules/pupil { Pupil }
 import ../rules/room { Room }
 import ./plan { Spot }
 
-pub const badge_size = Point { x: 25, y: 25 }
+const badge_size = Point { x: 25, y: 25 }
+const repeat_size = Point { x: 19, y: 19 }
 
 pub table icon_for(need: Need) -> icons.Drawing {
   :front    => icons.presentation
@@ -93,5 +96,25 @@ pub view ProblemBadge(room: Room, problem: Problem, ...Spot) {
     ...
   >
     <Icon name={icon_for(problem.need)}/>
+  </Spot>
+}
+
+// Old partners are joined across their desks, above their names.
+fn repeat_end(room: Room, pupil: Pupil) -> Point {
+  floor.center(room, pupil.desk).toward(:front, 24)
+}
+
+pub view RepeatLine(room: Room, pair: Pair) {
+  (from, to) = (repeat_end(room, pair.first), repeat_end(room, pair.second))
+
+  <path class="repeat" d="M{from.x} {from.y} L{to.x} {to.y}"/>
+}
+
+pub view RepeatBadge(room: Room, pair: Pair) {
+  (from, to) = (repeat_end(room, pair.first), repeat_end(room, pair.second))
+  middle = along(from, to, distance(from, to) / 2.0, 0.0)
+
+  <Spot class="need-badge repeat" frame={Frame(room)} at={middle} size={repeat_size}>
+    <Icon name={icons.repeat}/>
   </Spot>
 }

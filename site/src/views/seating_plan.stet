@@ -8,7 +8,7 @@ import ../rules/wording
 import ../seating
 import ../store
 import ./figure { Figure }
-import ./lines { ProblemBadge, ProblemLine }
+import ./lines { ProblemBadge, ProblemLine, RepeatBadge, RepeatLine }
 import ./plan { NameCard, Plan, Spot, desk_size }
 import ./tags { TagIcons, tags_for }
 
@@ -18,6 +18,9 @@ live frame = Frame(@room)
 pub view SeatingPlan() {
   <Plan room={@room} frame={@frame} role="group" aria-label="Seating plan">
     view drawing() {
+      for pair in seating.repeats key (pair.first.desk, pair.second.desk) {
+        <RepeatLine room={@room} pair={pair}/>
+      }
       for pupil in store.chart.pupils { <Figure room={@room} pupil={pupil}/> }
       for problem in seating.problems key problem_key(problem) {
         <ProblemLine room={@room} problem={problem} class.faded={seating.is_faded(problem)}/>
@@ -38,6 +41,9 @@ pub view SeatingPlan() {
         <TagIcons notes={pupil.notes}/>
         if pupil.is_pinned { <span class="pin"><Icon name={icons.pin}/></span> }
       </NameCard>
+    }
+    for pair in seating.repeats key (pair.first.desk, pair.second.desk) {
+      <RepeatBadge room={@room} pair={pair}/>
     }
     for problem in seating.problems key problem_key(problem) {
       <ProblemBadge room={@room} problem={problem} class.faded={seating.is_faded(problem)}/>

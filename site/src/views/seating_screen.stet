@@ -3,6 +3,7 @@ import ../rules/pupil { Pupil }
 import ../seating
 import ../store
 import ./needs_panel { NeedsPanel }
+import ./partners_panel { PartnersPanel }
 import ./seating_plan { SeatingPlan }
 
 pub view SeatingScreen() {
@@ -11,7 +12,7 @@ pub view SeatingScreen() {
       <PickBar/>
       <div class="scroller"><SeatingPlan key={store.class.name}/></div>
     </section>
-    <aside><NeedsPanel/></aside>
+    <aside><NeedsPanel/><PartnersPanel/></aside>
   </div>
 }
 
