@@ -5,6 +5,7 @@
 @import "./styles/needs.css";
 @import "./styles/room.css";
 @import "./styles/pupils.css";
+@import "./styles/history.css";
 
 @palette { color: #23664f; gray: warm }
 

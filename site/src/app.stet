@@ -7,6 +7,7 @@ import widgets/tooltips
 import ./screens { Screen }
 import ./seating
 import ./store
+import ./views/history_screen { HistoryScreen }
 import ./views/pupil_dialog { PupilDialog }
 import ./views/pupils_screen { PupilsScreen }
 import ./views/room_screen { RoomScreen }
@@ -42,6 +43,7 @@ view Page() {
             :seating => <SeatingScreen/>
             :room => <RoomScreen/>
             :pupils => <PupilsScreen/>
+            :history => <HistoryScreen/>
           }
         </tabs.Panel>
       </main>

@@ -6,6 +6,7 @@ pub table Screen | label: Str | icon: icons.Drawing {
   seating        | "Seating"  | icons.armchair
   room           | "Room"     | icons.layout_grid
   pupils         | "Pupils"   | icons.users
+  history        | "History"  | icons.calendar_days
 }
 
 pub var current = Screen.seating
