@@ -6,6 +6,7 @@
 @import "./styles/room.css";
 @import "./styles/pupils.css";
 @import "./styles/history.css";
+@import "./styles/print.css";
 
 @palette { color: #23664f; gray: warm }
 

@@ -8,6 +8,7 @@ import ./screens { Screen }
 import ./seating
 import ./store
 import ./views/history_screen { HistoryScreen }
+import ./views/print_screen { PrintScreen, Sheets }
 import ./views/pupil_dialog { PupilDialog }
 import ./views/pupils_screen { PupilsScreen }
 import ./views/room_screen { RoomScreen }
@@ -44,6 +45,7 @@ view Page() {
             :room => <RoomScreen/>
             :pupils => <PupilsScreen/>
             :history => <HistoryScreen/>
+            :print => <PrintScreen/>
           }
         </tabs.Panel>
       </main>
@@ -53,6 +55,8 @@ view Page() {
       <toasts.ToastList/>
       <tooltips.Tooltips/>
     </div>
+    // This is all that's printed, whichever screen is showing.
+    <div class="paper"><Sheets/></div>
   </div>
 }
 

@@ -7,6 +7,7 @@ pub table Screen | label: Str | icon: icons.Drawing {
   room           | "Room"     | icons.layout_grid
   pupils         | "Pupils"   | icons.users
   history        | "History"  | icons.calendar_days
+  print          | "Print"    | icons.printer
 }
 
 pub var current = Screen.seating

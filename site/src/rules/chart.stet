@@ -7,11 +7,13 @@ import ./room { Desk, Room }
 pub type Chart { pub readonly room: Room, pub readonly pupils: List<Pupil>, next_id: Int }
   // Every pupil has a desk that's really there, and has it to themselves.
   claim every pupil in @pupils { @room.has(pupil.desk) }
+  // allow(slow-guard): a room has at most 144 desks.
   claim every i, a in @pupils {
     every j, b in @pupils { i == j or a.desk != b.desk }
   }
   // An id is never used twice, so a newcomer can't inherit the partners of someone who has left.
   claim every pupil in @pupils { pupil.id < @next_id }
+  // allow(slow-guard): a room has at most 144 desks.
   claim every i, a in @pupils {
     every j, b in @pupils { i == j or a.id != b.id }
   }

@@ -1,0 +1,55 @@
+import test_tabs { BrowserTab, css, role }
+import ../driver { desk_of, open_with }
+import ../rules/helpers { chart_of }
+
+with test_tabs
+
+// The names on a printed sheet, from its top left to its bottom right.
+fn as_printed(tab: BrowserTab, viewpoint: Viewpoint) -> Text {
+  cards = css(".paper [data-from={viewpoint.name}] .spot")
+  (names, boxes) = (tab.texts(cards), tab.bounding_boxes(cards))
+  places = List.filled_by(names.size, i => (boxes[i].y.round(), boxes[i].x.round(), i))
+  places.sorted().map(place => names[place.2]).join(" ")
+}
+
+test "both sheets have the latest seats, each the right way round" {
+  tab = open_with(chart_of(:rows, ["Ann Bo Cy", "Di Ed Flo"]))
+  tab.click(desk_of("Ann"))
+  tab.click(desk_of("Bo"))
+  tab.click("Room")
+  tab.type("Where the door is", "Left wall, at the back")
+  tab.click("Print")
+  expect tab.count(css(".previews .name")) == 12
+  tab.set_printing(true)
+  expect as_printed(tab, :teacher) == "Flo Ed Di Cy Ann Bo"
+  expect as_printed(tab, :door) == "Cy Flo Ann Ed Bo Di"
+}
+
+test "printing gives names only, even while a pupil's notes are open" {
+  tab = open_with(chart_of(:pairs, ["Ann:chatty:pinned Bo:chatty:left"]))
+  tab.click(desk_of("Bo"))
+  tab.click("Notes")
+  tab.type("Private remark", "Has asthma.")
+  expect tab.is_visible(role(:dialog)) and tab.is_visible(css(".needs"))
+  tab.set_printing(true)
+  expect not tab.is_visible(role(:dialog)) and not tab.is_visible(css(".needs"))
+  words = tab.texts(css("body"))[0].words().list().join(" ")
+  expect words
+    == "Class 4 Seen from the teacher’s desk Board Door Teacher Ann Bo "
+      + "Class 4 Seen from the door Board Door Teacher Ann Bo"
+}
+
+test "a long name stays on its desk" {
+  var chart = chart_of(:rows, ["- - -"])
+  for name in ["Wilhelmina", "Maximiliano Featherstonehaugh-Okonkwo", "Jo Ann de la Cruz"] {
+    _ = chart.add(name)
+  }
+
+  tab = open_with(chart)
+  tab.set_printing(true)
+  desks = tab.bounding_boxes(css(".paper .spot"))
+  expect desks.size == 6
+  for i, name in tab.bounding_boxes(css(".paper .name")) {
+    expect name.width <= desks[i].width and name.height <= desks[i].height
+  }
+}
