@@ -1,5 +1,6 @@
 // Classroom Seat Shuffle: a seating chart that checks sight lines, elbow room and chatty neighbors.
 import icons { Icon }
+import widgets/dialog
 import widgets/shortcuts { Command }
 import widgets/tabs
 import widgets/toasts
@@ -7,6 +8,7 @@ import widgets/tooltips
 import ./screens { Screen }
 import ./seating
 import ./store
+import ./views/class_menu { ClassDialogs, ClassMenu }
 import ./views/history_screen { HistoryScreen }
 import ./views/print_screen { PrintScreen, Sheets }
 import ./views/pupil_dialog { PupilDialog }
@@ -39,6 +41,11 @@ view Page() {
     <div class="app">
       <TopBar/>
       <main>
+        if store.is_unreadable {
+          <p class="alert warning" role="alert">
+            "Your saved classes couldn’t be read. You can restore a backup from the class menu."
+          </p>
+        }
         <tabs.Panel id="screens">
           match screens.current {
             :seating => <SeatingScreen/>
@@ -52,6 +59,8 @@ view Page() {
       if store.noting is some(id) and store.chart.pupil(id) is some(pupil) {
         <PupilDialog key={id} pupil={pupil}/>
       }
+      <ClassDialogs/>
+      <dialog.ConfirmDialog/>
       <toasts.ToastList/>
       <tooltips.Tooltips/>
     </div>
@@ -63,6 +72,7 @@ view Page() {
 view TopBar() {
   <header class="top-bar">
     <h1><Icon name={icons.school}/><span>"Seat Shuffle"</span></h1>
+    <ClassMenu/>
     <tabs.Tabs
       id="screens"
       aria-label="Screens"

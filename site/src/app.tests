@@ -1,4 +1,4 @@
-import test_tabs { css, open_tab }
+import test_tabs { css, open_tab, role }
 import ./driver { desk_in, desk_of, open_with, seated }
 import ./rules/helpers { chart_of }
 
@@ -33,4 +33,25 @@ test "another tab's change drops a half-made swap, and can't be undone from here
   other.click(desk_of("Ann"))
   tab.click(desk_of("Bo"))
   expect seated(tab) == "Bo Cy Ann" and tab.is_disabled("Undo")
+}
+
+test "the page says so if what was saved can't be read" {
+  tab = open_tab("/")
+  tab.store(:unsent, "seat-shuffle", `{"classes":[]}`)
+  expect tab.has_text(css("main"), "Your saved classes couldn’t be read.")
+}
+
+test "every screen fits a phone" {
+  tab = open_tab("/")
+  tab.resize(375, 700)
+  for screen in Screen.all {
+    tab.click(role(:tab, screen.label))
+    expect not tab.overflows_horizontally(css("html"))
+  }
+}
+
+test "random clicking never breaks the page" {
+  set_time_limit(120s)
+  tab = open_with(chart_of(:pairs, ["Ann:tall Bo:left", "Cy:front:pinned -"]))
+  tab.run_random_steps(200)
 }

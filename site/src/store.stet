@@ -21,7 +21,9 @@ pub var picked: Desk? = none
 // The id of the pupil whose notes are open.
 pub var noting: Int? = none
 
-pub live class = @saved.value.open_class()
+pub live school = @saved.value
+pub live class = @school.open_class()
+pub live is_unreadable = @saved.is_unreadable
 pub live chart = @class.chart
 pub live can_undo = @steps.can_undo()
 pub live can_redo = @steps.can_redo()
@@ -34,29 +36,29 @@ pub fn open_notes(id: Int?) { @noting = id }
 fn let_go() { (@picked, @noting) = (none, none) }
 
 pub fn change_school<E>(make_change: pure fn(edit School) fails E) fails E {
-  before = @saved.change(school => {
-    unchanged = copy school
-    make_change(edit school)
+  before = @saved.change(edited => {
+    unchanged = copy edited
+    make_change(edit edited)
     unchanged
   })
 
-  if before != @saved.value { @steps.record(before) }
+  if before != @school { @steps.record(before) }
   let_go()
 }
 
 pub fn change<E>(make_change: pure fn(edit Class) fails E) fails E {
-  change_school(school => make_change(edit school.open_class()))
+  change_school(edited => make_change(edit edited.open_class()))
 }
 
 pub fn step_back() {
-  var school = copy @saved.value
-  if @steps.undo(edit school) { @saved.set(school) }
+  var edited = copy @school
+  if @steps.undo(edit edited) { @saved.set(edited) }
   let_go()
 }
 
 pub fn step_forward() {
-  var school = copy @saved.value
-  if @steps.redo(edit school) { @saved.set(school) }
+  var edited = copy @school
+  if @steps.redo(edit edited) { @saved.set(edited) }
   let_go()
 }
 

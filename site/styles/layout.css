@@ -14,6 +14,7 @@
 
 .top-bar h1 { display: flex; align-items: center; gap: 0.5rem; margin: 0; font-size: 1.4rem }
 .top-bar .tools { display: flex; margin-inline-start: auto }
+.class-menu span { max-width: min(12rem, 38vw); overflow: hidden; text-overflow: ellipsis }
 .top-bar .ghost { color: white }
 .top-bar .ghost:is(:hover, [aria-expanded="true"]) { background: #ffffff22 }
 
@@ -48,5 +49,12 @@
 
 @media (max-width: 60rem) {
   .workspace { grid-template-columns: minmax(0, 1fr); gap: 0.5rem }
+  .top-bar { column-gap: 0.25rem }
+  .top-bar [role="tablist"] { order: 1; width: 100% }
+  .top-bar [role="tab"] { flex: 1; justify-content: center; padding-inline: 0.4rem }
   .top-bar, .app main { padding-inline: 0.75rem }
+}
+
+@media (max-width: 36rem) {
+  .top-bar :is(h1 span, [role="tab"] svg) { display: none }
 }

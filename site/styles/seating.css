@@ -72,3 +72,5 @@
 }
 
 .forecast.better { background: #17754f; color: white }
+
+.sample-note { margin: 0; padding: 0.35rem 1rem; color: var(--muted-foreground) }

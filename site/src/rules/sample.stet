@@ -5,6 +5,8 @@ import ./history { EarlierChart }
 import ./pupil { Notes }
 import ./school { Class }
 
+pub const sample_name = "Sample class"
+
 // They're seated in this order, six to a row.
 const pupils: List<(Text, Notes)> = [
   ("Amara", Notes { needs_front: true, remark: "New glasses are on order." }),
@@ -34,7 +36,7 @@ const pupils: List<(Text, Notes)> = [
 ]
 
 pub fn sample_class() -> Class {
-  var sample = Class("Sample class")
+  var sample = Class(sample_name)
   for (name, notes) in pupils {
     id = sample.chart.add(name) catch _ { panic("the sample room has a desk for everyone") }
     sample.chart.describe(id, name, notes)

@@ -28,3 +28,41 @@ pub data School { classes: List<Class>, open: Size = 0 } where open < classes.si
 pub School is Json
 
 pub fn School.open_class(self) -> edit Class { @classes[@open] }
+
+pub fn School.add(edit self, class: Class) {
+  @classes.push(class)
+  @open = @classes.size - 1
+}
+
+// There's always a class to show, so the last one is replaced by an empty one.
+pub fn School.remove(edit self, class: Class) {
+  position = @classes.find(class) else return
+  var kept = @classes
+  _ = kept.remove(position)
+  if kept.is_empty() { kept.push(Class("My class")) }
+  self = School { classes: kept }
+}
+
+// A backup may be older than what's here, so it never replaces a class.
+pub fn School.restore(edit self, backup: School) {
+  claim every i, class in old @classes { @classes.get(i) == class }
+
+  for class in backup.classes {
+    is_name_used = @classes.any(other => other.name == class.name)
+    restored = Class {
+      ..class,
+      name: if is_name_used { "{class.name} (restored)" } else { class.name },
+    }
+
+    if not @classes.has(class) and not @classes.has(restored) { @add(restored) }
+  }
+}
+
+test "an older copy of a class is restored beside it" {
+  var school = School { classes: [Class("Otters")] }
+  backup = copy school
+  _ = school.classes[0].chart.add("Ann")
+  school.restore(backup)
+  school.restore(backup)
+  expect school.classes.map(class => class.name) == ["Otters", "Otters (restored)"]
+}

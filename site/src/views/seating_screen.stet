@@ -1,7 +1,10 @@
 import icons { Icon }
 import ../rules/pupil { Pupil }
+import ../rules/sample { sample_name }
+import ../screens
 import ../seating
 import ../store
+import ./class_menu { ask_for_new_class }
 import ./needs_panel { NeedsPanel }
 import ./partners_panel { PartnersPanel }
 import ./seating_plan { SeatingPlan }
@@ -10,10 +13,26 @@ pub view SeatingScreen() {
   <div class="workspace">
     <section class="stage">
       <PickBar/>
-      <div class="scroller"><SeatingPlan key={store.class.name}/></div>
+      <div class="scroller"><SeatingPlan key={store.school.open}/></div>
     </section>
-    <aside><NeedsPanel/><PartnersPanel/></aside>
+    <aside>
+      if store.class.name == sample_name {
+        <p class="sample-note">
+          "These pupils are made up. "
+          <button class="link" on.click={ask_for_new_class()}>"Start your own class"</button>
+        </p>
+      }
+      if store.chart.pupils.is_empty() { <NoPupils/> } else { <NeedsPanel/><PartnersPanel/> }
+    </aside>
   </div>
+}
+
+view NoPupils() {
+  <section class="panel">
+    <h2>"No pupils yet"</h2>
+    <p>"Type or paste your class list, and everyone gets a desk."</p>
+    <button class="primary" on.click={screens.show(:pupils)}>"Add pupils"</button>
+  </section>
 }
 
 // Says what to do next, and has the buttons for whoever is picked.

@@ -1,0 +1,82 @@
+// Switches between the teacher's classes, and makes, renames and deletes them.
+import icons { Icon }
+import widgets/dialog
+import widgets/menus
+import ../rules/school { Class }
+import ../screens
+import ../store
+import ./backup_dialog { BackupDialog }
+import ./name_dialog { NameDialog }
+
+type Question = new_class | rename | backup
+
+var asking: Question? = none
+
+pub fn ask_for_new_class() { @asking = :new_class }
+
+fn open(position: Size) {
+  store.change_school(school => if position < school.classes.size { school.open = position })
+}
+
+fn create(name: Str) {
+  store.change_school(school => school.add(Class(name)))
+  screens.show(:pupils)
+}
+
+fn rename(name: Str) { store.change(class => class.name = name) }
+
+action delete_class() {
+  skip if running
+
+  doomed = copy store.class
+  is_sure = await dialog.confirm(
+    "Delete {doomed.name}?",
+    detail: "Its pupils, notes and earlier charts go with it.",
+    accept: "Delete",
+    is_destructive: true,
+  )
+  if is_sure { store.change_school(school => school.remove(doomed)) }
+}
+
+pub view ClassMenu() {
+  <menus.Menu class="ghost class-menu" aria-label="Class: {store.class.name}">
+    view label() {
+      <span>{store.class.name}</span><Icon name={icons.chevron_down}/>
+    }
+    for position, class in store.school.classes key position {
+      <menus.RadioItem checked={position == store.school.open} on.click={open(position)}>
+        {class.name}
+      </menus.RadioItem>
+    }
+    <hr/>
+    <menus.MenuItem on.click={ask_for_new_class()}>"New class…"</menus.MenuItem>
+    <menus.MenuItem on.click={@asking = :rename}>"Rename this class…"</menus.MenuItem>
+    <menus.MenuItem on.click={delete_class()}>"Delete this class…"</menus.MenuItem>
+    <menus.MenuItem on.click={@asking = :backup}>"Back up or restore…"</menus.MenuItem>
+  </menus.Menu>
+}
+
+pub view ClassDialogs() {
+  question = @asking else return
+
+  match question {
+    :new_class => <NameDialog
+      title="New class"
+      label="Class name"
+      initial=""
+      accept="Create"
+      on.accept={create(value)}
+      on.close={@asking = none}
+    />
+    :rename => <NameDialog
+      key={store.class.name}
+      title="Rename this class"
+      label="Class name"
+      initial={store.class.name}
+      accept="Rename"
+      on.accept={rename(value)}
+      on.close={@asking = none}
+    />
+    :backup => <BackupDialog on.close={@asking = none}/>
+  }
+}

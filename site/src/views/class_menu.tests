@@ -1,0 +1,61 @@
+import test_tabs { css, open_tab, role }
+import ../driver { open_with, seated }
+import ../rules/helpers { chart_of }
+
+with test_tabs
+
+test "a teacher starts her own class, and the sample is still there" {
+  tab = open_tab("/")
+  tab.click("Start your own class")
+  tab.type("Class name", "Otters")
+  tab.click("Create")
+  tab.type("Names, one on each line", "Ann\nBo")
+  tab.click("Add 2 pupils")
+  tab.click("Seating")
+  expect seated(tab).starts_with("Ann Bo - -")
+  tab.click("Class: Otters")
+  tab.click(role(:menuitemradio, "Sample class"))
+  expect seated(tab).starts_with("Amara Ben")
+}
+
+test "a class is renamed, and deleting the last one leaves an empty one" {
+  tab = open_with(chart_of(:pairs, ["Ann Bo"]))
+  tab.click("Class: Class 4")
+  tab.click("Rename this class…")
+  tab.type("Class name", "Otters")
+  tab.click("Rename")
+  for answer in ["Cancel", "Delete"] {
+    tab.click("Class: Otters")
+    tab.click("Delete this class…")
+    tab.click(answer)
+  }
+
+  expect tab.is_visible("Class: My class") and tab.is_visible("No pupils yet")
+  tab.click("Undo")
+  expect seated(tab) == "Ann Bo"
+}
+
+test "a backup brings a class to another browser, once, and a damaged one is refused" {
+  tab = open_with(chart_of(:pairs, ["Ann Bo:left"]))
+  tab.click("Class: Class 4")
+  tab.click("Back up or restore…")
+  tab.click("Download a backup")
+  backup = tab.downloads()[0].text()
+  sharing_a_desk = backup.replace(`"column":1`, `"column":0`)
+
+  home = open_tab("/", browser: "home")
+  home.click("Class: Sample class")
+  home.click("Back up or restore…")
+  for (text, outcome) in [
+    (sharing_a_desk, "That file isn’t a Seat Shuffle backup, so nothing was changed."),
+    (backup, "Added 1 class."),
+    (backup, "Everything in that backup is here already."),
+  ] {
+    home.add_file("backup.json", "application/json", text.bytes)
+    home.type(css("input[type=file]"), "backup.json")
+    expect home.is_visible(outcome)
+  }
+
+  home.click("Close")
+  expect seated(home) == "Ann Bo" and home.is_visible("1 broken need")
+}
