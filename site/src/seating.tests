@@ -16,6 +16,13 @@ test "clicking two desks swaps their pupils, and either may be empty" {
   expect seated(tab) == "- Ann - Bo"
 }
 
+test "a click on a pupil's figure counts as one on their desk" {
+  tab = open_with(chart_of(:pairs, ["Ann -"]))
+  tab.click(css(".figure circle"))
+  tab.click(desk_in(1, 2))
+  expect seated(tab) == "- Ann"
+}
+
 test "a second click on a desk, Escape or the button lets go of it" {
   tab = open_with(chart_of(:pairs, ["Ann Bo"]))
   tab.click(desk_of("Ann"))

@@ -1,4 +1,4 @@
-.met { display: flex; align-items: center; gap: 0.6rem; white-space: nowrap }
+.met { display: flex; align-items: center; justify-content: end; gap: 0.6rem; white-space: nowrap }
 .met progress { width: 6rem }
 .partner-list { white-space: normal }
 .history h3 { overflow-wrap: anywhere }

@@ -32,9 +32,10 @@
 
 /* A large room scrolls, so that its names don't become too small to read. */
 .scroller { overflow-x: auto }
-.scroller .plan { min-width: calc(var(--across) * 0.55px) }
+.scroller .plan { min-width: calc(var(--across) * 0.42px) }
 
 .panel {
+  --background: var(--card);
   display: grid;
   gap: 0.75rem;
   padding: 1rem;

@@ -5,6 +5,7 @@
 [data-need="quiet"] { --need: #d6337f }
 [data-need="distance"] { --need: #d92d20 }
 
+.line { pointer-events: none }
 .line path { fill: none; stroke: var(--need); stroke-width: 4; stroke-linecap: round }
 .line circle { fill: var(--need); stroke: white; stroke-width: 1.5 }
 .line .to-board { stroke-width: 2.5; stroke-dasharray: 1 7; opacity: 0.7 }

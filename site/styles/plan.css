@@ -8,7 +8,7 @@
   margin-inline: auto;
 }
 
-.plan > svg { position: absolute; inset: 0; width: 100%; height: 100% }
+.plan > svg { position: absolute; inset: 0; width: 100%; height: 100%; overflow: visible }
 
 .plan text {
   font-size: 13px;

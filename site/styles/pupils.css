@@ -1,4 +1,5 @@
 .workspace > .panel { grid-template-columns: minmax(0, 1fr); margin-top: 0.5rem }
+.pupil-table { max-height: max(24rem, 100dvh - 11.5rem) }
 .roster textarea { min-height: 8rem; max-height: 24rem }
 .roster select { min-width: 7.5rem }
 .roster select:not(.usual) { background-color: #2f9e771f; font-weight: 600 }

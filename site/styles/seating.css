@@ -5,7 +5,11 @@
 .pick-bar small { display: block }
 .pick-bar button { flex: none }
 
-.figure { fill: oklch(0.78 0.07 var(--hue)); stroke-linecap: round; stroke-linejoin: round }
+@media (max-width: 36rem) {
+  .pick-bar [role="status"] small { display: none }
+}
+
+.figure { cursor: pointer; fill: oklch(0.78 0.07 var(--hue)); stroke-linecap: round; stroke-linejoin: round }
 .figure circle { fill: oklch(0.46 0.05 var(--hue)) }
 .figure .arms { fill: none; stroke: oklch(0.78 0.07 var(--hue)); stroke-width: 8 }
 .figure .pencil { stroke: #b8770a; stroke-width: 3.5 }
@@ -39,8 +43,9 @@
   display: grid;
   padding: calc(4 * var(--unit));
   border-radius: 50%;
-  background: var(--ink);
-  color: white;
+  background: #ffc933;
+  box-shadow: 0 1px 3px #0007;
+  color: var(--ink);
   font-size: calc(13 * var(--unit));
   rotate: -25deg;
 }

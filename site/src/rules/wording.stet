@@ -13,7 +13,7 @@ pub fn explain(problem: Problem) -> Text {
     :front => "{name} needs to be at the front."
     :hearing => {
       weaker_side = if problem.pupil.notes.better_ear is some(:right) { "left" } else { "right" }
-      "{name} has you on the {weaker_side}, the weaker side."
+      "{name}’s weaker {weaker_side} ear is toward the board."
     }
     :sight => "{name} can’t see past {other}."
     :elbows => "{name} writes left-handed and bumps {other}."

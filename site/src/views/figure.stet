@@ -17,7 +17,7 @@ table scale_for(height: Height) -> F64 {
   :tall    => 1.2
 }
 
-pub view Figure(room: Room, pupil: Pupil) {
+pub view Figure(room: Room, pupil: Pupil, ...g) {
   at = floor.head(room, pupil.desk)
   angle = degrees_toward(room.facing(pupil.desk))
   scale = scale_for(pupil.notes.height)
@@ -27,6 +27,7 @@ pub view Figure(room: Room, pupil: Pupil) {
     class="figure"
     style.--hue={pupil.id % 360 * 137}
     style.transform="translate({at.x}px, {at.y}px) rotate({angle}deg) scale({scale})"
+    ...
   >
     <g transform="scale({if pupil.notes.is_left_handed { -1 } else { 1 }} 1)">
       <path class="pencil" d="M24 -27 L35 -16"/>

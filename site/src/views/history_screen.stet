@@ -15,8 +15,8 @@ data Row { id: Int, name: Text, met: Int, partners: Text }
 Row is fields.Fields
 
 live columns = [
-  data_table.column("name", "Name"),
-  data_table.column("met", "Classmates met"),
+  data_table.column("name", "Name", width: 150),
+  data_table.column("met", "Classmates met", width: 200),
   data_table.column("partners", "Has sat with", sortable: false),
 ]
 

@@ -13,7 +13,7 @@ test "each broken need is listed, and has a line and a badge" {
   expect tab.texts(css(".needs h2")) == ["6 broken needs"]
   expect tab.texts(css(".needs li")) == [
     "Flo needs to be at the front.",
-    "Cy has you on the left, the weaker side.",
+    "Cy’s weaker left ear is toward the board.",
     "Ed can’t see past Bo.",
     "Ed writes left-handed and bumps Di.",
     "Ann and Di are both chatty.",

@@ -13,17 +13,17 @@ data Row { id: Int, name: Text }
 Row is fields.Fields
 
 live columns = [
-  data_table.column("name", "Name"),
-  notes_column("height", "Height"),
-  notes_column("hearing", "Hears better"),
-  notes_column("hand", "Left-handed"),
-  notes_column("front", "Needs front"),
-  notes_column("chatty", "Chatty"),
+  data_table.column("name", "Name", width: 210),
+  notes_column("height", "Height", 150),
+  notes_column("hearing", "Hears better", 160),
+  notes_column("hand", "Left-handed", 110),
+  notes_column("front", "Needs front", 110),
+  notes_column("chatty", "Chatty", 80),
   data_table.actions_column("Actions", width: 96),
 ]
 
-fn notes_column(field: Str, label: Str) -> data_table.Column {
-  data_table.column(field, label, sortable: false, has_data: false)
+fn notes_column(field: Str, label: Str, width: data_table.Width) -> data_table.Column {
+  data_table.column(field, label, sortable: false, width: width, has_data: false)
 }
 
 pub view PupilsScreen() {
@@ -40,6 +40,7 @@ pub view PupilsScreen() {
       <data_table.Table
         table={@table}
         label="Pupils"
+        class="pupil-table"
         empty="Nobody yet. Type or paste your class list."
       >
         view cell(row, field) {

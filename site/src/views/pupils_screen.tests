@@ -45,7 +45,7 @@ test "each note in the list counts on the chart" {
   tab.click("Seating")
   expect tab.texts(css(".needs li")) == [
     "Flo needs to be at the front.",
-    "Ann has you on the right, the weaker side.",
+    "Ann’s weaker right ear is toward the board.",
     "Ed can’t see past Bo.",
     "Ed writes left-handed and bumps Di.",
     "Bo and Cy are both chatty.",

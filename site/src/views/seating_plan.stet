@@ -21,7 +21,9 @@ pub view SeatingPlan() {
       for pair in seating.repeats key (pair.first.desk, pair.second.desk) {
         <RepeatLine room={@room} pair={pair}/>
       }
-      for pupil in store.chart.pupils { <Figure room={@room} pupil={pupil}/> }
+      for pupil in store.chart.pupils {
+        <Figure room={@room} pupil={pupil} on.click={seating.click_desk(pupil.desk)}/>
+      }
       for problem in seating.problems key problem_key(problem) {
         <ProblemLine room={@room} problem={problem} class.faded={seating.is_faded(problem)}/>
       }

@@ -46,7 +46,7 @@ view PickBar() {
             " is pinned to this desk."
           } else {
             " is picked. Click a desk to swap."
-            <small>"The numbers show the change in broken needs."</small>
+            <small>"Green desks are neighbors. Numbers show the change in broken needs."</small>
           }
         } else {
           "Click the pupil who should move to this desk."
