@@ -41,7 +41,7 @@
 
 .name {
   min-width: 64%;
-  max-width: 94%;
+  margin-inline: 2%;
   padding: calc(3 * var(--unit)) calc(4 * var(--unit));
   border-radius: calc(4 * var(--unit));
   background: white;
@@ -51,5 +51,6 @@
   font-weight: 600;
   line-height: 1.1;
   text-align: center;
-  overflow-wrap: anywhere;
 }
+
+.name.crammed { overflow-wrap: anywhere }

@@ -2,11 +2,14 @@
 .pupil-table { max-height: max(24rem, 100dvh - 11.5rem) }
 .roster textarea { min-height: 8rem; max-height: 24rem }
 .roster select { min-width: 7.5rem }
-.roster select:not(.usual) { background-color: #2f9e771f; font-weight: 600 }
+.roster td select:not(.usual) { background-color: #2f9e771f; font-weight: 600 }
 .roster .usual { border-color: transparent; box-shadow: none; color: var(--muted-foreground) }
 
+.row-buttons { display: flex; justify-content: end; gap: 0.25rem }
+.roster .row-buttons button { margin: 0 }
+
 .pupil-name { white-space: normal; overflow-wrap: anywhere }
-.pupil-name small { display: block; max-width: 14rem; color: var(--muted-foreground) }
+.pupil-name small { display: block; font-weight: normal; color: var(--muted-foreground) }
 
 .pupil-form .halves { display: grid; grid-template-columns: 1fr 1fr; gap: 1rem }
 .pupil-form .row { --gap: 0.5rem 1.25rem }

@@ -3,6 +3,7 @@
 import ../rules/floor { Point, desk_depth, desk_width }
 import ../rules/frame { Frame }
 import ../rules/room { Desk, Room }
+import ./lettering { letter_size, smallest_letters }
 
 pub const desk_size = Point { x: desk_width, y: desk_depth }
 const chair_size = Point { x: 38, y: 38 }
@@ -67,15 +68,11 @@ pub view Spot(frame: Frame, at: Point, size: Point, children: view(), ...div) {
 }
 
 pub view NameCard(room: Room, frame: Frame, desk: Desk, name: Str, children: view(), ...Spot) {
+  letters = letter_size(name, frame.turn(desk_size).x)
   <Spot frame={frame} at={floor.center(room, desk)} size={desk_size} ...>
-    <span class="name" style.--letters={letter_size(name, frame.turn(desk_size).x)}>{name}</span>
+    <span class="name" class.crammed={letters == smallest_letters} style.--letters={letters}>
+      {name}
+    </span>
     children()
   </Spot>
-}
-
-// A long name gets smaller letters, so that it fits on its desk.
-fn letter_size(name: Str, width: Int) -> Int {
-  longest_word = name.words().list().map(word => word.char_count()).max() else 0
-  line_length = max(max(longest_word, name.char_count() / 2), 1)
-  ((width - 16) * 17 / (line_length * 10)).clamp(8, 18)
 }

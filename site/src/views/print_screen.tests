@@ -53,3 +53,10 @@ test "a long name stays on its desk" {
     expect name.width <= desks[i].width and name.height <= desks[i].height
   }
 }
+
+test "a name with wide letters isn't broken over two lines" {
+  tab = open_with(chart_of(:rows, ["Bo Mohammed"]))
+  tab.set_printing(true)
+  names = tab.bounding_boxes(css(".paper [data-from=door] .name"))
+  expect names[1].height <= names[0].height
+}

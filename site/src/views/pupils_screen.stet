@@ -117,15 +117,17 @@ fn remove(pupil: Pupil) {
 }
 
 view RowButtons(pupil: Pupil) {
-  <button
-    class="ghost icon small"
-    aria-label="Notes on {pupil.name}"
-    data-tip="Rename, keep apart or add a remark"
-    on.click={store.open_notes(pupil.id)}
-  >
-    <Icon name={icons.pencil}/>
-  </button>
-  <button class="ghost icon small" aria-label="Remove {pupil.name}" on.click={remove(pupil)}>
-    <Icon name={icons.trash_2}/>
-  </button>
+  <div class="row-buttons">
+    <button
+      class="ghost icon small"
+      aria-label="Notes on {pupil.name}"
+      data-tip="Rename, keep apart or add a remark"
+      on.click={store.open_notes(pupil.id)}
+    >
+      <Icon name={icons.pencil}/>
+    </button>
+    <button class="ghost icon small" aria-label="Remove {pupil.name}" on.click={remove(pupil)}>
+      <Icon name={icons.trash_2}/>
+    </button>
+  </div>
 }
