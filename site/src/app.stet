@@ -9,6 +9,7 @@ import ./screens { Screen }
 import ./seating
 import ./store
 import ./views/class_menu { ClassDialogs, ClassMenu }
+import ./views/help_dialog { HelpDialog }
 import ./views/history_screen { HistoryScreen }
 import ./views/print_screen { PrintScreen, Sheets }
 import ./views/pupil_dialog { PupilDialog }
@@ -24,6 +25,8 @@ const commands: List<Command<Shortcut>> = [
   Command { id: :pin, label: "Pin or unpin the picked pupil", keys: "p" },
   Command { id: :let_go, label: "Let go of the picked desk", keys: "escape" },
 ]
+
+var shows_help = false
 
 fn run(shortcut: Shortcut) {
   match shortcut {
@@ -59,6 +62,11 @@ view Page() {
       if store.noting is some(id) and store.chart.pupil(id) is some(pupil) {
         <PupilDialog key={id} pupil={pupil}/>
       }
+      if @shows_help {
+        <HelpDialog on.close={@shows_help = false}>
+          <shortcuts.Sheet commands={commands}/>
+        </HelpDialog>
+      }
       <ClassDialogs/>
       <dialog.ConfirmDialog/>
       <toasts.ToastList/>
@@ -83,24 +91,23 @@ view TopBar() {
       view label(screen) { <Icon name={screen.icon}/>{screen.label} }
     </tabs.Tabs>
     <div class="tools">
-      <button
-        class="ghost icon"
-        aria-label="Undo"
-        data-tip="Undo"
+      <Tool
+        label="Undo"
+        icon={icons.undo_2}
         disabled={not store.can_undo}
         on.click={store.step_back()}
-      >
-        <Icon name={icons.undo_2}/>
-      </button>
-      <button
-        class="ghost icon"
-        aria-label="Redo"
-        data-tip="Redo"
+      />
+      <Tool
+        label="Redo"
+        icon={icons.redo_2}
         disabled={not store.can_redo}
         on.click={store.step_forward()}
-      >
-        <Icon name={icons.redo_2}/>
-      </button>
+      />
+      <Tool label="Help" icon={icons.info} on.click={@shows_help = true}/>
     </div>
   </header>
+}
+
+view Tool(label: Str, icon: icons.Drawing, ...button) {
+  <button class="ghost icon" aria-label={label} data-tip={label} ...><Icon name={icon}/></button>
 }

@@ -55,3 +55,11 @@ test "random clicking never breaks the page" {
   tab = open_with(chart_of(:pairs, ["Ann:tall Bo:left", "Cy:front:pinned -"]))
   tab.run_random_steps(200)
 }
+
+test "the help explains each of the six needs, and old partners" {
+  tab = open_tab("/")
+  tab.click("Help")
+  expect tab.count(css(".help li")) == 7
+  tab.press("escape")
+  expect tab.count(css(".help li")) == 0
+}

@@ -1,0 +1,43 @@
+// Says how each need is checked, so that a teacher can judge how far to trust it.
+import icons { Icon }
+import widgets/dialog
+import ../rules/needs { Need }
+import ./lines { icon_for }
+
+table how_checked(need: Need) -> (Str, Str) {
+  :front    => ("The front", "That’s the first row of desks, or of tables.")
+  :hearing  => ("Hearing", "You speak from the board, which shouldn’t be on a pupil’s weaker side.")
+  :sight    => ("Sight lines", "A taller pupil in the next row hides the middle of the board if they’re in line with it. A tall one hides it from a short one for two rows.")
+  :elbows   => ("Elbow room", "A left-hander bumps a right-hander who sits at their left.")
+  :quiet    => ("Chatty neighbors", "Neighbors sit side by side, one behind the other, or at one table. An aisle parts them.")
+  :distance => ("Keeping apart", "Choose who shouldn’t be a pupil’s neighbors in their notes.")
+}
+
+// The children list the keyboard's shortcuts.
+pub view HelpDialog(children: view(), on.close) {
+  <dialog.Dialog class="help" aria-label="What’s checked" on.close={on.close()}>
+    <div class="stack">
+      <header class="row">
+        <h2>"What’s checked"</h2>
+        <button class="end" on.click={on.close()}>"Close"</button>
+      </header>
+      <ul class="problems">
+        for need in Need.all {
+          (title, detail) = how_checked(need)
+          <li>
+            <span class="need-badge" data-need={need}><Icon name={icon_for(need)}/></span>
+            <span><strong>"{title}. "</strong>{detail}</span>
+          </li>
+        }
+        <li>
+          <span class="need-badge repeat"><Icon name={icons.repeat}/></span>
+          <span>
+            <strong>"Old partners. "</strong>
+            "Partners sit side by side or at one table. New ones are preferred, but needs come first."
+          </span>
+        </li>
+      </ul>
+      children()
+    </div>
+  </dialog.Dialog>
+}
