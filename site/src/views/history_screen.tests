@@ -28,3 +28,11 @@ test "a remembered chart is listed by its name, without those who have left" {
   tab.click("History")
   expect tab.texts(css(".history h3")) == ["Autumn"] and tab.texts(css(".history .name")) == ["Bo"]
 }
+
+test "a double click forgets only one chart" {
+  chart = chart_of(:pairs, ["Ann Bo"])
+  tab = open_with(chart, [chart, chart])
+  tab.click("History")
+  tab.double_click("Forget Chart 2")
+  expect tab.texts(css(".history h3")) == ["Chart 1"]
+}

@@ -61,3 +61,10 @@ test "a pupil who's removed leaves an empty desk, and Undo brings them back" {
   tab.click("Undo")
   expect seated(tab) == "Ann Bo"
 }
+
+test "a double click removes only one pupil" {
+  tab = open_with(chart_of(:rows, ["Ann Bo Cy"]))
+  tab.click("Pupils")
+  tab.double_click("Remove Ann")
+  expect tab.texts(css("td strong")) == ["Bo", "Cy"]
+}
