@@ -78,10 +78,7 @@ view Progress(met: Int, classmates: Int) {
   </span>
 }
 
-fn forget(position: Int, click: PointerEvent) {
-  // By the second half of a double click, the next chart's button has moved under the pointer.
-  if click.click_count > 1 { return }
-
+fn forget(position: Int) {
   store.change(class => if position < class.earlier.size { _ = class.earlier.remove(position) })
   toasts.show("That chart no longer counts. Undo brings it back.")
 }
@@ -92,11 +89,7 @@ view EarlierCard(chart: EarlierChart, position: Int) {
   <section class="panel">
     <header>
       <hgroup><h3>{chart.title}</h3><p>"Until {locale.date(chart.ended)}"</p></hgroup>
-      <button
-        class="ghost small"
-        aria-label="Forget {chart.title}"
-        on.click={forget(position, event)}
-      >
+      <button class="ghost small" aria-label="Forget {chart.title}" on.click={forget(position)}>
         <Icon name={icons.trash_2}/>"Forget"
       </button>
     </header>

@@ -111,10 +111,7 @@ view NameCell(pupil: Pupil) {
   </div>
 }
 
-fn remove(pupil: Pupil, click: PointerEvent) {
-  // By the second half of a double click, the next pupil's button has moved under the pointer.
-  if click.click_count > 1 { return }
-
+fn remove(pupil: Pupil) {
   toasts.show("{pupil.name} was removed. Undo brings them back.")
   store.change(class => class.chart.remove(pupil.id))
 }
@@ -129,11 +126,7 @@ view RowButtons(pupil: Pupil) {
     >
       <Icon name={icons.pencil}/>
     </button>
-    <button
-      class="ghost icon small"
-      aria-label="Remove {pupil.name}"
-      on.click={remove(pupil, event)}
-    >
+    <button class="ghost icon small" aria-label="Remove {pupil.name}" on.click={remove(pupil)}>
       <Icon name={icons.trash_2}/>
     </button>
   </div>
