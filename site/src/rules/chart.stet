@@ -109,6 +109,11 @@ pub fn Chart.describe(edit self, id: Int, name: Str, notes: Notes) {
 }
 
 pub fn Chart.remove(edit self, id: Int) {
+  claim every pupil in @pupils {
+    pupil.id != id
+      and any before in old @pupils { before.id == pupil.id and before.desk == pupil.desk }
+  }
+
   @describe(id, "", Notes {})  // This takes them out of the others' notes.
   position = @pupils.find_where(pupil => pupil.id == id) else return
   _ = @pupils.remove(position)

@@ -138,3 +138,9 @@ pub proof fn aisles_part_neighbors(room: Room, a: Desk, b: Desk, column: Int) {
   claim if room.has_tables() and room.tier(a) != room.tier(b) { not room.are_neighbors(a, b) }
   claim if not room.has(a) { not room.are_neighbors(a, b) }
 }
+
+pub proof fn neighbors_in_rows(room: Room, a: Desk, b: Desk) {
+  require not room.has_tables() and room.has(a) and room.has(b)
+  claim if a.column == b.column and a.row + 1 == b.row { room.are_neighbors(a, b) }
+  claim if (a.row - b.row).abs() + (a.column - b.column).abs() != 1 { not room.are_neighbors(a, b) }
+}

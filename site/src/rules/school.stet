@@ -48,12 +48,8 @@ pub fn School.restore(edit self, backup: School) {
   claim every i, class in old @classes { @classes.get(i) == class }
 
   for class in backup.classes {
-    is_name_used = @classes.any(other => other.name == class.name)
-    restored = Class {
-      ..class,
-      name: if is_name_used { "{class.name} (restored)" } else { class.name },
-    }
-
+    var restored = copy class
+    if @classes.any(other => other.name == class.name) { restored.name.add(" (restored)") }
     if not @classes.has(class) and not @classes.has(restored) { @add(restored) }
   }
 }

@@ -25,6 +25,7 @@ pub view Figure(room: Room, pupil: Pupil, ...g) {
   // Steps of 137 degrees round the color wheel seldom come back to the same hue.
   <g
     class="figure"
+    role="presentation"
     style.--hue={pupil.id % 360 * 137}
     style.transform="translate({at.x}px, {at.y}px) rotate({angle}deg) scale({scale})"
     ...
