@@ -28,3 +28,10 @@ pub fn seated(tab: BrowserTab) -> Text {
 
   names.join(" ")
 }
+
+// The names on these cards as the browser lays them out, from the top left to the bottom right.
+pub fn as_drawn(tab: BrowserTab, cards: Str) -> Text {
+  (names, boxes) = (tab.texts(cards), tab.bounding_boxes(cards))
+  places = List.filled_by(names.size, i => (boxes[i].y.round(), boxes[i].x.round(), i))
+  places.sorted().map(place => names[place.2]).join(" ")
+}

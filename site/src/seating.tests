@@ -1,5 +1,5 @@
 import test_tabs { css }
-import ./driver { desk_in, desk_of, open_with, seated }
+import ./driver { as_drawn, desk_in, desk_of, open_with, seated }
 import ./rules/helpers { chart_of, desk_at }
 
 with test_tabs
@@ -116,4 +116,20 @@ test "a chart isn't remembered without a name, or after Cancel" {
   expect tab.is_disabled("Remember and shuffle")
   tab.click("Cancel")
   expect tab.is_disabled("Undo")
+}
+
+test "after a swap, the names and the figures are drawn at their new desks" {
+  tab = open_with(chart_of(:pairs, ["Ann Bo", "Cy Di"]))
+  tab.set_reduced_motion(true)
+  tab.click(desk_of("Ann"))
+  tab.click(desk_of("Di"))
+  expect as_drawn(tab, css(".moving")) == "Di Bo Cy Ann"
+  heads = tab.bounding_boxes(css(".figure circle"))
+  expect heads[0].x > heads[3].x and heads[0].y > heads[3].y
+}
+
+test "a suggestion steers clear of an old partner" {
+  chart = chart_of(:pairs, ["Ann Bo", "Cy:front Di"])
+  tab = open_with(chart, [chart.swapped(desk_at(1, 0), desk_at(0, 0))])
+  expect tab.is_visible("Swap Bo and Cy")
 }

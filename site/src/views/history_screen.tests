@@ -1,5 +1,5 @@
 import test_tabs { css }
-import ../driver { open_with }
+import ../driver { as_drawn, open_with }
 import ../rules/helpers { chart_of, desk_at }
 
 with test_tabs
@@ -35,4 +35,12 @@ test "a double click forgets only one chart" {
   tab.click("History")
   tab.double_click("Forget Chart 2")
   expect tab.texts(css(".history h3")) == ["Chart 1"]
+}
+
+test "an earlier chart is drawn as it was, with its date" {
+  chart = chart_of(:pairs, ["Ann Bo", "Cy Di"])
+  tab = open_with(chart, [chart.swapped(desk_at(0, 0), desk_at(1, 1))])
+  tab.click("History")
+  expect as_drawn(tab, css(".history .spot")) == "Di Bo Cy Ann"
+  expect tab.is_visible("Until Sep 1, 2026")
 }

@@ -1,15 +1,11 @@
 import test_tabs { BrowserTab, css, role }
-import ../driver { desk_of, open_with }
+import ../driver { as_drawn, desk_of, open_with }
 import ../rules/helpers { chart_of }
 
 with test_tabs
 
-// The names on a printed sheet, from its top left to its bottom right.
 fn as_printed(tab: BrowserTab, viewpoint: Viewpoint) -> Text {
-  cards = css(".paper [data-from={viewpoint.name}] .spot")
-  (names, boxes) = (tab.texts(cards), tab.bounding_boxes(cards))
-  places = List.filled_by(names.size, i => (boxes[i].y.round(), boxes[i].x.round(), i))
-  places.sorted().map(place => names[place.2]).join(" ")
+  as_drawn(tab, css(".paper [data-from={viewpoint.name}] .spot"))
 }
 
 test "both sheets have the latest seats, each the right way round" {
