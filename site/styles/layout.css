@@ -35,7 +35,6 @@
 .scroller .plan { min-width: calc(var(--across) * 0.42px) }
 
 .panel {
-  --background: var(--card);
   display: grid;
   gap: 0.75rem;
   padding: 1rem;
@@ -45,6 +44,8 @@
 }
 
 .panel :is(h2, h3, p, ul) { margin: 0 }
+.panel tr:not(:hover) { --row-background: var(--card) }
+.panel th { background: var(--card) }
 .panel > header { display: flex; align-items: center; justify-content: space-between; gap: 0.5rem }
 .app h2 { font-family: var(--font-heading); font-size: 1.45rem }
 
