@@ -34,9 +34,17 @@ pub fn Chart.is_pinned(self, desk: Desk) -> Bool {
   @pupils.any(pupil => pupil.desk == desk and pupil.is_pinned)
 }
 
+// Whether this id has been given out, even to someone who has since left.
+pub spec fn Chart.has_used(self, id: Int) -> Bool { id < @next_id }
+
+// Nobody has come or gone, and no id has been freed.
+pub spec fn keeps_roll(before: Chart, after: Chart) -> Bool {
+  after.pupils.size == before.pupils.size and after.next_id == before.next_id
+}
+
 // The same pupils are there with the same notes, and those who are pinned haven't moved.
 pub spec fn keeps_pins(before: Chart, after: Chart) -> Bool {
-  after.pupils.size == before.pupils.size and every i, pupil in before.pupils {
+  keeps_roll(before, after) and every i, pupil in before.pupils {
     after.pupils[i] == Pupil { ..pupil, desk: after.pupils[i].desk }
       and (not pupil.is_pinned or after.pupils[i].desk == pupil.desk)
   }
@@ -69,6 +77,11 @@ pub fn Chart.swapped(self, a: Desk, b: Desk) -> Chart {
 }
 
 pub fn Chart.set_pinned(edit self, id: Int, is_pinned: Bool) {
+  claim keeps_roll(old self, self) and @room == old @room
+  claim every i, pupil in old @pupils {
+    @pupils[i] == if pupil.id == id { Pupil { ..pupil, is_pinned } } else { pupil }
+  }
+
   for edit pupil in @pupils {
     if pupil.id == id { pupil.is_pinned = is_pinned }
   }
@@ -79,22 +92,64 @@ fn free_desks(room: Room, pupils: [Pupil]) -> List<Desk> {
     room.has(desk) and every pupil in pupils { pupil.desk != desk }
   }
 
-  room.desks().filter(desk => pupils.all(pupil => pupil.desk != desk))
+  // It takes a pupil for each desk to fill a room.
+  claim if result.is_empty() and pupils.size <= room.desks().size {
+    pupils.size == room.desks().size and every pupil in pupils { room.has(pupil.desk) }
+  }
+
+  free = room.desks().filter(desk => pupils.all(pupil => pupil.desk != desk))
+  proof if free.is_empty() {
+    pigeonhole(room.desks(), desk => desk, pupils.map(pupil => pupil.desk))
+  }
+
+  free
 }
 
 // Seats a new pupil at the first free desk, and returns their id.
 pub fn Chart.add(edit self, name: Str) -> Int {
   claim every i, pupil in old @pupils { @pupils.get(i) == pupil }
+  claim succeeds == (old @pupils.size < @room.desks().size)
+  claim if fails { identical(self, old self) }
+  claim if succeeds {
+    desk = @pupils[old @pupils.size].desk
+    @pupils == old @pupils + [Pupil { id: result, name, notes: Notes {}, desk }]
+      and @room == old @room
+  }
+
+  claim if succeeds { not (old self).has_used(result) and @has_used(result) }
 
   desk = free_desks(@room, @pupils).first() else fail Refusal.too_few_desks
   @pupils.push(Pupil { id: @next_id, name, notes: Notes {}, desk })
   @next_id += 1
+  proof everyone_fits(self)
   @next_id - 1
+}
+
+// Nothing about a pupil has changed, except perhaps whether they're kept from the one with this id.
+pub spec fn is_same_apart_from(id: Int, before: Pupil, after: Pupil) -> Bool {
+  after == Pupil { ..before, notes: Notes { ..before.notes, keep_from: after.notes.keep_from } }
+    and every other: Int {
+      other == id or after.notes.keep_from.has(other) == before.notes.keep_from.has(other)
+    }
 }
 
 // Keeping two pupils apart goes both ways, so the others' notes are brought into line.
 pub fn Chart.describe(edit self, id: Int, name: Str, notes: Notes) {
-  claim every i, pupil in old @pupils { @pupils.get(i)?.desk == pupil.desk }
+  claim keeps_roll(old self, self) and @room == old @room
+
+  // Ticking a note never moves a pupil, or costs one their pin.
+  claim every i, pupil in old @pupils {
+    @pupils[i].desk == pupil.desk and @pupils[i].is_pinned == pupil.is_pinned
+  }
+
+  claim every i, pupil in old @pupils {
+    if pupil.id == id {
+      @pupils[i] == Pupil { ..pupil, name, notes }
+    } else {
+      is_same_apart_from(id, pupil, @pupils[i])
+        and @pupils[i].notes.keep_from.has(id) == notes.keep_from.has(pupil.id)
+    }
+  }
 
   for edit pupil in @pupils {
     if pupil.id == id {
@@ -109,9 +164,16 @@ pub fn Chart.describe(edit self, id: Int, name: Str, notes: Notes) {
 }
 
 pub fn Chart.remove(edit self, id: Int) {
+  claim @room == old @room and @next_id == old @next_id
   claim every pupil in @pupils {
     pupil.id != id
-      and any before in old @pupils { before.id == pupil.id and before.desk == pupil.desk }
+      and not pupil.notes.keep_from.has(id)
+      and any before in old @pupils { is_same_apart_from(id, before, pupil) }
+  }
+
+  // Everyone else stays, with their desk, their pin and their notes.
+  claim every before in old @pupils {
+    before.id == id or any pupil in @pupils { is_same_apart_from(id, before, pupil) }
   }
 
   @describe(id, "", Notes {})  // This takes them out of the others' notes.
@@ -123,6 +185,8 @@ pub fn Chart.remove(edit self, id: Int) {
 pub fn Chart.refurnish(edit self, room: Room) {
   claim keeps_pins(old self, self)
   claim if fails { identical(self, old self) } else { @room == room }
+  spec spares_pins = every pupil in old @pupils { room.has(pupil.desk) or not pupil.is_pinned }
+  claim succeeds == (spares_pins and @pupils.size <= room.desks().size)
   claim every i, pupil in old @pupils { not room.has(pupil.desk) or @pupils[i].desk == pupil.desk }
 
   var seated = @pupils
@@ -135,8 +199,15 @@ pub fn Chart.refurnish(edit self, room: Room) {
 
   @room = room
   @pupils = seated
+  proof everyone_fits(self)
 }
 
 fn steps(from: Desk, to: Desk) -> Int {
   (from.row - to.row).abs() + (from.column - to.column).abs()
+}
+
+pub proof fn everyone_fits(chart: Chart) {
+  claim chart.pupils.size <= chart.room.desks().size
+
+  pigeonhole(chart.pupils, pupil => pupil.desk, chart.room.desks())
 }

@@ -31,6 +31,13 @@ test "keeping apart goes both ways, and ends when one of the two leaves" {
   expect chart.pupils.all(pupil => pupil.notes.keep_from.is_empty())
 }
 
+test "a pin outlasts new notes, and a classmate's leaving" {
+  var chart = chart_of(:rows, ["Ann:pinned Bo:left:pinned Cy"])
+  chart.describe(1, "Anna", Notes { is_chatty: true, keep_from: [3] })
+  chart.remove(3)
+  expect chart.pupils == chart_of(:rows, ["Anna:chatty:pinned Bo:left:pinned -"]).pupils
+}
+
 test "in a smaller room, only those who lose their desks move" {
   var chart = chart_of(:rows, ["- Ann -", "- - Bo"])
   chart.refurnish(Room { ..chart.room, rows: 1 })

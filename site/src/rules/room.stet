@@ -46,16 +46,32 @@ pub fn Room.has(self, desk: Desk) -> Bool {
 
 // Every place where a desk could stand, from the front to the back.
 pub fn Room.places(self) -> List<Desk> {
+  claim lists_places_before(self, @rows, 0, result)
+
   var places = List<Desk>()
   for row in 0..@rows {
-    for column in 0..@columns { places.push(Desk { row, column }) }
+    invariant lists_places_before(self, row, 0, places)
+    for column in 0..@columns {
+      invariant lists_places_before(self, row, column, places)
+      places.push(Desk { row, column })
+    }
   }
 
   places
 }
 
+// The list has each place that comes before this one, once, and no other.
+spec fn lists_places_before(room: Room, row: Int, column: Int, places: [Desk]) -> Bool {
+  places.all_distinct(desk => desk) and every desk: Desk {
+    is_before = desk.row < row or (desk.row == row and desk.column < column)
+    places.has(desk) == (is_before and desk.column < room.columns)
+  }
+}
+
 pub fn Room.desks(self) -> List<Desk> {
   claim every desk in result { @has(desk) }
+  claim every desk: Desk { not @has(desk) or result.has(desk) }
+  claim result.all_distinct(desk => desk)
 
   @places().filter(desk => @has(desk))
 }
