@@ -133,22 +133,26 @@ pub spec fn is_same_apart_from(id: Int, before: Pupil, after: Pupil) -> Bool {
     }
 }
 
+// The pupil with this id has this name and these notes, and is avoided by just those whom they
+// avoid. Nothing else has changed.
+pub spec fn is_described(id: Int, name: Str, notes: Notes, before: Chart, after: Chart) -> Bool {
+  keeps_roll(before, after) and after.room == before.room and every i, pupil in before.pupils {
+    if pupil.id == id {
+      after.pupils[i] == Pupil { ..pupil, name, notes }
+    } else {
+      is_same_apart_from(id, pupil, after.pupils[i])
+        and after.pupils[i].notes.keep_from.has(id) == notes.keep_from.has(pupil.id)
+    }
+  }
+}
+
 // Keeping two pupils apart goes both ways, so the others' notes are brought into line.
 pub fn Chart.describe(edit self, id: Int, name: Str, notes: Notes) {
-  claim keeps_roll(old self, self) and @room == old @room
+  claim is_described(id, name, notes, old self, self)
 
   // Ticking a note never moves a pupil, or costs one their pin.
   claim every i, pupil in old @pupils {
     @pupils[i].desk == pupil.desk and @pupils[i].is_pinned == pupil.is_pinned
-  }
-
-  claim every i, pupil in old @pupils {
-    if pupil.id == id {
-      @pupils[i] == Pupil { ..pupil, name, notes }
-    } else {
-      is_same_apart_from(id, pupil, @pupils[i])
-        and @pupils[i].notes.keep_from.has(id) == notes.keep_from.has(pupil.id)
-    }
   }
 
   for edit pupil in @pupils {

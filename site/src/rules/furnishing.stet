@@ -13,13 +13,38 @@ pub type Alteration =
 
 pub fn alter(edit chart: Chart, alteration: Alteration) {
   claim keeps_pins(old chart, chart)
+  claim if fails { identical(chart, old chart) }
+  claim if succeeds {
+    chart.room == (altered(old chart, alteration) else old chart.room)
+  }
+
+  // Nobody moves unless their desk has gone.
+  claim every i, pupil in old chart.pupils {
+    not chart.room.has(pupil.desk) or chart.pupils[i] == pupil
+  }
 
   room = altered(chart, alteration) else return
   chart.refurnish(room)
 }
 
+// The room is as it was, except for any new desks at its back or on its right.
+pub spec fn extends(before: Room, after: Room) -> Bool {
+  after == Room { ..before, rows: after.rows, columns: after.columns, gaps: after.gaps }
+    and after.rows >= before.rows
+    and after.columns >= before.columns
+    and every desk: Desk {
+      desk.row >= before.rows
+        or desk.column >= before.columns
+        or after.has(desk) == before.has(desk)
+    }
+}
+
 // It's none if the room would be too large, or have no desks.
 pub fn altered(chart: Chart, alteration: Alteration) -> Room? {
+  claim if result is some(after) and alteration is :widen(groups) | :deepen(groups) and groups > 0 {
+    extends(chart.room, after)
+  }
+
   var room = chart.room
   match alteration {
     :restyle(style) => room = restyled(chart, style)

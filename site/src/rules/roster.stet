@@ -1,9 +1,9 @@
 // Adding and naming pupils. No two may have the same name, or a printed chart couldn't tell them
 // where to sit.
 import unicode
-import ./chart { Chart }
-import ./furnishing
-import ./pupil { Notes }
+import ./chart { Chart, is_described }
+import ./furnishing { extends }
+import ./pupil { Notes, Pupil }
 
 pub type Mistake = no_name | name_taken(Text) | room_full
 
@@ -13,13 +13,55 @@ pub fn names_in(text: Str) -> List<Text> {
   text.lines().map(line => tidy(line)).filter(name => not name.is_empty())
 }
 
+pub spec fn differ(a: Str, b: Str) -> Bool { unicode.name_key(a) != unicode.name_key(b) }
+
+pub spec fn names_differ(chart: Chart) -> Bool {
+  every i, a in chart.pupils {
+    every j, b in chart.pupils { i == j or differ(a.name, b.name) }
+  }
+}
+
+// These names differ from each other, and from everyone's in the class.
+pub spec fn are_new(names: [Text], chart: Chart) -> Bool {
+  every i, name in names {
+    every j in 0..i { differ(name, names[j]) }
+      and every pupil in chart.pupils { differ(name, pupil.name) }
+  }
+}
+
+// Those who were there are just as they were. After them comes a pupil for each name, who has no
+// notes, no pin and an id that nobody has had.
+pub spec fn have_joined(names: [Text], before: Chart, after: Chart) -> Bool {
+  after.pupils.size == before.pupils.size + names.size
+    and every i, pupil in before.pupils { after.pupils[i] == pupil }
+    and every id: Int { not before.has_used(id) or after.has_used(id) }
+    and every i in before.pupils.size..after.pupils.size {
+      Pupil { id, desk, .. } = after.pupils[i]
+      after.pupils[i] == Pupil { id, name: names[i - before.pupils.size], notes: Notes {}, desk }
+        and not before.has_used(id)
+    }
+}
+
 // Adds all of the pupils, with more desks if they need them, or else adds none.
 pub fn enroll(edit chart: Chart, names: [Text]) {
-  claim if fails { identical(chart, old chart) }
+  claim if fails { identical(chart, old chart) } else { have_joined(names, old chart, chart) }
+  claim if names_differ(old chart) { names_differ(chart) }
+
+  // The room only grows, and only if it's short of desks.
+  spec has_space = old chart.pupils.size + names.size <= old chart.room.desks().size
+  claim extends(old chart.room, chart.room)
+  claim if has_space { chart.room == old chart.room }
+
+  // A list of new names is never refused while there are desks for it.
+  claim if has_space and are_new(names, old chart) and not names.is_empty() { succeeds }
 
   if names.is_empty() { fail Mistake.no_name }
   var grown = chart
-  for name in names {
+  for at, name in names {
+    invariant have_joined(names[..at], chart, grown) and extends(chart.room, grown.room)
+    invariant if has_space { grown.room == chart.room }
+    invariant if names_differ(chart) { names_differ(grown) }
+
     if has_namesake(grown, name) { fail Mistake.name_taken(name) }
     seat(edit grown, name) catch _ { fail Mistake.room_full }
   }
@@ -36,6 +78,15 @@ fn seat(edit chart: Chart, name: Str) {
 fn is_full(chart: Chart) -> Bool { chart.pupils.size == chart.room.desks().size }
 
 pub fn revise(edit chart: Chart, id: Int, typed_name: Str, notes: Notes) {
+  claim if fails { identical(chart, old chart) }
+  claim if names_differ(old chart) { names_differ(chart) }
+  claim if succeeds { is_described(id, tidy(typed_name), notes, old chart, chart) }
+  spec is_free = every other in old chart.pupils {
+    other.id == id or differ(other.name, tidy(typed_name))
+  }
+
+  claim succeeds == (is_free and not tidy(typed_name).is_empty())
+
   name = tidy(typed_name)
   if name.is_empty() { fail Mistake.no_name }
   if has_namesake(chart, name, except: id) { fail Mistake.name_taken(name) }

@@ -1,4 +1,4 @@
-import ./helpers { chart_of, rows_of }
+import ./helpers { chart_of, desk_at, rows_of }
 
 test "a pasted list has a name on each line that isn't blank" {
   expect names_in(" Ann\tLee \r\n\n\u{a0}\nSmith, Bo") == ["Ann Lee", "Smith, Bo"]
@@ -8,6 +8,13 @@ test "a full room gets another row" {
   var chart = chart_of(:pairs, ["- Ann"])
   enroll(edit chart, ["Bo", "Cy"])
   expect rows_of(chart) == ["Bo Ann", "Cy -"]
+}
+
+test "a room that can't get deeper gets wider, and its gaps stay" {
+  var chart = chart_of(:rows, List.filled(12, "-"))
+  furnishing.alter(edit chart, :toggle_desk(desk_at(0, 0)))
+  enroll(edit chart, List.filled_by(12, i => "P{i}"))
+  expect rows_of(chart)[..2] == ["- P11", "P0 -"] and chart.room.desks().size == 23
 }
 
 test "a name can't be used twice, however it's typed" {
