@@ -104,6 +104,15 @@ pub type Side = left | right
 
 // The side that the teacher's voice comes from. It's none if she's ahead, give or take a desk.
 pub fn teacher_side(room: Room, desk: Desk) -> Side? {
+  // Someone who sits sideways always has one ear toward the board.
+  spec across = board(room).x - center(room, desk).x
+  claim result == match room.style {
+    :rows | :pairs if across >= desk_width => some(Side.right)
+    :rows | :pairs if across <= -desk_width => some(Side.left)
+    :rows | :pairs => none
+    :fours | :sixes => some(if desk.column % 2 == 0 { Side.left } else { Side.right })
+  }
+
   ear = head(room, desk)
   aside = rightward(ear, ear.toward(room.facing(desk), 1), board(room))
   if aside.abs() < desk_width { none } else if aside > 0 { :right } else { :left }
@@ -120,4 +129,21 @@ pub proof fn table_mates_touch(room: Room, a: Desk, b: Desk) {
   require room.has_tables()
   require room.has(a) and room.has(b) and b.column == a.column and b.row == a.row + 1
   claim room.are_neighbors(a, b) == (center(room, b).y - center(room, a).y == desk_depth)
+}
+
+// A pupil's left elbow is at the desk that touches theirs on the left, as they sit. In rows they
+// face the board, and at a table they face its other side.
+pub proof fn left_elbow_is_on_the_left(room: Room, a: Desk, b: Desk) {
+  require room.has(a) and room.has(b)
+  claim (room.contact(a, b) == some(:left_elbow))
+    == (room.are_neighbors(a, b) and match room.style {
+      :rows | :pairs => b.column == a.column - 1
+      :fours | :sixes => b.column == a.column
+        and b.row == a.row + if a.column % 2 == 0 { -1 } else { 1 }
+    })
+
+  // The plan agrees, for someone who looks from their chair across their desk.
+  claim if room.contact(a, b) == some(:left_elbow) {
+    rightward(head(room, a), center(room, a), head(room, b)) < 0
+  }
 }

@@ -1,3 +1,4 @@
+import ./helpers { random_chart }
 import ./room { Position }
 
 fn desk_at(row: Position, column: Position) -> Desk { Desk { row, column } }
@@ -26,6 +27,32 @@ test "a sight line runs straight from the middle, and slants from the side" {
   expect looked_past(room, desk_at(1, 0)) == [desk_at(0, 1)]
   expect looked_past(room, desk_at(1, 6)) == [desk_at(0, 5)]
   expect looked_past(room, desk_at(0, 0)) == []
+}
+
+// Walks from a pupil's eye to the middle of the front wall, and returns how near that comes to a
+// head.
+fn closest_approach(room: Room, eye: Point, other: Point) -> F64 {
+  (across, ahead) = (F64(far_corner(room).x) / 2.0 - F64(eye.x), F64(eye.y))
+  var closest = ahead
+  for step in 0..=500 {
+    part = F64(step) / 500.0
+    (x, y) = (F64(eye.x) + across * part, ahead * (1.0 - part))
+    closest = min(closest, (x - F64(other.x)).hypot(y - F64(other.y)))
+  }
+
+  closest
+}
+
+test "a head is in a sight line just when a walk along that line brushes it" (seed: u16) {
+  room = random_chart(seed).room
+  for desk in room.desks() {
+    for other in room.desks().filter(other => other != desk) {
+      closest = closest_approach(room, head(room, desk), head(room, other))
+
+      // The walk's steps can overstate a distance by a little.
+      expect if is_in_sight_line(room, desk, other) { closest < 40.1 } else { closest >= 40.0 }
+    }
+  }
 }
 
 test "the teacher is heard on the right from the left of the room" {

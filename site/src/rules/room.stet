@@ -162,3 +162,33 @@ pub proof fn neighbors_in_rows(room: Room, a: Desk, b: Desk) {
   claim if a.column == b.column and a.row + 1 == b.row { room.are_neighbors(a, b) }
   claim if (a.row - b.row).abs() + (a.column - b.column).abs() != 1 { not room.are_neighbors(a, b) }
 }
+
+// Two desks are at one table if they're in the same block of the style's size, and no row of that
+// block between them has been taken away.
+pub spec fn are_at_one_table(room: Room, a: Desk, b: Desk) -> Bool {
+  (width, depth) = (room.style.group_columns, room.style.group_rows)
+  a.column / width == b.column / width
+    and a.row / depth == b.row / depth
+    and every row in min(a.row, b.row) + 1..max(a.row, b.row) {
+      any desk: Desk {
+        room.has(desk) and desk.row == row and desk.column / width == a.column / width
+      }
+    }
+}
+
+// This covers those across the table, at opposite corners and at its two ends.
+pub proof fn neighbors_at_tables(room: Room, a: Desk, b: Desk) {
+  require room.style is :fours | :sixes and room.has(a) and room.has(b)
+  claim room.are_neighbors(a, b) == (a != b and are_at_one_table(room, a, b))
+}
+
+// Whichever desks are taken away, those that are still joined stay one group.
+pub proof fn a_table_is_one_group(room: Room, a: Desk, b: Desk, c: Desk) {
+  require room.has_tables() and room.are_neighbors(a, b) and room.are_neighbors(b, c)
+  claim a == c or room.are_neighbors(a, c)
+}
+
+pub proof fn partners_share_a_row_or_a_table(room: Room, a: Desk, b: Desk) {
+  claim room.are_partners(a, b)
+    == (room.are_neighbors(a, b) and (a.row == b.row or room.style is :fours | :sixes))
+}
