@@ -1,4 +1,5 @@
 import ./helpers { chart_of, desk_at, partnerships_in, random_chart, rows_of }
+import ./recount { recount }
 
 fn advised(chart: Chart, earlier: [Chart] = []) -> List<Text>? {
   swap = try suggest(chart, partnerships_in(earlier))
@@ -29,17 +30,20 @@ test "the suggestion is as good as the best of all swaps, each counted in full" 
   set_time_limit(120s)
   chart = random_chart(seed)
   desks = chart.room.desks()
-  var fewest = problems(chart).size
+  var fewest = recount(chart)
   for i, a in desks {
-    for b in desks[..i] { fewest = min(fewest, problems(chart.swapped(a, b)).size) }
+    for b in desks[..i] { fewest = min(fewest, recount(chart.swapped(a, b))) }
   }
 
-  match suggest(chart, Partnerships([])) {
-    some(swap) => {
-      expect problems(chart.swapped(swap.from, swap.to)).size == fewest
-      expect chart.pupil_at(swap.from) is not none
+  // However often two pupils have been partners, the needs come first.
+  for times in [0, 20] {
+    match suggest(chart, partnerships_in(List.filled(times, random_chart(seed +% 1)))) {
+      some(swap) => {
+        expect recount(chart.swapped(swap.from, swap.to)) == fewest and fewest < recount(chart)
+        expect chart.pupil_at(swap.from) is not none
+      }
+      none => expect recount(chart) == fewest
     }
-    none => expect problems(chart).size == fewest
   }
 }
 
@@ -49,7 +53,7 @@ test "a forecast says what each swap really does" (seed: u16, choice: u8) {
   desk = desks.get(Int(choice) % max(desks.size, 1)) else return
   changes = forecast(chart, desk)
   for other in desks {
-    change = problems(chart.swapped(desk, other)).size - problems(chart).size
+    change = recount(chart.swapped(desk, other)) - recount(chart)
     is_possible = other != desk and chart.can_swap(desk, other)
     expect changes.get(other) == if is_possible { some(change) } else { none }
   }

@@ -11,6 +11,48 @@ pub data Problem { need: Need, pupil: Pupil, other: Pupil? = none }
 
 pub fn Problem.involves(self, desk: Desk) -> Bool { @pupil.desk == desk or @other?.desk == desk }
 
+// What it means for a chart to have a problem, in the README's terms. The functions that look for
+// problems are proved against this, so it mustn't call them.
+pub spec fn has_problem(chart: Chart, problem: Problem) -> Bool {
+  chart.pupils.has(problem.pupil) and match problem.other {
+    none => is_badly_placed(chart.room, problem.need, problem.pupil)
+    some(other) =>
+      chart.pupils.has(other) and is_troubled(chart.room, problem.need, problem.pupil, other)
+  }
+}
+
+pub spec fn is_badly_placed(room: Room, need: Need, pupil: Pupil) -> Bool {
+  match need {
+    :front => pupil.notes.needs_front and pupil.desk.row >= room.style.group_rows
+    :hearing => match pupil.notes.better_ear {
+      some(:left) => floor.teacher_side(room, pupil.desk) is some(:right)
+      some(:right) => floor.teacher_side(room, pupil.desk) is some(:left)
+      none => false
+    }
+    :sight | :elbows | :quiet | :distance => false
+  }
+}
+
+// Trouble that two neighbors share is put down to the one with the lower id.
+pub spec fn is_troubled(room: Room, need: Need, pupil: Pupil, other: Pupil) -> Bool {
+  is_first_of_neighbors = pupil.id < other.id and room.are_neighbors(pupil.desk, other.desk)
+  match need {
+    :sight => floor.is_in_sight_line(room, pupil.desk, other.desk)
+      and match (other.notes.height, pupil.notes.height) {
+        (:tall, :short) => pupil.desk.row - other.desk.row is 1 | 2
+        (:tall, :average) | (:average, :short) => pupil.desk.row - other.desk.row == 1
+        else => false
+      }
+    :elbows => room.contact(pupil.desk, other.desk) == some(:left_elbow)
+      and pupil.notes.is_left_handed
+      and not other.notes.is_left_handed
+    :quiet => is_first_of_neighbors and pupil.notes.is_chatty and other.notes.is_chatty
+    :distance => is_first_of_neighbors
+      and (pupil.notes.keep_from.has(other.id) or other.notes.keep_from.has(pupil.id))
+    :front | :hearing => false
+  }
+}
+
 // What a desk is like for whoever sits there.
 pub data Outlook { is_at_front: Bool, teacher_side: Side? }
 
@@ -73,23 +115,69 @@ fn problems_between(room: Room, pupil: Pupil, other: Pupil) -> List<Problem> {
     }
   }
 
+  claim every problem: Problem {
+    result.count_of(problem) == Int(
+      problem.pupil == pupil
+        and problem.other == other
+        and is_troubled(room, problem.need, pupil, other)
+    )
+  }
+
   between = relation(room, pupil.desk, other.desk)
   broken = Need.all.filter(need => need.is_broken_by(pupil, other, between))
   broken.map(need => Problem { need, pupil, other })
 }
 
 fn problems_at_desk(room: Room, pupil: Pupil) -> List<Problem> {
+  claim every problem: Problem {
+    result.count_of(problem) == Int(
+      problem.pupil == pupil
+        and problem.other is none
+        and is_badly_placed(room, problem.need, pupil)
+    )
+  }
+
   desk = outlook(room, pupil.desk)
   Need.all.filter(need => need.is_broken_at(pupil.notes, desk)).map(need => Problem { need, pupil })
 }
 
 pub fn problems(chart: Chart) -> List<Problem> {
+  // Every broken need is listed once, and nothing else is.
+  claim every problem: Problem { result.count_of(problem) == Int(has_problem(chart, problem)) }
+
   var found = List<Problem>()
-  for pupil in chart.pupils {
+  for i, pupil in chart.pupils {
+    invariant lists_those(chart, found, it => chart.pupils[..i].has(it.pupil))
+
     found.append(problems_at_desk(chart.room, pupil))
-    for other in chart.pupils { found.append(problems_between(chart.room, pupil, other)) }
+    for j, other in chart.pupils {
+      invariant lists_those(chart, found, it => {
+        is_tried = it.other is not some(tried) or chart.pupils[..j].has(tried)
+        chart.pupils[..i].has(it.pupil) or (it.pupil == pupil and is_tried)
+      })
+
+      found.append(problems_between(chart.room, pupil, other))
+    }
   }
 
   found.sort_by(problem => Int(problem.need))
   found
+}
+
+// Of the chart's problems, the list has those that have been looked for, once each.
+spec fn lists_those(chart: Chart, found: [Problem], is_done: fn(Problem) -> Bool) -> Bool {
+  every it: Problem {
+    found.count_of(it) == Int(has_problem(chart, it) and is_done(it))
+  }
+}
+
+// Two troublesome neighbors never go without a line or get two, whichever of them has the note.
+pub proof fn trouble_is_shown_once(chart: Chart, a: Pupil, b: Pupil, need: Need) {
+  require chart.pupils.has(a) and chart.pupils.has(b) and chart.room.are_neighbors(a.desk, b.desk)
+  require (need == :quiet and a.notes.is_chatty and b.notes.is_chatty)
+    or (need == :distance and a.notes.keep_from.has(b.id))
+
+  spec from_a = Problem { need, pupil: a, other: b }
+  spec from_b = Problem { need, pupil: b, other: a }
+  claim problems(chart).count_of(from_a) + problems(chart).count_of(from_b) == 1
 }

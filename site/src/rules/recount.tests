@@ -1,0 +1,50 @@
+// A plain count of a chart's broken needs, written from the README. It shares nothing with
+// needs.stet or trial.stet, so that the tests don't judge those by their own answers.
+import ./chart { Chart }
+import ./floor
+import ./pupil { Pupil }
+import ./room { Room }
+
+pub fn recount(chart: Chart) -> Int {
+  var broken = 0
+  for i, a in chart.pupils {
+    broken += alone(chart.room, a)
+    for b in chart.pupils[..i] {
+      broken += together(chart.room, a, b) + suffered(chart.room, a, b) + suffered(chart.room, b, a)
+    }
+  }
+
+  broken
+}
+
+fn alone(room: Room, pupil: Pupil) -> Int {
+  is_too_far = pupil.notes.needs_front and pupil.desk.row >= room.style.group_rows
+  can_hear = match floor.teacher_side(room, pupil.desk) {
+    some(:left) => pupil.notes.better_ear != some(:right)
+    some(:right) => pupil.notes.better_ear != some(:left)
+    none => true
+  }
+
+  Int(is_too_far) + Int(not can_hear)
+}
+
+fn together(room: Room, a: Pupil, b: Pupil) -> Int {
+  if not room.are_neighbors(a.desk, b.desk) { return 0 }
+  Int(a.notes.is_chatty and b.notes.is_chatty)
+    + Int(a.notes.keep_from.has(b.id) or b.notes.keep_from.has(a.id))
+}
+
+fn suffered(room: Room, pupil: Pupil, other: Pupil) -> Int {
+  reach = match (other.notes.height, pupil.notes.height) {
+    (:tall, :short) => 2
+    (:tall, :average) | (:average, :short) => 1
+    else => 0
+  }
+
+  is_blocked = 1 <= pupil.desk.row - other.desk.row <= reach
+    and floor.is_in_sight_line(room, pupil.desk, other.desk)
+  is_bumped = pupil.notes.is_left_handed
+    and not other.notes.is_left_handed
+    and room.contact(other.desk, pupil.desk) is some(:right_elbow)
+  Int(is_blocked) + Int(is_bumped)
+}
