@@ -13,12 +13,19 @@ pub fn Class.new(name: Str) -> Class {
 }
 
 pub fn Class.shuffle(edit self, seed: Int) {
+  claim keeps_pins(old @chart, @chart)
+  claim self == Class { ..old self, chart: shuffled(old @chart, Partnerships(@earlier), seed) }
+
   @chart = shuffled(@chart, Partnerships(@earlier), seed)
 }
 
 // Remembers the present chart, and seats everyone for the next one.
 pub fn Class.start_next_chart(edit self, title: Str, today: time.Date, seed: Int) {
-  claim keeps_pins(old @chart, @chart)
+  claim keeps_pins(old @chart, @chart) and @name == old @name
+  claim @earlier == old @earlier + [history.remember(old @chart, title, today)]
+
+  // The chart that has just ended counts too.
+  claim @chart == shuffled(old @chart, Partnerships(@earlier), seed)
 
   @earlier.push(history.remember(@chart, title, today))
   @shuffle(seed)
@@ -30,12 +37,23 @@ pub School is Json
 pub fn School.open_class(self) -> edit Class { @classes[@open] }
 
 pub fn School.add(edit self, class: Class) {
+  claim @classes == old @classes + [class] and @open == old @classes.size
+
   @classes.push(class)
   @open = @classes.size - 1
 }
 
 // There's always a class to show, so the last one is replaced by an empty one.
 pub fn School.remove(edit self, class: Class) {
+  // Only that class goes, and if it has an exact copy, the copy stays.
+  claim if old @classes == [class] {
+    @classes == [Class("My class")]
+  } else {
+    every other: Class {
+      @classes.count_of(other) == max(old @classes.count_of(other) - Int(other == class), 0)
+    }
+  }
+
   position = @classes.find(class) else return
   var kept = @classes
   _ = kept.remove(position)
@@ -43,9 +61,26 @@ pub fn School.remove(edit self, class: Class) {
   self = School { classes: kept }
 }
 
+// It's the same class, with its room, notes, pins and earlier charts, though its name may be
+// marked.
+pub spec fn is_restored(saved: Class, class: Class) -> Bool {
+  class == Class { ..saved, name: class.name }
+    and (class.name == saved.name or class.name == "{saved.name} (restored)")
+}
+
 // A backup may be older than what's here, so it never replaces a class.
 pub fn School.restore(edit self, backup: School) {
   claim every i, class in old @classes { @classes.get(i) == class }
+
+  // Every class in the backup is then here, whole, and no other is added, or added twice.
+  claim every saved in backup.classes {
+    any class in @classes { is_restored(saved, class) }
+  }
+
+  claim every i in old @classes.size..@classes.size {
+    not @classes[..i].has(@classes[i])
+      and any saved in backup.classes { is_restored(saved, @classes[i]) }
+  }
 
   for class in backup.classes {
     var restored = copy class

@@ -36,7 +36,8 @@ test "a class is renamed, and deleting the last one leaves an empty one" {
 }
 
 test "a backup brings a class to another browser, once, and a damaged one is refused" {
-  tab = open_with(chart_of(:pairs, ["Ann Bo:left"]))
+  chart = chart_of(:pairs, ["Ann Bo:left"])
+  tab = open_with(chart, [chart])
   tab.click("Class: Class 4")
   tab.click("Back up or restore…")
   tab.click("Download a backup")
@@ -58,4 +59,5 @@ test "a backup brings a class to another browser, once, and a damaged one is ref
 
   home.click("Close")
   expect seated(home) == "Ann Bo" and home.is_visible("1 broken need")
+  expect home.is_visible("Ann and Bo sat together in 1 earlier chart.")
 }
