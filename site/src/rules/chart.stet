@@ -35,7 +35,7 @@ pub fn Chart.is_pinned(self, desk: Desk) -> Bool {
 }
 
 // Whether this id has been given out, even to someone who has since left.
-pub spec fn Chart.has_used(self, id: Int) -> Bool { id < @next_id }
+pub fn Chart.has_used(self, id: Int) -> Bool { id < @next_id }
 
 // Nobody has come or gone, and no id has been freed.
 pub spec fn keeps_roll(before: Chart, after: Chart) -> Bool {

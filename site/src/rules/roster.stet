@@ -93,7 +93,7 @@ pub fn revise(edit chart: Chart, id: Int, typed_name: Str, notes: Notes) {
   chart.describe(id, name, notes)
 }
 
-fn has_namesake(chart: Chart, name: Str, except: Int? = none) -> Bool {
+pub fn has_namesake(chart: Chart, name: Str, except: Int? = none) -> Bool {
   wanted = unicode.name_key(name)
   chart.pupils.any(pupil => except != pupil.id and unicode.name_key(pupil.name) == wanted)
 }

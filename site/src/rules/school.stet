@@ -4,6 +4,7 @@ import time
 import ./chart { Chart, keeps_pins }
 import ./history { EarlierChart, Partnerships }
 import ./room { Room }
+import ./roster { has_namesake, names_differ }
 import ./shuffle { shuffled }
 
 pub data Class { name: Text, chart: Chart, earlier: List<EarlierChart> = [] }
@@ -59,6 +60,23 @@ pub fn School.remove(edit self, class: Class) {
   _ = kept.remove(position)
   if kept.is_empty() { kept.push(Class("My class")) }
   self = School { classes: kept }
+}
+
+// Reading a chart checks its seats. A file that was edited by hand could break two more rules.
+pub fn read_backup(text: Str) -> School? {
+  claim if result is some(backup) {
+    every class in backup.classes { names_differ(class.chart) }
+  }
+
+  backup = try json.try_decode<School>(text)
+  for Class { chart, earlier, .. } in backup.classes {
+    if chart.pupils.any(pupil => has_namesake(chart, pupil.name, except: pupil.id)) { return none }
+
+    // A newcomer could be given such an id, and with it someone else's partners.
+    if earlier.any(it => it.seats.any(seat => not chart.has_used(seat.pupil_id))) { return none }
+  }
+
+  backup
 }
 
 // It's the same class, with its room, notes, pins and earlier charts, though its name may be

@@ -1,4 +1,4 @@
-import ./helpers { as_earlier, chart_of }
+import ./helpers { as_earlier, chart_of, random_chart }
 
 // The first version of the page wrote this.
 const first_backup: Str = embed "first_backup.json"
@@ -6,7 +6,7 @@ const first_backup: Str = embed "first_backup.json"
 test "a backup from the first version is read whole" {
   chart = chart_of(:pairs, ["Ann:pinned Bo:left"])
   otters = Class { name: "Otters", chart, earlier: as_earlier([chart]) }
-  expect json.try_decode<School>(first_backup) == School { classes: [otters] }
+  expect read_backup(first_backup) == School { classes: [otters] }
 }
 
 test "a backup is refused if a chart, present or earlier, seats someone wrongly" {
@@ -19,8 +19,21 @@ test "a backup is refused if a chart, present or earlier, seats someone wrongly"
     (`"column":1}}]`, `"column":2}}]`),
     (`"pupil_id":2`, `"pupil_id":1`),
   ] {
-    expect json.try_decode<School>(first_backup.replace(right, wrong)) is none
+    expect read_backup(first_backup.replace(right, wrong)) is none
   }
+}
+
+test "a backup is refused if two pupils share a name, or a newcomer would inherit partners" {
+  expect read_backup(first_backup.replace(`"Bo"`, `"ANN"`)) is none
+  expect read_backup(first_backup.replace(`"pupil_id":2`, `"pupil_id":3`)) is none
+}
+
+test "any class reads back from its backup, even after a pupil has left" (seed: u16) {
+  var chart = random_chart(seed)
+  earlier = as_earlier([chart])
+  chart.remove(chart.pupils.size)
+  school = School { classes: [Class("Wrens"), Class { name: "Otters", chart, earlier }], open: 1 }
+  expect read_backup(json.encode(school)) == school
 }
 
 test "a restored class has its notes, pins and earlier charts, under either name" {

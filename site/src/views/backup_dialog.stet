@@ -3,7 +3,7 @@ import browser
 import json
 import uploads
 import widgets/dialog
-import ../rules/school { School }
+import ../rules/school { read_backup }
 import ../store
 
 pub view BackupDialog(on.close) {
@@ -13,7 +13,7 @@ pub view BackupDialog(on.close) {
     queue if running
 
     text = (await Files.read_text(file)) else ""
-    backup = json.try_decode<School>(text) else {
+    backup = read_backup(text) else {
       @outcome = "That file isn’t a Seat Shuffle backup, so nothing was changed."
       return
     }

@@ -43,12 +43,14 @@ test "a backup brings a class to another browser, once, and a damaged one is ref
   tab.click("Download a backup")
   backup = tab.downloads()[0].text()
   sharing_a_desk = backup.replace(`"column":1`, `"column":0`)
+  sharing_a_name = backup.replace(`"Bo"`, `"Ann"`)
 
   home = open_tab("/", browser: "home")
   home.click("Class: Sample class")
   home.click("Back up or restore…")
   for (text, outcome) in [
     (sharing_a_desk, "That file isn’t a Seat Shuffle backup, so nothing was changed."),
+    (sharing_a_name, "That file isn’t a Seat Shuffle backup, so nothing was changed."),
     (backup, "Added 1 class."),
     (backup, "Everything in that backup is here already."),
   ] {
