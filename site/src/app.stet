@@ -5,6 +5,7 @@ import widgets/shortcuts { Command }
 import widgets/tabs
 import widgets/toasts
 import widgets/tooltips
+import ./rules/chart { Chart }
 import ./screens { Screen }
 import ./seating
 import ./store
@@ -16,6 +17,11 @@ import ./views/pupil_dialog { PupilDialog }
 import ./views/pupils_screen { PupilsScreen }
 import ./views/room_screen { RoomScreen }
 import ./views/seating_screen { SeatingScreen }
+
+// These cover every handler on every screen, including any that's added later. The page sends
+// nothing anywhere, and only the Pin button and its key set or clear a pin.
+claim never uses network
+claim never uses Chart.set_pinned except [seating.toggle_pin]
 
 type Shortcut = undo | redo | pin | let_go
 

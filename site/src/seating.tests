@@ -1,6 +1,6 @@
 import test_tabs { css }
 import ./driver { as_drawn, desk_in, desk_of, open_with, seated }
-import ./rules/helpers { chart_of, desk_at }
+import ./rules/helpers { chart_of, desk_at, reseated }
 
 with test_tabs
 
@@ -89,6 +89,36 @@ test "a shuffle mends the chart round a pinned pupil, and is one step to undo" {
   expect seated(tab) == "Cy Bo Di Ann" and tab.is_visible("Every need is met")
   tab.click("Undo")
   expect seated(tab) == "Ann Bo Cy Di"
+}
+
+// Of the 105 ways to pair off these eight, the earlier charts leave only one with no old partners.
+test "the Shuffle button finds the only partners who are still new" {
+  chart = chart_of(:pairs, ["A B C D E F G H"])
+  rounds = ["ABCDEFGH", "ACBDEGFH", "ADBCEHFG", "AEBFCGDH", "AFBECHDG", "AGBHCEDF"]
+  tab = open_with(chart, rounds.map(order => reseated(chart, order)))
+  for _ in 0..3 {
+    tab.click("Shuffle")
+    names = seated(tab)
+    partners = names.words().list().chunks(2).map(pair => pair.sorted().join(""))
+    expect partners.sorted() == ["AH", "BG", "CF", "DE"]
+  }
+
+  tab.click("History")
+  expect tab.count(css(".history h3")) == 6
+}
+
+test "a pupil stays pinned through new notes, new classmates, a new room and a shuffle" {
+  tab = open_with(chart_of(:pairs, ["Ann Bo", "Cy Di:pinned"]))
+  for control in ["Pupils", "Di needs the front", "Notes on Di", "Save", "Remove Ann"] {
+    tab.click(control)
+  }
+
+  tab.type("Names, one on each line", "Ed\nFlo")
+  for control in ["Add 2 pupils", "Room", "Rows: more", "Seating", "Shuffle"] { tab.click(control) }
+
+  tab.reload()
+  expect tab.name_of(desk_of("Di")) == "Di, row 2, seat 2, pinned"
+  expect tab.texts(css(".needs li")) == ["Di needs to be at the front."]
 }
 
 test "old partners are counted, listed and joined on the plan" {

@@ -35,6 +35,17 @@ fn notes_of(words: [Str]) -> Notes {
   }
 }
 
+// Seats pupils whose names are single letters in this order, from the first desk on.
+pub fn reseated(chart: Chart, order: Str) -> Chart {
+  var moved = chart
+  for i, desk in chart.room.desks()[..order.size] {
+    from = moved.pupils.first_where(pupil => pupil.name[0] == order[i])?.desk
+    moved.swap(from else panic("nobody has that letter"), desk)
+  }
+
+  moved
+}
+
 pub fn rows_of(chart: Chart) -> List<Text> {
   names = chart.room.places().map(desk => "{chart.pupil_at(desk)?.name else "-"}")
   names.chunks(chart.room.columns).map(row => row.join(" "))

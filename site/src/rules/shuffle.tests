@@ -1,5 +1,5 @@
 import ./advice
-import ./helpers { chart_of, partnerships_in, random_chart }
+import ./helpers { chart_of, partnerships_in, random_chart, reseated }
 import ./needs { problems }
 
 const crowded: List<Str> = [
@@ -23,6 +23,12 @@ test "a shuffle meets every need, and gives everyone a new partner five times ru
 test "a need comes before a new partner" {
   chart = chart_of(:pairs, ["Ann:front Bo:front", "Cy Di"])
   expect problems(shuffled(chart, partnerships_in(List.filled(30, chart)), 1)) == []
+}
+
+test "once everyone has met, the partners are those who've met least" {
+  chart = chart_of(:pairs, ["A B C D"])
+  past = partnerships_in(["ABCD", "ABCD", "ACBD", "ADBC", "ADBC"].map(it => reseated(chart, it)))
+  expect past.pairs(shuffled(chart, past, each(0..10))).map(pair => pair.times) == [1, 1]
 }
 
 test "spare desks are left at the back, and nobody sits alone" {
