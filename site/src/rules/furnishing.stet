@@ -39,11 +39,43 @@ pub spec fn extends(before: Room, after: Room) -> Bool {
     }
 }
 
+// The alteration has been made, and the rest of the teacher's layout is as she left it.
+pub spec fn changes_only(alteration: Alteration, before: Room, after: Room) -> Bool {
+  has_right_size = match alteration {
+    :restyle(_) => true
+    :widen(groups) => after.rows == before.rows
+      and after.columns == before.columns + groups * before.style.group_columns
+    :deepen(groups) => after.columns == before.columns
+      and after.rows == before.rows + groups * before.style.group_rows
+    else => after.rows == before.rows and after.columns == before.columns
+  }
+
+  has_right_aisles = every column: Int {
+    (after.aisles.has(column) != before.aisles.has(column)) == (alteration == :toggle_aisle(column))
+  }
+
+  has_right_gaps = every desk: Desk {
+    desk.row >= after.rows
+      or desk.column >= after.columns
+      or (after.gaps.has(desk) != before.gaps.has(desk)) == (alteration == :toggle_desk(desk))
+  }
+
+  style = if alteration is :restyle(chosen) { chosen } else { before.style }
+  door = if alteration is :move_door(chosen) { chosen } else { before.door }
+  has_right_size
+    and has_right_aisles
+    and has_right_gaps
+    and after.style == style
+    and after.door == door
+}
+
 // It's none if the room would be too large, or have no desks.
 pub fn altered(chart: Chart, alteration: Alteration) -> Room? {
   claim if result is some(after) and alteration is :widen(groups) | :deepen(groups) and groups > 0 {
     extends(chart.room, after)
   }
+
+  claim if result is some(after) { changes_only(alteration, chart.room, after) }
 
   var room = chart.room
   match alteration {

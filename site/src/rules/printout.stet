@@ -17,6 +17,13 @@ pub fn sheet(chart: Chart, viewpoint: Viewpoint) -> Sheet {
     result.cards[i].name == pupil.name and result.cards[i].desk == pupil.desk
   }
 
+  claim result.near == match (viewpoint, chart.room.door) {
+    (:teacher, _) => Wall.front
+    (:door, :left_front | :left_back) => :left
+    (:door, :right_front | :right_back) => :right
+    (:door, :back_left | :back_right) => :back
+  }
+
   Sheet {
     room: chart.room,
     near: if viewpoint == :teacher { :front } else { chart.room.door.wall },
