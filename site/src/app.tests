@@ -23,6 +23,19 @@ test "a change can be undone and redone, and outlasts a reload" {
   expect seated(tab) == "Bo Ann"
 }
 
+test "Undo takes back the last 200 changes" {
+  set_time_limit(120s)
+  tab = open_with(chart_of(:pairs, ["Ann Bo"]))
+  for _ in 0..201 {
+    tab.click(desk_in(1, 1))
+    tab.click(desk_in(1, 2))
+  }
+
+  for _ in 0..200 { tab.click("Undo") }
+
+  expect seated(tab) == "Bo Ann" and tab.is_disabled("Undo")
+}
+
 test "another tab's change drops a half-made swap, and can't be undone from here" {
   tab = open_with(chart_of(:rows, ["Ann Bo Cy"]))
   other = open_tab("/")

@@ -6,10 +6,17 @@ import ./rules/helpers { as_earlier }
 import ./rules/school { Class, School }
 
 pub fn open_with(chart: Chart, earlier: [Chart] = []) -> BrowserTab {
-  class = Class { name: "Class 4", chart, earlier: as_earlier(earlier) }
+  open_school(School { classes: [Class { name: "Class 4", chart, earlier: as_earlier(earlier) }] })
+}
+
+pub fn open_school(school: School) -> BrowserTab {
   tab = open_tab("/")
-  tab.store(:unsent, "seat-shuffle", json.encode(School { classes: [class] }))
+  tab.store(:unsent, "seat-shuffle", json.encode(school))
   tab
+}
+
+pub fn saved_school(tab: BrowserTab) -> School {
+  json.decode<School>(tab.stored(:unsent, "seat-shuffle") else panic("nothing is saved"))
 }
 
 pub fn desk_of(name: Str) -> Text { css(".desk-button[aria-label^='{name},']") }

@@ -1,6 +1,7 @@
 import test_tabs { css, open_tab, role }
-import ../driver { open_with, seated }
-import ../rules/helpers { chart_of }
+import ../driver { desk_of, open_school, open_with, saved_school, seated }
+import ../rules/helpers { as_earlier, chart_of }
+import ../rules/school { School }
 
 with test_tabs
 
@@ -33,6 +34,28 @@ test "a class is renamed, and deleting the last one leaves an empty one" {
   expect tab.is_visible("Class: My class") and tab.is_visible("No pupils yet")
   tab.click("Undo")
   expect seated(tab) == "Ann Bo"
+}
+
+test "only the open class is renamed, changed, printed and deleted" {
+  (first, second) = (chart_of(:pairs, ["Ann Bo"]), chart_of(:pairs, ["Cy:left Di"]))
+  otters = Class { name: "Otters", chart: first, earlier: as_earlier([first]) }
+  wrens = Class { name: "Wrens", chart: second, earlier: as_earlier([second, second]) }
+  tab = open_school(School { classes: [otters, wrens], open: 1 })
+  tab.click("Class: Wrens")
+  tab.click("Rename this class…")
+  tab.type("Class name", "Owls")
+  tab.click("Rename")
+  expect saved_school(tab).classes == [otters, Class { ..wrens, name: "Owls" }]
+
+  tab.click(desk_of("Cy"))
+  tab.click(desk_of("Di"))
+  tab.click("Print")
+  expect tab.texts(css(".previews h2")) == ["Owls", "Owls"]
+  expect tab.texts(css(".previews .name")) == ["Cy", "Di", "Cy", "Di"]
+
+  for control in ["Class: Owls", "Delete this class…", "Delete"] { tab.click(control) }
+
+  expect saved_school(tab).classes == [otters]
 }
 
 test "a backup brings a class to another browser, once, and a damaged one is refused" {

@@ -1,5 +1,5 @@
 import test_tabs { css, role }
-import ../driver { desk_of, open_with, seated }
+import ../driver { desk_of, open_with, saved_school, seated }
 import ../rules/helpers { chart_of }
 
 with test_tabs
@@ -18,6 +18,18 @@ test "a pupil's notes are edited from their desk, and show in the list" {
     == ["Bob writes left-handed and bumps Ann.", "Bob and Cy should be kept apart."]
   tab.click("Pupils")
   expect tab.texts(css("td small")) == ["Apart from Cy", "Has asthma.", "Apart from Bob"]
+}
+
+test "each field of the form sets its own note, and the rest are kept" {
+  tab = open_with(chart_of(:rows, ["Ann:left:chatty:pinned"]))
+  tab.click(desk_of("Ann"))
+  tab.click("Notes")
+  tab.type("Height", "Short")
+  tab.type("Hears better", "On the right")
+  tab.click("Needs the front")
+  tab.click("Save")
+  expect saved_school(tab).open_class().chart
+    == chart_of(:rows, ["Ann:left:chatty:pinned:short:right_ear:front"])
 }
 
 test "a form that's refused or canceled changes nothing, and isn't carried to the next pupil" {

@@ -1,5 +1,5 @@
 import test_tabs { css, role }
-import ../driver { open_with, seated }
+import ../driver { open_with, saved_school, seated }
 import ../rules/helpers { chart_of }
 
 with test_tabs
@@ -50,6 +50,36 @@ test "each note in the list counts on the chart" {
     "Ed writes left-handed and bumps Di.",
     "Bo and Cy are both chatty.",
   ]
+}
+
+test "each note in the list can be cleared, and that changes nothing else" {
+  all = Notes {
+    height: :tall,
+    is_left_handed: true,
+    better_ear: :right,
+    needs_front: true,
+    is_chatty: true,
+    keep_from: [2],
+    remark: "Has asthma.",
+  }
+
+  var chart = chart_of(:rows, ["Ann:pinned Bo"])
+  chart.describe(1, "Ann", all)
+  tab = open_with(chart)
+  tab.click("Pupils")
+  steps: List<(Str, Str?, Notes)> = [
+    ("Height of Ann", some("Average"), Notes { ..all, height: :average }),
+    ("Ann hears better", some("Either side"), Notes { ..all, better_ear: none }),
+    ("Ann is left-handed", none, Notes { ..all, is_left_handed: false }),
+    ("Ann needs the front", none, Notes { ..all, needs_front: false }),
+    ("Ann is chatty", none, Notes { ..all, is_chatty: false }),
+  ]
+  for (control, choice, notes) in steps {
+    if choice is some(option) { tab.type(control, option) } else { tab.click(control) }
+    expect saved_school(tab).open_class().chart.pupils
+      == [Pupil { ..chart.pupils[0], notes }, chart.pupils[1]]
+    tab.click("Undo")
+  }
 }
 
 test "a pupil who's removed leaves an empty desk, and Undo brings them back" {
