@@ -50,8 +50,6 @@ pub fn Room.places(self) -> List<Desk> {
 
   var places = List<Desk>()
   for row in 0..@rows {
-    invariant lists_places_before(self, row, 0, places)
-
     for column in 0..@columns {
       invariant lists_places_before(self, row, column, places)
 
