@@ -25,6 +25,12 @@ test "a need comes before a new partner" {
   expect problems(shuffled(chart, partnerships_in(List.filled(30, chart)), 1)) == []
 }
 
+test "a chart that meets every need isn't given up for new partners" {
+  chart = chart_of(:pairs, ["Ann:tall:pinned Bo:tall:front", "- -", "Cy Di:tall"])
+  expect problems(chart) == []
+  expect problems(shuffled(chart, partnerships_in(List.filled(4, chart)), each(0..5))) == []
+}
+
 test "once everyone has met, the partners are those who've met least" {
   chart = chart_of(:pairs, ["A B C D"])
   past = partnerships_in(["ABCD", "ABCD", "ACBD", "ADBC", "ADBC"].map(it => reseated(chart, it)))
