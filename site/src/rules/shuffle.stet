@@ -2,6 +2,7 @@
 import random { Rng }
 import ./chart { Chart, keeps_pins }
 import ./history { Partnerships }
+import ./needs { problems }
 import ./trial { Cost, Trial }
 
 const tries_per_desk = 1000
@@ -15,6 +16,9 @@ const need_weight = 200
 
 pub fn shuffled(chart: Chart, past: Partnerships, seed: Int) -> Chart {
   claim keeps_pins(chart, result) and result.room == chart.room
+
+  // Needs come first, so new partners are never paid for with more broken ones.
+  claim problems(result).size <= problems(chart).size
 
   found = search(chart, past, seed)
   var seated = chart

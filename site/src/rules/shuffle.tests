@@ -1,6 +1,5 @@
 import ./advice
 import ./helpers { chart_of, partnerships_in, random_chart, reseated }
-import ./needs { problems }
 
 const crowded: List<Str> = [
   "A:tall B:tall C:tall D:tall",
