@@ -14,13 +14,26 @@ const first_temperature = 120.0
 const last_temperature = 2.0
 const need_weight = 200
 
+// A bold search may break a need on its way to a better chart, and so it can end at a worse one.
+type Manner = bold | careful
+
 pub fn shuffled(chart: Chart, past: Partnerships, seed: Int) -> Chart {
   claim keeps_pins(chart, result) and result.room == chart.room
 
   // Needs come first, so new partners are never paid for with more broken ones.
   claim problems(result).size <= problems(chart).size
 
-  found = search(chart, past, seed)
+  for manner in Manner.all {
+    seated = seated_as(chart, search(chart, past, seed, manner))
+    if problems(seated).size <= problems(chart).size { return seated }
+  }
+
+  panic("a careful search never adds to the broken needs")
+}
+
+fn seated_as(chart: Chart, found: Trial) -> Chart {
+  claim keeps_pins(chart, result) and result.room == chart.room
+
   var seated = chart
   for seat, desk in found.desks {
     index = found.occupant(seat) else continue
@@ -30,15 +43,15 @@ pub fn shuffled(chart: Chart, past: Partnerships, seed: Int) -> Chart {
   seated
 }
 
-fn search(chart: Chart, past: Partnerships, seed: Int) -> Trial {
+fn search(chart: Chart, past: Partnerships, seed: Int, manner: Manner) -> Trial {
   var trial = Trial(chart, past), rng = random.new(seed)
-  anneal(edit trial, edit rng)
+  anneal(edit trial, edit rng, manner)
   while improve(edit trial) {}
 
   trial
 }
 
-fn anneal(edit trial: Trial, edit rng: Rng) {
+fn anneal(edit trial: Trial, edit rng: Rng, manner: Manner) {
   tries = min(tries_per_desk * trial.unpinned.size, max_tries)
   for tried in 0..tries {
     a = rng.choice(trial.unpinned) else return
@@ -47,7 +60,7 @@ fn anneal(edit trial: Trial, edit rng: Rng) {
 
     cooling = (last_temperature / first_temperature).pow(F64(tried) / F64(tries))
     tolerance = -first_temperature * cooling * (1.0 - rng.float()).ln()
-    attempt(edit trial, swaps_for(trial, a, b, edit rng), tolerance)
+    attempt(edit trial, swaps_for(trial, a, b, edit rng), tolerance, manner)
   }
 }
 
@@ -65,15 +78,16 @@ fn swaps_for(trial: Trial, a: Size, b: Size, edit rng: Rng) -> List<(Size, Size)
 }
 
 // Makes the swaps, and takes them back if they do more harm than the tolerance.
-fn attempt(edit trial: Trial, swaps: [(Size, Size)], tolerance: F64) {
-  var harm = 0
+fn attempt(edit trial: Trial, swaps: [(Size, Size)], tolerance: F64, manner: Manner) {
+  var harm = 0, broken = 0
   for (a, b) in swaps {
     effect = trial.effect_of_swap(a, b)
     harm += effect.broken * need_weight + effect.drawbacks
+    broken += effect.broken
     trial.swap(a, b)
   }
 
-  if F64(harm) > tolerance {
+  if F64(harm) > tolerance or (manner == :careful and broken > 0) {
     for (a, b) in reverse swaps { trial.swap(a, b) }
   }
 }

@@ -1,5 +1,6 @@
 import ./advice
 import ./helpers { chart_of, partnerships_in, random_chart, reseated }
+import ./recount { recount }
 
 const crowded: List<Str> = [
   "A:tall B:tall C:tall D:tall",
@@ -28,6 +29,12 @@ test "a chart that meets every need isn't given up for new partners" {
   chart = chart_of(:pairs, ["Ann:tall:pinned Bo:tall:front", "- -", "Cy Di:tall"])
   expect problems(chart) == []
   expect problems(shuffled(chart, partnerships_in(List.filled(4, chart)), each(0..5))) == []
+}
+
+test "a shuffle finds a chart that's as good, however long a good one has been kept" {
+  seed = each(0..20)
+  chart = shuffled(random_chart(u16(seed)), Partnerships([]), seed)
+  expect recount(shuffled(chart, partnerships_in(List.filled(20, chart)), seed)) <= recount(chart)
 }
 
 test "once everyone has met, the partners are those who've met least" {
