@@ -48,6 +48,16 @@ test "spare desks are left at the back, and nobody sits alone" {
   expect shuffled(chart, Partnerships([]), each(0..5)).pupils.all(pupil => pupil.desk.row == 0)
 }
 
+test "a small class keeps sitting in pairs, chart after chart" {
+  var charts: List<Chart> = [chart_of(:pairs, ["A B C D - - - -"])]
+  for seed in 0..16 {
+    past = partnerships_in(charts)
+    next = shuffled(charts[seed], past, seed)
+    expect past.pairs(next).size == 2
+    charts.push(next)
+  }
+}
+
 test "a class with no notes is really mixed" {
   chart = chart_of(:rows, ["A B C D", "E F G H"])
   expect shuffled(chart, Partnerships([]), 1) != shuffled(chart, Partnerships([]), 2)
