@@ -1,5 +1,8 @@
-import ./helpers { chart_of, desk_at, partnerships_in, random_chart, rows_of }
-import ./recount { recount }
+import ./helpers {
+  after_each_swap, chart_of, desk_at, partnerships_among, partnerships_in, random_chart, rows_of,
+  sparse_chart,
+}
+import ./recount { count_unpartnered, recount }
 
 fn advised(chart: Chart, earlier: [Chart] = []) -> List<Text>? {
   swap = try suggest(chart, partnerships_in(earlier))
@@ -45,6 +48,18 @@ test "the suggestion is as good as the best of all swaps, each counted in full" 
       none => expect recount(chart) == fewest
     }
   }
+}
+
+test "whatever the history, of the best swaps, one that leaves fewest alone is suggested" (
+  seed: u16,
+  times: u8,
+) {
+  set_time_limit(240s)
+  chart = sparse_chart(seed)
+  swap = suggest(chart, partnerships_among(chart, times)) else return
+  next = chart.swapped(swap.from, swap.to)
+  as_good = after_each_swap(chart).filter(other => recount(other) <= recount(next))
+  expect as_good.all(other => count_unpartnered(other) >= count_unpartnered(next))
 }
 
 test "a forecast says what each swap really does" (seed: u16, choice: u8) {

@@ -75,6 +75,20 @@ pub fn random_chart(seed: u16) -> Chart {
   chart
 }
 
+// The same, with about half of its desks empty.
+pub fn sparse_chart(seed: u16) -> Chart {
+  var chart = random_chart(seed)
+  for id in 1..chart.pupils.size by 2 { chart.remove(id) }
+
+  chart
+}
+
+// Each chart that's one swap away.
+pub fn after_each_swap(chart: Chart) -> List<Chart> {
+  desks = chart.room.desks()
+  chart.pupils.flat_map(pupil => desks.map(desk => chart.swapped(pupil.desk, desk)))
+}
+
 fn random_notes(edit rng: random.Rng, id: Int) -> Notes {
   Notes {
     height: Height.all[rng.below(3)],
@@ -92,3 +106,15 @@ pub fn as_earlier(charts: [Chart]) -> List<EarlierChart> {
 }
 
 pub fn partnerships_in(charts: [Chart]) -> Partnerships { Partnerships(as_earlier(charts)) }
+
+// A history of this many charts, in each of which the class sat at random.
+pub fn partnerships_among(chart: Chart, count: u8) -> Partnerships {
+  var mixed = chart, charts = List<Chart>(), rng = random.new(count)
+  desks = chart.room.desks()
+  for _ in 0..count {
+    for desk in desks { mixed.swap(desk, desks[rng.below(desks.size)]) }
+    charts.push(mixed)
+  }
+
+  partnerships_in(charts)
+}

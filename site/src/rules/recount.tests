@@ -17,6 +17,10 @@ pub fn recount(chart: Chart) -> Int {
   broken
 }
 
+pub fn count_unpartnered(chart: Chart) -> Int {
+  chart.pupils.count(a => not chart.pupils.any(b => chart.room.are_partners(a.desk, b.desk)))
+}
+
 fn alone(room: Room, pupil: Pupil) -> Int {
   is_too_far = pupil.notes.needs_front and pupil.desk.row >= room.style.group_rows
   can_hear = match floor.teacher_side(room, pupil.desk) {

@@ -1,6 +1,9 @@
 import ./advice
-import ./helpers { chart_of, partnerships_in, random_chart, reseated }
-import ./recount { recount }
+import ./helpers {
+  after_each_swap, chart_of, partnerships_among, partnerships_in, random_chart, reseated,
+  sparse_chart,
+}
+import ./recount { count_unpartnered, recount }
 
 const crowded: List<Str> = [
   "A:tall B:tall C:tall D:tall",
@@ -56,6 +59,17 @@ test "a small class keeps sitting in pairs, chart after chart" {
     expect past.pairs(next).size == 2
     charts.push(next)
   }
+}
+
+test "whatever the history, a shuffle leaves nobody alone whom a harmless swap would join" (
+  seed: u16,
+  times: u8,
+) {
+  set_time_limit(240s)
+  chart = sparse_chart(seed)
+  next = shuffled(chart, partnerships_among(chart, times), seed)
+  as_good = after_each_swap(next).filter(other => recount(other) <= recount(next))
+  expect as_good.all(other => count_unpartnered(other) >= count_unpartnered(next))
 }
 
 test "a class with no notes is really mixed" {
