@@ -10,9 +10,21 @@ const max_tries = 40_000
 
 // The search is simulated annealing. While it's hot it accepts swaps that make things worse, and
 // so it can leave a chart that no single swap improves.
-const first_temperature = 120.0
+const first_temperature_in_needs = 0.6
 const last_temperature = 2.0
-const need_weight = 200
+
+// What a broken need and a pupil who's alone are worth in drawbacks.
+type Weights { need: Int, alone: Int }
+
+// Old partners weigh more with each chart, so these have to keep ahead of them.
+fn Weights.new(trial: Trial) -> Weights {
+  alone = 50 + 2 * trial.stalest_pairing()
+  Weights { need: 4 * alone, alone }
+}
+
+fn Weights.harm(self, effect: Cost) -> Int {
+  effect.broken * @need + effect.alone * @alone + effect.drawbacks
+}
 
 // A bold search may break a need on its way to a better chart, and so it can end at a worse one.
 type Manner = bold | careful
@@ -53,6 +65,8 @@ fn search(chart: Chart, past: Partnerships, seed: Int, manner: Manner) -> Trial 
 
 fn anneal(edit trial: Trial, edit rng: Rng, manner: Manner) {
   tries = min(tries_per_desk * trial.unpinned.size, max_tries)
+  weights = Weights(trial)
+  first_temperature = first_temperature_in_needs * F64(weights.need)
   for tried in 0..tries {
     a = rng.choice(trial.unpinned) else return
     b = rng.choice(trial.unpinned) else return
@@ -60,7 +74,9 @@ fn anneal(edit trial: Trial, edit rng: Rng, manner: Manner) {
 
     cooling = (last_temperature / first_temperature).pow(F64(tried) / F64(tries))
     tolerance = -first_temperature * cooling * (1.0 - rng.float()).ln()
-    attempt(edit trial, swaps_for(trial, a, b, edit rng), tolerance, manner)
+    attempt(edit trial, swaps_for(trial, a, b, edit rng), effect => {
+      F64(weights.harm(effect)) <= tolerance and (manner == :bold or effect.broken <= 0)
+    })
   }
 }
 
@@ -77,17 +93,18 @@ fn swaps_for(trial: Trial, a: Size, b: Size, edit rng: Rng) -> List<(Size, Size)
   [(a, b)]
 }
 
-// Makes the swaps, and takes them back if they do more harm than the tolerance.
-fn attempt(edit trial: Trial, swaps: [(Size, Size)], tolerance: F64, manner: Manner) {
-  var harm = 0, broken = 0
+// Makes the swaps, and takes them back unless their whole effect is acceptable.
+fn attempt(edit trial: Trial, swaps: [(Size, Size)], is_acceptable: fn(Cost) -> Bool) {
+  var total = Cost {}
   for (a, b) in swaps {
     effect = trial.effect_of_swap(a, b)
-    harm += effect.broken * need_weight + effect.drawbacks
-    broken += effect.broken
+    total.broken += effect.broken
+    total.alone += effect.alone
+    total.drawbacks += effect.drawbacks
     trial.swap(a, b)
   }
 
-  if F64(harm) > tolerance or (manner == :careful and broken > 0) {
+  if not is_acceptable(total) {
     for (a, b) in reverse swaps { trial.swap(a, b) }
   }
 }

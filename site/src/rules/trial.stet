@@ -6,14 +6,13 @@ import ./needs { Need, Outlook, Relation }
 import ./pupil { Pupil }
 import ./room { Desk, Room }
 
-// What each drawback weighs, for each pupil. Being alone weighs most, or the search would avoid
-// old partners by giving pupils none.
+// What each drawback weighs, for each pupil.
 const old_partner_weight = 15
 const row_weight = 10
-const alone_weight = 50
 
-// `broken` counts needs. The drawbacks only decide between charts that break equally many.
-pub data Cost { broken: Int = 0, drawbacks: Int = 0 }
+// Broken needs matter most. Next come the pupils who are alone, or the search would avoid old
+// partners by giving pupils none. The drawbacks only decide between charts that tie on both.
+pub data Cost { broken: Int = 0, alone: Int = 0, drawbacks: Int = 0 }
 pub Cost is Ordered
 
 type Link { seat: Size, relation: Relation, is_partner: Bool }
@@ -72,6 +71,11 @@ pub fn Trial.joined_to(self, seat: Size) -> List<Size> {
   @seats[seat].links.filter(link => link.is_partner).map(link => link.seat)
 }
 
+// The drawback, for both of them, of joining the two pupils who've been partners most often.
+pub fn Trial.stalest_pairing(self) -> Int {
+  2 * old_partner_weight * (@times_together.filter_map(times => times.max()).max() else 0)
+}
+
 pub fn Trial.swap(edit self, a: Size, b: Size) {
   (@seats[a].pupil, @seats[b].pupil) = (@seats[b].pupil, @seats[a].pupil)
 }
@@ -82,7 +86,7 @@ pub fn Trial.effect_of_swap(edit self, a: Size, b: Size) -> Cost {
   @swap(a, b)
   after = @cost_around(a, b)
   @swap(a, b)
-  Cost { broken: after.broken - before.broken, drawbacks: after.drawbacks - before.drawbacks }
+  Cost { broken: after.broken - before.broken, alone: after.alone - before.alone, drawbacks: after.drawbacks - before.drawbacks }
 }
 
 fn Trial.cost_around(self, a: Size, b: Size) -> Cost {
@@ -111,5 +115,5 @@ fn Trial.add_cost(self, seat: Seat, edit cost: Cost) {
     }
   }
 
-  if is_alone { cost.drawbacks += alone_weight }
+  if is_alone { cost.alone += 1 }
 }
