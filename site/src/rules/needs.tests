@@ -1,4 +1,4 @@
-import ./helpers { chart_of }
+import ./helpers { chart_of, desk_at }
 
 fn found(chart: Chart) -> List<Text> {
   problems(chart).map(it => "{it.need.name} {it.pupil.name} {it.other?.name else "-"}")
@@ -13,6 +13,12 @@ test "the front is the first row of desks, or of tables" {
   rows = ["Ann:front -", "Bo:front -", "Cy:front -", "- -"]
   expect found(chart_of(:pairs, rows)) == ["front Bo -", "front Cy -"]
   expect found(chart_of(:fours, rows)) == ["front Cy -"]
+}
+
+test "if the first row is taken away, the next one is the front" {
+  var chart = chart_of(:rows, ["-", "Ann:front", "Bo:front"])
+  chart.refurnish(Room { ..chart.room, gaps: [desk_at(0, 0)] })
+  expect found(chart) == ["front Bo -"]
 }
 
 test "the teacher mustn't be on a pupil's weaker side" {
