@@ -23,7 +23,9 @@ pub spec fn has_problem(chart: Chart, problem: Problem) -> Bool {
 
 pub spec fn is_badly_placed(room: Room, need: Need, pupil: Pupil) -> Bool {
   match need {
-    :front => pupil.notes.needs_front and pupil.desk.row >= room.style.group_rows
+    :front => pupil.notes.needs_front and any desk: Desk {
+      room.has(desk) and desk.row / room.style.group_rows < pupil.desk.row / room.style.group_rows
+    }
     :hearing => match pupil.notes.better_ear {
       some(:left) => floor.teacher_side(room, pupil.desk) is some(:right)
       some(:right) => floor.teacher_side(room, pupil.desk) is some(:left)
@@ -180,4 +182,11 @@ pub proof fn trouble_is_shown_once(chart: Chart, a: Pupil, b: Pupil, need: Need)
   spec from_a = Problem { need, pupil: a, other: b }
   spec from_b = Problem { need, pupil: b, other: a }
   claim problems(chart).count_of(from_a) + problems(chart).count_of(from_b) == 1
+}
+
+// A pupil is never told to move forward unless there's a desk further forward.
+pub proof fn the_front_can_be_reached(chart: Chart, pupil: Pupil) {
+  claim if problems(chart).has(Problem { need: :front, pupil }) {
+    any desk: Desk { chart.room.has(desk) and desk.row < pupil.desk.row }
+  }
 }

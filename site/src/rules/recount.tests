@@ -22,7 +22,8 @@ pub fn count_unpartnered(chart: Chart) -> Int {
 }
 
 fn alone(room: Room, pupil: Pupil) -> Int {
-  is_too_far = pupil.notes.needs_front and pupil.desk.row >= room.style.group_rows
+  group_start = pupil.desk.row - pupil.desk.row % room.style.group_rows
+  is_too_far = pupil.notes.needs_front and room.desks().any(desk => desk.row < group_start)
   can_hear = match floor.teacher_side(room, pupil.desk) {
     some(:left) => pupil.notes.better_ear != some(:right)
     some(:right) => pupil.notes.better_ear != some(:left)
