@@ -59,7 +59,7 @@ pub spec fn is_troubled(room: Room, need: Need, pupil: Pupil, other: Pupil) -> B
 pub data Outlook { is_at_front: Bool, teacher_side: Side? }
 
 pub fn outlook(room: Room, desk: Desk) -> Outlook {
-  Outlook { is_at_front: room.tier(desk) == 0, teacher_side: floor.teacher_side(room, desk) }
+  Outlook { is_at_front: room.is_at_front(desk), teacher_side: floor.teacher_side(room, desk) }
 }
 
 // How another desk stands to a pupil's. `rows_ahead` is none unless it's in their sight line.

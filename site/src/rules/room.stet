@@ -80,13 +80,18 @@ pub fn Room.has_aisle_after(self, column: Int) -> Bool {
   if @style == :rows { @aisles.has(column) } else { column % 2 == 1 }
 }
 
-// Which row of desks or of tables a desk belongs to. The front one is 0.
+// Which row of desks or of tables a desk belongs to, counting from 0 at the board.
 pub fn Room.tier(self, desk: Desk) -> Int {
   match @style {
     :rows | :pairs => desk.row
     :fours => desk.row / 2
     :sixes => desk.row / 3
   }
+}
+
+// A row that has been taken away doesn't count.
+pub fn Room.is_at_front(self, desk: Desk) -> Bool {
+  @desks().all(other => @tier(other) >= @tier(desk))
 }
 
 // The wall that a pupil faces. At a table, the two sides face each other.
