@@ -41,6 +41,11 @@ test "from the side of the room, the pupil in the way is the one toward the boar
   expect found(chart) == ["sight Cy Bo"]
 }
 
+test "from the corner of a wide room, the pupil in the way may be in the same row" {
+  chart = chart_of(:fours, ["- Ann:short Bo:tall - - Cy:short Di:tall -", "- - - - - - - -"])
+  expect found(chart) == ["sight Ann Bo"]
+}
+
 test "a left-hander bumps a right-hander on their left, unless there's an aisle" {
   expect found(chart_of(:rows, ["Ann Bo:left Cy:left Di"])) == ["elbows Bo Ann"]
   expect found(chart_of(:rows, ["Ann Bo:left"], aisles: [0])) == []
