@@ -43,16 +43,22 @@ fn closest_approach(room: Room, eye: Point, other: Point) -> F64 {
   closest
 }
 
+fn agrees_with_a_walk(room: Room, desk: Desk) -> Bool {
+  room.desks().filter(other => other != desk).all(other => {
+    closest = closest_approach(room, head(room, desk), head(room, other))
+
+    // The walk's steps can overstate a distance by a little.
+    if is_in_sight_line(room, desk, other) { closest < 40.1 } else { closest >= 40.0 }
+  })
+}
+
 test "a head is in a sight line just when a walk along that line brushes it" (seed: u16) {
   room = random_chart(seed).room
-  for desk in room.desks() {
-    for other in room.desks().filter(other => other != desk) {
-      closest = closest_approach(room, head(room, desk), head(room, other))
+  for desk in room.desks() { expect agrees_with_a_walk(room, desk) }
+}
 
-      // The walk's steps can overstate a distance by a little.
-      expect if is_in_sight_line(room, desk, other) { closest < 40.1 } else { closest >= 40.0 }
-    }
-  }
+test "a walk agrees in a room of any size" (room: Room, desk: Desk) {
+  expect agrees_with_a_walk(room, desk_at(desk.row % room.rows, desk.column % room.columns))
 }
 
 test "the teacher is heard on the right from the left of the room" {

@@ -41,8 +41,8 @@ pub spec fn is_troubled(room: Room, need: Need, pupil: Pupil, other: Pupil) -> B
   match need {
     :sight => floor.is_in_sight_line(room, pupil.desk, other.desk)
       and match (other.notes.height, pupil.notes.height) {
-        (:tall, :short) => pupil.desk.row - other.desk.row is 1 | 2
-        (:tall, :average) | (:average, :short) => pupil.desk.row - other.desk.row == 1
+        (:tall, :short) => pupil.desk.row - other.desk.row is 0..=2
+        (:tall, :average) | (:average, :short) => pupil.desk.row - other.desk.row is 0..=1
         else => false
       }
     :elbows => room.contact(pupil.desk, other.desk) == some(:left_elbow)
@@ -111,7 +111,7 @@ fn problems_between(room: Room, pupil: Pupil, other: Pupil) -> List<Problem> {
   // behind or from below.
   claim every problem in result {
     if problem.need == :sight {
-      other.desk.row < pupil.desk.row and other.notes.height.rank > pupil.notes.height.rank
+      other.desk.row <= pupil.desk.row and other.notes.height.rank > pupil.notes.height.rank
     } else {
       room.are_neighbors(pupil.desk, other.desk)
     }

@@ -46,7 +46,8 @@ fn suffered(room: Room, pupil: Pupil, other: Pupil) -> Int {
     else => 0
   }
 
-  is_blocked = 1 <= pupil.desk.row - other.desk.row <= reach
+  is_blocked = reach > 0
+    and pupil.desk.row - other.desk.row <= reach
     and floor.is_in_sight_line(room, pupil.desk, other.desk)
   is_bumped = pupil.notes.is_left_handed
     and not other.notes.is_left_handed
