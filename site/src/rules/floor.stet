@@ -90,14 +90,16 @@ pub fn door(room: Room) -> Point {
   }
 }
 
-// Whether the pupil at `desk` has to look past the one at `other` to see the board.
+// Whether the pupil at `desk` has to look past the one at `other` to see the board. From the front
+// corners of a wide room, that can be someone in the same row.
 pub fn is_in_sight_line(room: Room, desk: Desk, other: Desk) -> Bool {
-  if other.row >= desk.row { return false }
+  if other.row > desk.row { return false }
 
-  (eye, target) = (head(room, desk), board(room))
-  gaze = target.minus(eye)
-  aside = rightward(eye, target, head(room, other))
-  aside * aside < shoulder_reach * shoulder_reach * (gaze.x * gaze.x + gaze.y * gaze.y)
+  (eye, target, obstacle) = (head(room, desk), board(room), head(room, other))
+  (gaze, offset) = (target.minus(eye), obstacle.minus(eye))
+  is_ahead = gaze.x * offset.x + gaze.y * offset.y > 0
+  aside = rightward(eye, target, obstacle)
+  is_ahead and aside * aside < shoulder_reach * shoulder_reach * (gaze.x * gaze.x + gaze.y * gaze.y)
 }
 
 pub type Side = left | right

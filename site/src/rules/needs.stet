@@ -90,8 +90,8 @@ pub fn Need.is_broken_by(self, pupil: Pupil, other: Pupil, between: Relation) ->
   are_neighbors = between.contact is not none
   match self {
     // Each step up in height blocks the view for one more row.
-    :sight =>
-      between.rows_ahead is some(rows) and rows <= other.notes.height.rank - pupil.notes.height.rank
+    :sight => between.rows_ahead is some(rows)
+      and max(rows, 1) <= other.notes.height.rank - pupil.notes.height.rank
     :elbows => pupil.notes.is_left_handed
       and not other.notes.is_left_handed
       and between.contact is some(:left_elbow)
