@@ -17,6 +17,15 @@ test "a room that can't get deeper gets wider, and its gaps stay" {
   expect rows_of(chart)[..2] == ["- P11", "P0 -"] and chart.room.desks().size == 23
 }
 
+test "a newcomer isn't seated at a pillar after the teacher has tried another style" {
+  var chart = chart_of(:pairs, ["A B", "C D", "E F", "- -"])
+  furnishing.alter(edit chart, :toggle_desk(desk_at(3, 0)))
+  furnishing.alter(edit chart, :restyle(:sixes))
+  furnishing.alter(edit chart, :restyle(:pairs))
+  enroll(edit chart, ["G"])
+  expect rows_of(chart) == ["A B", "C D", "E F", "- G"]
+}
+
 test "a name can't be used twice, however it's typed" {
   var chart = chart_of(:pairs, ["Zoë Bo"])
   expect enroll(edit chart, ["Cy", "ZOË"]) fails :name_taken("ZOË")
