@@ -29,14 +29,9 @@ pub fn alter(edit chart: Chart, alteration: Alteration) {
 
 // The room is as it was, except for any new desks at its back or on its right.
 pub spec fn extends(before: Room, after: Room) -> Bool {
-  after == Room { ..before, rows: after.rows, columns: after.columns, gaps: after.gaps }
+  after == Room { ..before, rows: after.rows, columns: after.columns }
     and after.rows >= before.rows
     and after.columns >= before.columns
-    and every desk: Desk {
-      desk.row >= before.rows
-        or desk.column >= before.columns
-        or after.has(desk) == before.has(desk)
-    }
 }
 
 // The alteration has been made, and the rest of the teacher's layout is as she left it.
@@ -55,9 +50,7 @@ pub spec fn changes_only(alteration: Alteration, before: Room, after: Room) -> B
   }
 
   has_right_gaps = every desk: Desk {
-    desk.row >= after.rows
-      or desk.column >= after.columns
-      or (after.gaps.has(desk) != before.gaps.has(desk)) == (alteration == :toggle_desk(desk))
+    (after.gaps.has(desk) != before.gaps.has(desk)) == (alteration == :toggle_desk(desk))
   }
 
   style = if alteration is :restyle(chosen) { chosen } else { before.style }
