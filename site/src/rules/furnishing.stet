@@ -80,8 +80,6 @@ pub fn altered(chart: Chart, alteration: Alteration) -> Room? {
     :move_door(door) => room.door = door
   }
 
-  (rows, columns) = (room.rows, room.columns)
-  room.gaps.retain(desk => desk.row < rows and desk.column < columns)
   if room.desks().is_empty() { none } else { room }
 }
 

@@ -33,7 +33,7 @@ pub data Room {
   rows: Span,
   // The columns that have an aisle on their right. Only a room of rows chooses its own.
   aisles: List<Int> = [],
-  // Places where a desk has been taken away, as for a pillar.
+  // Places where a desk has been taken away, as for a pillar. They're kept if the room shrinks.
   gaps: List<Desk> = [],
   door: Door = :right_front,
 }

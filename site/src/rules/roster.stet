@@ -1,8 +1,8 @@
 // Adding and naming pupils. No two may have the same name, or a printed chart couldn't tell them
 // where to sit.
 import unicode
-import ./chart { Chart, is_described }
-import ./furnishing { extends }
+import ./chart { Chart, is_described, keeps_roll }
+import ./furnishing { Alteration, altered, extends }
 import ./pupil { Notes, Pupil }
 
 pub type Mistake = no_name | name_taken(Text) | room_full
@@ -70,8 +70,17 @@ pub fn enroll(edit chart: Chart, names: [Text]) {
 }
 
 fn seat(edit chart: Chart, name: Str) {
-  if is_full(chart) { furnishing.alter(edit chart, :deepen(1)) }
-  if is_full(chart) { furnishing.alter(edit chart, :widen(1)) }
+  // A new row may have nothing but gaps.
+  while is_full(chart) {
+    invariant keeps_roll(old chart, chart) and chart.pupils == old chart.pupils
+    invariant extends(old chart.room, chart.room)
+    invariant is_full(old chart) or chart.room == old chart.room
+
+    growth: Alteration = if altered(chart, :deepen(1)) is none { :widen(1) } else { :deepen(1) }
+    larger = altered(chart, growth) else fail Mistake.room_full
+    chart.refurnish(larger)
+  }
+
   _ = chart.add(name)
 }
 

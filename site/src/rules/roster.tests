@@ -26,6 +26,14 @@ test "a newcomer isn't seated at a pillar after the teacher has tried another st
   expect rows_of(chart) == ["A B", "C D", "E F", "- G"]
 }
 
+test "a full room grows past a row that was taken away" {
+  var chart = chart_of(:rows, ["Ann", "-"])
+  furnishing.alter(edit chart, :toggle_desk(desk_at(1, 0)))
+  furnishing.alter(edit chart, :deepen(-1))
+  enroll(edit chart, ["Bo"])
+  expect rows_of(chart) == ["Ann", "-", "Bo"]
+}
+
 test "a name can't be used twice, however it's typed" {
   var chart = chart_of(:pairs, ["Zoë Bo"])
   expect enroll(edit chart, ["Cy", "ZOË"]) fails :name_taken("ZOË")
