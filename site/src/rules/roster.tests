@@ -44,6 +44,11 @@ test "a name can't be used twice, however it's typed" {
   expect rows_of(chart) == ["Zoë BO"]
 }
 
+test "a name that's pasted with a no-break space is still the same name" {
+  var chart = chart_of(:pairs, ["- -"])
+  expect enroll(edit chart, names_in("Ann Lee\nAnn\u{a0}Lee")) fails :name_taken("Ann Lee")
+}
+
 test "the largest room takes 144 pupils" {
   var chart = chart_of(:fours, ["- -", "- -"])
   enroll(edit chart, List.filled_by(144, i => "P{i}"))

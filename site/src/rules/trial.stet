@@ -86,7 +86,11 @@ pub fn Trial.effect_of_swap(edit self, a: Size, b: Size) -> Cost {
   @swap(a, b)
   after = @cost_around(a, b)
   @swap(a, b)
-  Cost { broken: after.broken - before.broken, alone: after.alone - before.alone, drawbacks: after.drawbacks - before.drawbacks }
+  Cost {
+    broken: after.broken - before.broken,
+    alone: after.alone - before.alone,
+    drawbacks: after.drawbacks - before.drawbacks,
+  }
 }
 
 fn Trial.cost_around(self, a: Size, b: Size) -> Cost {

@@ -36,6 +36,13 @@ test "a class is renamed, and deleting the last one leaves an empty one" {
   expect seated(tab) == "Ann Bo"
 }
 
+test "a class can't have a name that doesn't show" {
+  tab = open_tab("/")
+  tab.click("Start your own class")
+  tab.type("Class name", "\u{200e}")
+  expect tab.is_disabled("Create")
+}
+
 test "only the open class is renamed, changed, printed and deleted" {
   (first, second) = (chart_of(:pairs, ["Ann Bo"]), chart_of(:pairs, ["Cy:left Di"]))
   otters = Class { name: "Otters", chart: first, earlier: as_earlier([first]) }
