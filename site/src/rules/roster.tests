@@ -49,6 +49,42 @@ test "a name that's pasted with a no-break space is still the same name" {
   expect enroll(edit chart, names_in("Ann Lee\nAnn\u{a0}Lee")) fails :name_taken("Ann Lee")
 }
 
+const spaces: List<Text> = [" ", "\t", "\u{a0}", "\u{2003}", "\u{2009}", "\u{202f}", "\u{3000}"]
+
+// These are the soft hyphen, the spaces and joiners with no width, and the marks of direction.
+const invisibles: List<Text> = [
+  "\u{ad}",
+  "\u{200b}",
+  "\u{200d}",
+  "\u{2060}",
+  "\u{feff}",
+  "\u{200e}",
+  "\u{202a}",
+  "\u{2069}",
+]
+
+fn drawn_from(pieces: [Text], choices: [u8]) -> Text {
+  choices.map(choice => pieces[Int(choice) % pieces.size]).join("")
+}
+
+test "names are the same if they look the same" (around: List<u8>, within: List<u8>, space: u8) {
+  blank = drawn_from(spaces + invisibles, around)
+  (mark, gap) = (drawn_from(invisibles, within), drawn_from(spaces, [space]))
+  lookalike = "{blank}A{mark}nn{gap}{blank}Lee{blank}"
+
+  var chart = chart_of(:rows, ["Bo"])
+  enroll(edit chart, ["Ann Lee"])
+  expect enroll(edit chart, names_in(lookalike)) fails :name_taken(_)
+  expect revise(edit chart, 1, lookalike, Notes {}) fails :name_taken(_)
+  expect enroll(edit chart, names_in(blank)) fails :no_name
+  expect revise(edit chart, 1, blank, Notes {}) fails :no_name
+  expect enroll(edit chart, names_in("{lookalike}s\nAnn{mark}Lee")) succeeds
+}
+
+test "a name keeps the joiners that its script needs" {
+  expect tidy("علی\u{200c}رضا") == "علی\u{200c}رضا"
+}
+
 test "the largest room takes 144 pupils" {
   var chart = chart_of(:fours, ["- -", "- -"])
   enroll(edit chart, List.filled_by(144, i => "P{i}"))
