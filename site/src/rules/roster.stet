@@ -7,13 +7,24 @@ import ./pupil { Notes, Pupil }
 
 pub type Mistake = no_name | name_taken(Text) | room_full
 
-pub fn tidy(name: Str) -> Text { unicode.trim(name).words().list().join(" ") }
+// Invisible characters stay within a word, since some scripts need them to join its letters.
+pub fn tidy(name: Str) -> Text {
+  words = unicode.split_where(unicode.trim(name), letter => letter.is_space())
+  words.filter(word => not visible(word).is_empty()).join(" ")
+}
+
+fn visible(text: Str) -> Text {
+  unicode.split_where(text, unicode.is_default_ignorable).join("")
+}
+
+// Two names are the same if they differ only in case, in spacing or in what can't be seen.
+fn key_of(name: Str) -> Text { visible(tidy(unicode.name_key(name))) }
 
 pub fn names_in(text: Str) -> List<Text> {
   text.lines().map(line => tidy(line)).filter(name => not name.is_empty())
 }
 
-pub spec fn differ(a: Str, b: Str) -> Bool { unicode.name_key(a) != unicode.name_key(b) }
+pub spec fn differ(a: Str, b: Str) -> Bool { key_of(a) != key_of(b) }
 
 pub spec fn names_differ(chart: Chart) -> Bool {
   every i, a in chart.pupils {
@@ -102,7 +113,7 @@ pub fn revise(edit chart: Chart, id: Int, typed_name: Str, notes: Notes) {
   chart.describe(id, name, notes)
 }
 
-pub fn has_namesake(chart: Chart, name: Str, except: Int? = none) -> Bool {
-  wanted = unicode.name_key(name)
-  chart.pupils.any(pupil => except != pupil.id and unicode.name_key(pupil.name) == wanted)
+fn has_namesake(chart: Chart, name: Str, except: Int? = none) -> Bool {
+  wanted = key_of(name)
+  chart.pupils.any(pupil => except != pupil.id and key_of(pupil.name) == wanted)
 }

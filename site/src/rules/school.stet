@@ -1,10 +1,10 @@
 // Everything that's saved: a teacher's classes, and which of them is open.
 import json { Json }
 import time
+import unicode
 import ./chart { Chart, keeps_pins }
 import ./history { EarlierChart, Partnerships }
 import ./room { Room }
-import ./roster { has_namesake, names_differ }
 import ./shuffle { shuffled }
 
 pub data Class { name: Text, chart: Chart, earlier: List<EarlierChart> = [] }
@@ -65,12 +65,18 @@ pub fn School.remove(edit self, class: Class) {
 // Reading a chart checks its seats. A file that was edited by hand could break two more rules.
 pub fn read_backup(text: Str) -> School? {
   claim if result is some(backup) {
-    every class in backup.classes { names_differ(class.chart) }
+    every class in backup.classes {
+      class.chart.pupils.all_distinct(pupil => unicode.name_key(pupil.name))
+    }
   }
 
   backup = try json.try_decode<School>(text)
   for Class { chart, earlier, .. } in backup.classes {
-    if chart.pupils.any(pupil => has_namesake(chart, pupil.name, except: pupil.id)) { return none }
+    // Names that only look the same are let through, since the page has written such backups.
+    names = chart.pupils.map(pupil => unicode.name_key(pupil.name))
+    for i, name in names {
+      if names[..i].has(name) { return none }
+    }
 
     // A newcomer could be given such an id, and with it someone else's partners.
     if earlier.any(it => it.seats.any(seat => not chart.has_used(seat.pupil_id))) { return none }

@@ -28,6 +28,11 @@ test "a backup is refused if two pupils share a name, or a newcomer would inheri
   expect read_backup(first_backup.replace(`"pupil_id":2`, `"pupil_id":3`)) is none
 }
 
+test "an older backup is read even if two of its names look the same" {
+  text = first_backup.replace(`"Ann"`, `"Ann Lee"`).replace(`"Bo"`, "\"Ann\u{a0}Lee\"")
+  expect read_backup(text) == json.decode<School>(text)
+}
+
 test "any class reads back from its backup, even after a pupil has left" (seed: u16) {
   var chart = random_chart(seed)
   earlier = as_earlier([chart])

@@ -1,11 +1,12 @@
 // Asks for one name.
 import widgets/dialog
+import ../rules/roster { tidy }
 
 pub view NameDialog(title: Str, label: Str, initial: Str, accept: Str, on.accept: Text, on.close) {
   var name: Text = initial
 
   fn submit() {
-    on.accept(@name.trim())
+    on.accept(tidy(@name))
     on.close()
   }
 
@@ -15,7 +16,7 @@ pub view NameDialog(title: Str, label: Str, initial: Str, accept: Str, on.accept
       <label>{label} <input value={edit @name} autofocus/></label>
       <footer>
         <button type="button" on.click={on.close()}>"Cancel"</button>
-        <button class="primary" disabled={@name.is_blank()}>{accept}</button>
+        <button class="primary" disabled={tidy(@name).is_empty()}>{accept}</button>
       </footer>
     </form>
   </dialog.Dialog>
