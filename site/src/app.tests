@@ -1,5 +1,6 @@
+import json
 import test_tabs { css, open_tab, role }
-import ./driver { desk_in, desk_of, open_with, seated }
+import ./driver { desk_in, desk_of, open_with, saved_school, seated }
 import ./rules/helpers { chart_of }
 
 with test_tabs
@@ -52,6 +53,16 @@ test "the page says so if what was saved can't be read" {
   tab = open_tab("/")
   tab.store(:unsent, "seat-shuffle", `{"classes":[]}`)
   expect tab.has_text(css("main"), "Your saved classes couldn’t be read.")
+}
+
+// The first version of the page would restore such a chart from a backup, and then save it.
+test "a wrongly seated earlier chart doesn't hide the saved classes" {
+  chart = chart_of(:pairs, ["Ann Bo"])
+  tab = open_with(chart, [chart])
+  text = json.encode(saved_school(tab))
+  tab.store(:unsent, "seat-shuffle", text.replace(`"pupil_id":2`, `"pupil_id":1`))
+  tab.reload()
+  expect seated(tab) == "Ann Bo"
 }
 
 test "every screen fits a phone" {
