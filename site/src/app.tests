@@ -1,7 +1,9 @@
 import json
 import test_tabs { css, open_tab, role }
 import ./driver { desk_in, desk_of, open_with, saved_school, seated }
-import ./rules/helpers { chart_of }
+import ./rules/helpers { as_earlier, chart_of, desk_at }
+import ./rules/history { Seat }
+import ./rules/school { Class, School }
 
 with test_tabs
 
@@ -63,6 +65,37 @@ test "a wrongly seated earlier chart doesn't hide the saved classes" {
   tab.store(:unsent, "seat-shuffle", text.replace(`"pupil_id":2`, `"pupil_id":1`))
   tab.reload()
   expect seated(tab) == "Ann Bo"
+}
+
+data Seats { seats: List<Seat> }
+Seats is json.Json
+
+// This is how an earlier chart's text ends.
+fn as_json(seats: [Seat]) -> Text { json.encode(Seats { seats })[1..] }
+
+test "whatever seats an earlier chart was saved with, only the wrong ones are lost" (
+  drawn: List<(u8, u8)>,
+) {
+  set_time_limit(240s)
+  seats = drawn.map(((id, column)) => Seat { pupil_id: 1 + id % 3, desk: desk_at(0, column % 4) })
+  (chart, other) = (chart_of(:rows, ["Ann Bo:left Cy:pinned"]), chart_of(:pairs, ["Di Ed"]))
+  otters = Class { name: "Otters", chart, earlier: as_earlier([chart]) }
+  wrens = Class { name: "Wrens", chart: other, earlier: as_earlier([other]) }
+  text = json.encode(School { classes: [wrens, otters] })
+  right_seats = as_json(otters.earlier[0].seats)
+
+  tab = open_tab("/")
+  tab.store(:unsent, "seat-shuffle", text.replace(right_seats, as_json(seats)))
+  tab.click("Class: Wrens")
+  tab.click(role(:menuitemradio, "Otters"))
+
+  classes = saved_school(tab).classes
+  kept = classes[1].earlier[0].seats
+  expect json.encode(School { classes }) == text.replace(right_seats, as_json(kept))
+  expect kept.all(seat => seats.has(seat))
+  for seat in seats.filter(seat => chart.room.has(seat.desk)) {
+    expect kept.any(it => it.pupil_id == seat.pupil_id or it.desk == seat.desk)
+  }
 }
 
 test "every screen fits a phone" {
