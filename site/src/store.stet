@@ -4,11 +4,13 @@ import storage
 import extra/undo
 import ./rules/room { Desk }
 import ./rules/sample { sample_class }
+import ./rules/salvage { read_saved }
 import ./rules/school { Class, School }
 
 live saved = storage.slot(
   "seat-shuffle",
   School { classes: [sample_class()] },
+  from_text: read_saved,
   area: :unsent,
   on.outside_change: forget_steps(),
 )

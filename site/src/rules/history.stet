@@ -52,6 +52,17 @@ pub fn remember(chart: Chart, title: Str, ended: time.Date) -> EarlierChart {
   EarlierChart { title, ended, room: chart.room, seats }
 }
 
+// Leaves out each seat that has no desk, or whose pupil or desk is in a seat before it.
+pub fn salvaged(title: Str, ended: time.Date, room: Room, seats: [Seat]) -> EarlierChart {
+  var kept = List<Seat>()
+  for seat in seats {
+    is_free = kept.all(other => other.pupil_id != seat.pupil_id and other.desk != seat.desk)
+    if is_free and room.has(seat.desk) { kept.push(seat) }
+  }
+
+  EarlierChart { title, ended, room, seats: kept }
+}
+
 // How many earlier charts each two pupils were partners in.
 pub type Partnerships { counts: Map<(Int, Int), Int> }
 
