@@ -1,4 +1,7 @@
 import ./helpers { as_earlier, chart_of, random_chart }
+import ./needs { problems }
+import ./roster { enroll }
+import ./pupil { Notes }
 
 // The first version of the page wrote this.
 const first_backup: Str = embed "first_backup.json"
@@ -26,6 +29,26 @@ test "a backup is refused if a chart, present or earlier, seats someone wrongly"
 test "a backup is refused if two pupils share a name, or a newcomer would inherit partners" {
   expect read_backup(first_backup.replace(`"Bo"`, `"ANN"`)) is none
   expect read_backup(first_backup.replace(`"pupil_id":2`, `"pupil_id":3`)) is none
+}
+
+fn chart_in(text: Str) -> Chart {
+  (read_backup(text) else panic("the backup was refused")).classes[0].chart
+}
+
+test "a backup's note to keep two apart outlasts a tick, though only one of them had it" {
+  var chart = chart_in(first_backup.replace(`"keep_from":[]`, `"keep_from":[2]`))
+  chart.describe(2, "Bo", Notes { ..chart.pupils[1].notes, is_chatty: true })
+  expect problems(chart).map(problem => problem.need) == [:elbows, :distance]
+}
+
+test "a newcomer to a restored class isn't kept apart from anyone" {
+  var chart = chart_in(first_backup.replace(`"keep_from":[]`, `"keep_from":[3]`))
+  enroll(edit chart, ["Cy"])
+  expect problems(chart).all(problem => problem.need != :distance)
+}
+
+test "a backup is refused if it leaves no ids for newcomers" {
+  expect read_backup(first_backup.replace(`"next_id":3`, `"next_id":9223372036854775807`)) is none
 }
 
 test "an older backup is read even if two of its names look the same" {
