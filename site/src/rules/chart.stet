@@ -167,6 +167,15 @@ pub fn Chart.describe(edit self, id: Int, name: Str, notes: Notes) {
   }
 }
 
+// Whoever a pupil is kept from is in the class, and is kept from them too.
+pub spec fn avoidance_is_mutual(chart: Chart) -> Bool {
+  every pupil in chart.pupils {
+    every id in pupil.notes.keep_from {
+      any other in chart.pupils { other.id == id and other.notes.keep_from.has(pupil.id) }
+    }
+  }
+}
+
 pub fn Chart.remove(edit self, id: Int) {
   claim @room == old @room and @next_id == old @next_id
   claim every pupil in @pupils {

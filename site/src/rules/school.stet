@@ -2,7 +2,7 @@
 import json { Json }
 import time
 import unicode
-import ./chart { Chart, keeps_pins }
+import ./chart { Chart, avoidance_is_mutual, keeps_pins }
 import ./history { EarlierChart, Partnerships }
 import ./room { Room }
 import ./shuffle { shuffled }
@@ -62,11 +62,19 @@ pub fn School.remove(edit self, class: Class) {
   self = School { classes: kept }
 }
 
+// Adding pupils never gets a class this far, or from here to the end of the Ints.
+const unreachable_id = 1 << 62
+
 // Reading a chart checks its seats. A file that was edited by hand could break two more rules.
 pub fn read_backup(text: Str) -> School? {
   claim if result is some(backup) {
     every class in backup.classes {
       class.chart.pupils.all_distinct(pupil => unicode.name_key(pupil.name))
+        and avoidance_is_mutual(class.chart)
+        and not class.chart.has_used(unreachable_id)
+        and every earlier in class.earlier {
+          every seat in earlier.seats { class.chart.has_used(seat.pupil_id) }
+        }
     }
   }
 
