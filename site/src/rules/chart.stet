@@ -176,6 +176,27 @@ pub spec fn avoidance_is_mutual(chart: Chart) -> Bool {
   }
 }
 
+// Two pupils are kept apart if either has the note. A note about nobody in the class is dropped.
+pub fn Chart.make_avoidance_mutual(edit self) {
+  claim avoidance_is_mutual(self)
+  claim keeps_roll(old self, self) and @room == old @room
+
+  classmates = copy @pupils
+  for edit pupil in @pupils { pupil.notes.keep_from = avoided_by(pupil, classmates) }
+}
+
+fn avoided_by(pupil: Pupil, classmates: [Pupil]) -> List<Int> {
+  claim every id: Int {
+    result.has(id) == any other in classmates {
+      other.id == id and (pupil.notes.keep_from.has(id) or other.notes.keep_from.has(pupil.id))
+    }
+  }
+
+  own = pupil.notes.keep_from.filter(id => classmates.any(other => other.id == id))
+  theirs = classmates.filter(other => other.notes.keep_from.has(pupil.id) and not own.has(other.id))
+  own + theirs.map(other => other.id)
+}
+
 pub fn Chart.remove(edit self, id: Int) {
   claim @room == old @room and @next_id == old @next_id
   claim every pupil in @pupils {

@@ -65,32 +65,47 @@ pub fn School.remove(edit self, class: Class) {
 // Adding pupils never gets a class this far, or from here to the end of the Ints.
 const unreachable_id = 1 << 62
 
-// Reading a chart checks its seats. A file that was edited by hand could break two more rules.
+// Reading a chart checks its seats. A file that was edited by hand could break these rules too.
+pub spec fn is_sound(class: Class) -> Bool {
+  class.chart.pupils.all_distinct(pupil => unicode.name_key(pupil.name))
+    and avoidance_is_mutual(class.chart)
+    and not class.chart.has_used(unreachable_id)
+    and every earlier in class.earlier {
+      every seat in earlier.seats { class.chart.has_used(seat.pupil_id) }
+    }
+}
+
 pub fn read_backup(text: Str) -> School? {
   claim if result is some(backup) {
-    every class in backup.classes {
-      class.chart.pupils.all_distinct(pupil => unicode.name_key(pupil.name))
-        and avoidance_is_mutual(class.chart)
-        and not class.chart.has_used(unreachable_id)
-        and every earlier in class.earlier {
-          every seat in earlier.seats { class.chart.has_used(seat.pupil_id) }
-        }
-    }
+    every class in backup.classes { is_sound(class) }
   }
 
   backup = try json.try_decode<School>(text)
-  for Class { chart, earlier, .. } in backup.classes {
-    // Names that only look the same are let through, since the page has written such backups.
-    names = chart.pupils.map(pupil => unicode.name_key(pupil.name))
-    for i, name in names {
-      if names[..i].has(name) { return none }
-    }
+  var classes = List<Class>()
+  for class in backup.classes { classes.push(try checked(class)) }
 
-    // A newcomer could be given such an id, and with it someone else's partners.
-    if earlier.any(it => it.seats.any(seat => not chart.has_used(seat.pupil_id))) { return none }
+  School { classes, open: backup.open }
+}
+
+fn checked(class: Class) -> Class? {
+  claim if result is some(sound) { is_sound(sound) }
+
+  var chart = class.chart
+  chart.make_avoidance_mutual()
+  if chart.has_used(unreachable_id) { return none }
+
+  // Names that only look the same are let through, since the page has written such backups.
+  names = chart.pupils.map(pupil => unicode.name_key(pupil.name))
+  for i, name in names {
+    if names[..i].has(name) { return none }
   }
 
-  backup
+  // A newcomer could be given such an id, and with it someone else's partners.
+  if class.earlier.any(it => it.seats.any(seat => not chart.has_used(seat.pupil_id))) {
+    return none
+  }
+
+  Class { ..class, chart }
 }
 
 // It's the same class, with its room, notes, pins and earlier charts, though its name may be
