@@ -1,6 +1,9 @@
-import test_tabs { open_tab, role }
+import json
+import test_tabs { BrowserTab, open_tab, role }
 import ./driver { desk_of, open_school, saved_school }
 import ./rules/helpers { chart_of }
+import ./rules/history
+import ./rules/pupil { Notes }
 
 with test_tabs
 
@@ -26,4 +29,95 @@ test "the next chart is started for this tab's class, though another tab opens i
   tab.click("Remember and shuffle")
   expect saved_school(tab).classes.map(class => class.earlier.size) == [0, 1]
   expect other.is_visible("Class: Wrens")
+}
+
+type Errand = note_ann | rename_class | file_chart
+
+// Fills in a form for the Otters, and returns the button that would send it.
+fn begin(tab: BrowserTab, errand: Errand) -> Text {
+  match errand {
+    :note_ann => {
+      for control in [desk_of("Ann"), "Notes"] { tab.click(control) }
+      tab.type("Keep apart from", "Cy")
+      tab.click(role(:option, "Cy"))
+      tab.type("Private remark", "Has asthma.")
+      "Save"
+    }
+    :rename_class => {
+      for control in ["Class: Otters", "Rename this class…"] { tab.click(control) }
+      tab.type("Class name", "Owls")
+      "Rename"
+    }
+    :file_chart => {
+      tab.click("Start the next chart")
+      tab.type("Remember the present chart as", "Autumn")
+      "Remember and shuffle"
+    }
+  }
+}
+
+type Elsewhere =
+  | open_wrens
+  | delete_wrens
+  | add_class
+  | rename_otters
+  | note_ann
+  | remove_cy
+  | several
+
+fn changed(elsewhere: Elsewhere) -> School {
+  [wrens, unchanged] = two_classes().classes else panic("there are two")
+  var otters = unchanged
+  match elsewhere {
+    :rename_otters => otters.name = "Seals"
+    :note_ann | :several =>
+      otters.chart.describe(1, "Anna", Notes { is_chatty: true, keep_from: [2] })
+    :remove_cy => otters.chart.remove(3)
+    :open_wrens | :delete_wrens | :add_class => {}
+  }
+
+  match elsewhere {
+    :open_wrens => School { classes: [wrens, otters] }
+    :delete_wrens => School { classes: [otters] }
+    :add_class | :several => School { classes: [wrens, otters, Class("Larks")], open: 2 }
+    else => School { classes: [wrens, otters], open: 1 }
+  }
+}
+
+test "a form does what it would have done if it had been opened after another tab's change" {
+  set_time_limit(240s)
+  (errand, elsewhere) = (each(Errand.all), each(Elsewhere.all))
+  tab = open_school(two_classes())
+  button = begin(tab, errand)
+  tab.store(:unsent, "seat-shuffle", json.encode(changed(elsewhere)), is_heard: each(true, false))
+  tab.click(button)
+
+  found = saved_school(tab)
+  var expected = School { ..changed(elsewhere), open: Int(elsewhere != :delete_wrens) }
+  edit otters = expected.open_class()
+  match errand {
+    :note_ann => {
+      ann = copy otters.chart.pupils[0]
+      var notes = Notes { ..ann.notes, remark: "Has asthma." }
+      if elsewhere != :remove_cy { notes.keep_from.push(3) }
+      otters.chart.describe(1, ann.name, notes)
+    }
+    :rename_class => otters.name = "Owls"
+    :file_chart => {
+      today = found.open_class().earlier[0].ended
+      otters.earlier.push(history.remember(otters.chart, "Autumn", today))
+    }
+  }
+
+  expect found == expected
+}
+
+test "a form for a class that another tab has deleted changes no other class" {
+  tab = open_school(two_classes())
+  button = begin(tab, each(Errand.all))
+  (remaining, is_heard) = (School { classes: two_classes().classes[..1] }, each(true, false))
+  tab.store(:unsent, "seat-shuffle", json.encode(remaining), is_heard: is_heard)
+  if not is_heard { tab.click(button) }
+  expect saved_school(tab) == remaining and not tab.is_visible(role(:dialog))
+  expect tab.is_visible("Class: Wrens")
 }
