@@ -65,7 +65,7 @@ view Page() {
           }
         </tabs.Panel>
       </main>
-      if store.noting is some(id) and store.chart.pupil(id) is some(pupil) {
+      if store.form is some(:notes(id)) and store.chart.pupil(id) is some(pupil) {
         <PupilDialog key={id} pupil={pupil}/>
       }
       if @shows_help {

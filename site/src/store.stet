@@ -2,6 +2,7 @@
 // each can be undone.
 import storage
 import extra/undo
+import ./rules/merging { find_open_class }
 import ./rules/room { Desk }
 import ./rules/sample { sample_class }
 import ./rules/salvage { read_saved }
@@ -12,7 +13,7 @@ live saved = storage.slot(
   School { classes: [sample_class()] },
   from_text: read_saved,
   area: :unsent,
-  on.outside_change: forget_steps(),
+  on.outside_change: follow_other_tab(),
 )
 
 var steps = undo.History<School>.new(max_steps: 200)
@@ -20,10 +21,14 @@ var steps = undo.History<School>.new(max_steps: 200)
 // The first of the two desks in a swap.
 pub var picked: Desk? = none
 
-// The id of the pupil whose notes are open.
-pub var noting: Int? = none
+// A form about the open class, or one of its pupils.
+pub type Form = notes(id: Int) | class_name | next_chart
 
-pub live school = @saved.value
+pub var form: Form? = none
+
+// It's what was last saved, except that each tab has its own class open.
+pub var school = copy @saved.value
+
 pub live class = @school.open_class()
 pub live is_unreadable = @saved.is_unreadable
 pub live chart = @class.chart
@@ -32,40 +37,48 @@ pub live can_redo = @steps.can_redo()
 
 pub fn pick(desk: Desk?) { @picked = desk }
 
-pub fn open_notes(id: Int?) { @noting = id }
+pub fn show_form(form: Form?) { @form = form }
 
 // After any change, a desk or an id might stand for someone else.
-fn let_go() { (@picked, @noting) = (none, none) }
+fn let_go() { (@picked, @form) = (none, none) }
 
 pub fn change_school<E>(make_change: pure fn(edit School) fails E) fails E {
+  seen = copy @school
   before = @saved.change(edited => {
+    edited.open = find_open_class(seen, edited) else edited.open
     unchanged = copy edited
     make_change(edit edited)
     unchanged
   })
 
+  @school = @saved.value
   if before != @school { @steps.record(before) }
   let_go()
 }
 
+// It changes nothing if another tab has just deleted the class.
 pub fn change<E>(make_change: pure fn(edit Class) fails E) fails E {
-  change_school(edited => make_change(edit edited.open_class()))
+  seen = copy @school
+  change_school(edited => {
+    if find_open_class(seen, edited) is not none { make_change(edit edited.open_class()) }
+  })
 }
 
 pub fn step_back() {
-  var edited = copy @school
-  if @steps.undo(edit edited) { @saved.set(edited) }
+  if @steps.undo(edit @school) { @saved.set(@school) }
   let_go()
 }
 
 pub fn step_forward() {
-  var edited = copy @school
-  if @steps.redo(edit edited) { @saved.set(edited) }
+  if @steps.redo(edit @school) { @saved.set(@school) }
   let_go()
 }
 
-// After another tab has saved, Undo would erase its work.
-fn forget_steps() {
-  @steps.clear()
-  let_go()
+// A form stays open for as long as its class, or its pupil, is there.
+fn follow_other_tab() {
+  open = find_open_class(@school, @saved.value)
+  @school = School { ..@saved.value, open: open else @saved.value.open }
+  if open is none or (@form is some(:notes(id)) and @chart.pupil(id) is none) { @form = none }
+  @picked = none
+  @steps.clear()  // Undo would erase the other tab's work.
 }

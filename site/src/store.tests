@@ -121,3 +121,24 @@ test "a form for a class that another tab has deleted changes no other class" {
   expect saved_school(tab) == remaining and not tab.is_visible(role(:dialog))
   expect tab.is_visible("Class: Wrens")
 }
+
+test "a change that's only noticed while saving isn't erased by Undo" {
+  tab = open_school(two_classes())
+  for control in [desk_of("Ann"), "Unpin"] { tab.click(control) }
+  tab.store(:unsent, "seat-shuffle", json.encode(changed(:add_class)), is_heard: false)
+  for control in [desk_of("Bo"), "Unpin"] { tab.click(control) }
+  for _ in 0..2 { tab.press("ctrl+z") }
+  expect saved_school(tab).classes.size == 3
+}
+
+test "work goes on while the storage is full, and is saved once there's room" {
+  tab = open_school(two_classes())
+  tab.set_storage_full(true)
+  tab.click(begin(tab, :rename_class))
+  for control in [desk_of("Ann"), "Unpin"] { tab.click(control) }
+  expect tab.has_text(role(:alert), "Your changes couldn't be saved on this device.")
+  tab.set_storage_full(false)
+  for control in [desk_of("Bo"), "Unpin"] { tab.click(control) }
+  expect saved_school(tab).open_class()
+    == Class { name: "Owls", chart: chart_of(:rows, ["Ann Bo Cy:pinned"]) }
+}

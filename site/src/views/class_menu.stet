@@ -8,7 +8,7 @@ import ../store
 import ./backup_dialog { BackupDialog }
 import ./name_dialog { NameDialog }
 
-type Question = new_class | rename | backup
+type Question = new_class | backup
 
 var asking: Question? = none
 
@@ -50,13 +50,24 @@ pub view ClassMenu() {
     }
     <hr/>
     <menus.MenuItem on.click={ask_for_new_class()}>"New class…"</menus.MenuItem>
-    <menus.MenuItem on.click={@asking = :rename}>"Rename this class…"</menus.MenuItem>
+    <menus.MenuItem on.click={store.show_form(:class_name)}>"Rename this class…"</menus.MenuItem>
     <menus.MenuItem on.click={delete_class()}>"Delete this class…"</menus.MenuItem>
     <menus.MenuItem on.click={@asking = :backup}>"Back up or restore…"</menus.MenuItem>
   </menus.Menu>
 }
 
 pub view ClassDialogs() {
+  if store.form is some(:class_name) {
+    <NameDialog
+      title="Rename this class"
+      label="Class name"
+      initial={store.class.name}
+      accept="Rename"
+      on.accept={rename(value)}
+      on.close={store.show_form(none)}
+    />
+  }
+
   question = @asking else return
 
   match question {
@@ -66,15 +77,6 @@ pub view ClassDialogs() {
       initial=""
       accept="Create"
       on.accept={create(value)}
-      on.close={@asking = none}
-    />
-    :rename => <NameDialog
-      key={store.class.name}
-      title="Rename this class"
-      label="Class name"
-      initial={store.class.name}
-      accept="Rename"
-      on.accept={rename(value)}
       on.close={@asking = none}
     />
     :backup => <BackupDialog on.close={@asking = none}/>

@@ -6,8 +6,6 @@ import ../store
 import ./name_dialog { NameDialog }
 
 pub view PartnersPanel() {
-  var is_naming = false
-
   <section class="panel partners">
     <h2>{wording.new_pairings(seating.pairs.size - seating.repeats.size, seating.pairs.size)}</h2>
     if not seating.repeats.is_empty() {
@@ -21,18 +19,18 @@ pub view PartnersPanel() {
       </ul>
     }
     <p class="muted">"Time to move everyone? Start the next chart, and this one is remembered."</p>
-    <button on.click={@is_naming = true}>
+    <button on.click={store.show_form(:next_chart)}>
       <Icon name={icons.calendar_plus}/>"Start the next chart"
     </button>
   </section>
-  if @is_naming {
+  if store.form is some(:next_chart) {
     <NameDialog
       title="Start the next chart"
       label="Remember the present chart as"
       initial="Chart {store.class.earlier.size + 1}"
       accept="Remember and shuffle"
       on.accept={seating.start_next_chart(value)}
-      on.close={@is_naming = false}
+      on.close={store.show_form(none)}
     />
   }
 }

@@ -3,24 +3,25 @@ import text_search
 import widgets/combobox { Option }
 import widgets/dialog
 import ../rules/floor { Side }
+import ../rules/merging { save_form }
 import ../rules/pupil { Height, Pupil }
-import ../rules/roster
 import ../rules/wording
 import ../store
 
 pub view PupilDialog(pupil: Pupil) {
+  var opened = copy pupil
   var name = copy pupil.name
   var notes = copy pupil.notes
   var complaint: Text? = none
 
   fn save() {
-    (id, new_name, new_notes) = (pupil.id, copy @name, copy @notes)
-    store.change(class => roster.revise(edit class.chart, id, new_name, new_notes)) catch mistake {
+    (before, new_name, new_notes) = (copy @opened, copy @name, copy @notes)
+    store.change(class => save_form(edit class.chart, before, new_name, new_notes)) catch mistake {
       @complaint = wording.explain_mistake(mistake)
     }
   }
 
-  <dialog.AlertDialog aria-label="Notes on {pupil.name}" on.close={store.open_notes(none)}>
+  <dialog.AlertDialog aria-label="Notes on {pupil.name}" on.close={store.show_form(none)}>
     <form class="pupil-form" on.submit={save()}>
       <h2>"Notes on {pupil.name}"</h2>
       <label>"Name" <input value={edit @name} on.input={@complaint = none}/></label>
@@ -37,7 +38,7 @@ pub view PupilDialog(pupil: Pupil) {
       <KeepApartField pupil={pupil} ids={edit @notes.keep_from}/>
       <label>"Private remark" <textarea value={edit @notes.remark}></textarea></label>
       <footer>
-        <button type="button" on.click={store.open_notes(none)}>"Cancel"</button>
+        <button type="button" on.click={store.show_form(none)}>"Cancel"</button>
         <button class="primary">"Save"</button>
       </footer>
     </form>

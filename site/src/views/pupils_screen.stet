@@ -122,7 +122,7 @@ view RowButtons(pupil: Pupil) {
       class="ghost icon small"
       aria-label="Notes on {pupil.name}"
       data-tip="Rename, keep apart or add a remark"
-      on.click={store.open_notes(pupil.id)}
+      on.click={store.show_form(:notes(pupil.id))}
     >
       <Icon name={icons.pencil}/>
     </button>

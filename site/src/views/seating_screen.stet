@@ -67,7 +67,7 @@ view PupilButtons(pupil: Pupil) {
     <Icon name={icons.pin}/>
     if pupil.is_pinned { "Unpin" } else { "Pin" }
   </button>
-  <button class="small" on.click={store.open_notes(pupil.id)}>
+  <button class="small" on.click={store.show_form(:notes(pupil.id))}>
     <Icon name={icons.pencil}/>"Notes"
   </button>
 }

@@ -1,0 +1,46 @@
+// Carries on with one tab's work after another tab has saved.
+import ./chart { Chart }
+import ./pupil { Notes, Pupil }
+import ./roster
+import ./school { School }
+
+// Where the class that's open in `seen` is now, or none if it's gone. Classes have no ids, but
+// they keep their order, and no one change alters both a name and a chart.
+pub fn find_open_class(seen: School, newest: School) -> Size? {
+  claim if result is some(position) { position < newest.classes.size }
+
+  class = seen.open_class()
+  if newest.classes.size == seen.classes.size {
+    in_its_place = newest.classes[seen.open]
+    if in_its_place.name == class.name or in_its_place.chart == class.chart { return seen.open }
+  }
+
+  if newest.classes.find(class) is some(position) { return position }
+  if seen.classes.count(other => other.name == class.name) > 1 { return none }
+  newest.classes.find_where(other => other.name == class.name)
+}
+
+// Saves a form that began with `opened`. Only what was changed in it is written.
+pub fn save_form(edit chart: Chart, opened: Pupil, name: Text, notes: Notes) {
+  newest = copy (chart.pupil(opened.id) else return)
+  (was, now) = (opened.notes, newest.notes)
+  candidates = now.keep_from + notes.keep_from.filter(id => not now.keep_from.has(id))
+  merged = Notes {
+    height: merge(was.height, notes.height, now.height),
+    is_left_handed: merge(was.is_left_handed, notes.is_left_handed, now.is_left_handed),
+    better_ear: merge(was.better_ear, notes.better_ear, now.better_ear),
+    needs_front: merge(was.needs_front, notes.needs_front, now.needs_front),
+    is_chatty: merge(was.is_chatty, notes.is_chatty, now.is_chatty),
+    keep_from: candidates.filter(id => {
+      chart.pupil(id) is not none
+        and merge(was.keep_from.has(id), notes.keep_from.has(id), now.keep_from.has(id))
+    }),
+    remark: merge(was.remark, notes.remark, now.remark),
+  }
+
+  roster.revise(edit chart, opened.id, merge(opened.name, name, newest.name), merged)
+}
+
+fn merge<T: Equal + Copy + Owned>(opened: T, typed: T, newest: T) -> T {
+  if typed == opened { newest } else { typed }
+}
