@@ -56,3 +56,10 @@ test "a name with wide letters isn't broken over two lines" {
   names = tab.bounding_boxes(css(".paper [data-from=door] .name"))
   expect names[1].height <= names[0].height
 }
+
+test "a name in Cyrillic capitals stays on its desk" {
+  tab = open_with(chart_of(:rows, ["ШАМШИДИН"]))
+  tab.set_printing(true)
+  desks = tab.bounding_boxes(css(".paper .spot"))
+  for i, name in tab.bounding_boxes(css(".paper .name")) { expect name.width <= desks[i].width }
+}
