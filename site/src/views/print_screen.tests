@@ -1,5 +1,7 @@
 import test_tabs { BrowserTab, css, role }
+import unicode
 import ../driver { as_drawn, desk_of, open_with }
+import ../rules/chart { Chart }
 import ../rules/helpers { chart_of }
 
 with test_tabs
@@ -57,9 +59,35 @@ test "a name with wide letters isn't broken over two lines" {
   expect names[1].height <= names[0].height
 }
 
-test "a name in Cyrillic capitals stays on its desk" {
-  tab = open_with(chart_of(:rows, ["ШАМШИДИН"]))
+fn names_off_their_desks(chart: Chart) -> List<Text> {
+  tab = open_with(chart)
   tab.set_printing(true)
-  desks = tab.bounding_boxes(css(".paper .spot"))
-  for i, name in tab.bounding_boxes(css(".paper .name")) { expect name.width <= desks[i].width }
+  (desks, names) = (tab.bounding_boxes(css(".paper .spot")), tab.texts(css(".paper .name")))
+  expect names.size == 2 * chart.pupils.size
+
+  var too_wide = List<Text>()
+  for i, box in tab.bounding_boxes(css(".paper .name")) {
+    if box.width > desks[i].width { too_wide.push(names[i]) }
+  }
+
+  too_wide
+}
+
+test "a name in Cyrillic capitals stays on its desk" {
+  expect names_off_their_desks(chart_of(:rows, ["ШАМШИДИН"])) == []
+}
+
+const alphabets: List<Text> = [
+  "abcdefghijklmnopqrstuvwxyzàæçđéłñöøœơşư",
+  "абвгдежзиклмнопрстуфхцчшщъыьэюяљњ",
+  "αβγδεζηθικλμνξοπρστυφχψω",
+]
+
+test "a name stays on its desk, whichever Latin, Cyrillic or Greek letter it's made of" {
+  set_time_limit(120s)
+  alphabet = each(alphabets)
+  var chart = chart_of(:rows, List.filled(10, "- - - - - - - -"))
+  for letter in "{alphabet}{unicode.upper(alphabet)}".chars { _ = chart.add("{letter}".repeat(6)) }
+
+  expect names_off_their_desks(chart) == []
 }
