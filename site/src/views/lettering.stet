@@ -1,4 +1,5 @@
 // Chooses a size of letters in which a name fits its desk. Sizes are in floor units.
+import unicode
 
 pub const smallest_letters = 8
 
@@ -12,15 +13,20 @@ pub fn letter_size(name: Str, desk_width: Int) -> Int {
   ((desk_width - 12) * 100 / widest_line).clamp(smallest_letters, largest)
 }
 
+const wide_letters = "mwMWæœƠƯмфшщъыюљњЖМФЪπφψωΜΦΨ"
+const widest_letters = "ÆŒШЩЫЮЉЊ"
+
 // This is a guess at bold letters, in hundredths of their size.
 fn width_of(text: Str) -> Int {
   var width = 0
   for letter in text.chars {
     width += match letter {
       'f' | 'i' | 'j' | 'l' | 'r' | 't' | 'I' | ' ' => 38
-      'm' | 'w' | 'M' | 'W' => 95
+      _ if wide_letters.contains("{letter}") => 95
+      _ if widest_letters.contains("{letter}") => 110
       '\u{2e80}'..='\u{d7af}' => 100  // Chinese, Japanese and Korean characters are square.
-      'A'..='Z' => 75
+      _ if unicode.is_upper(letter) => 75
+      'ж' | 'σ' => 70
       else => 62
     }
   }
