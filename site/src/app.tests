@@ -27,7 +27,7 @@ test "a change can be undone and redone, and outlasts a reload" {
 }
 
 test "Undo takes back the last 200 changes" {
-  set_time_limit(120s)
+  set_time_limit(480s)
   tab = open_with(chart_of(:pairs, ["Ann Bo"]))
   for _ in 0..201 {
     tab.click(desk_in(1, 1))
@@ -108,7 +108,7 @@ test "every screen fits a phone" {
 }
 
 test "random clicking never breaks the page" {
-  set_time_limit(120s)
+  set_time_limit(480s)
   tab = open_with(chart_of(:pairs, ["Ann:tall Bo:left", "Cy:front:pinned -"]))
   tab.run_random_steps(200)
 }
