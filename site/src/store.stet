@@ -4,8 +4,8 @@ import storage
 import extra/undo
 import ./rules/merging { find_open_class }
 import ./rules/room { Desk }
-import ./rules/sample { sample_class }
 import ./rules/salvage { read_saved }
+import ./rules/sample { sample_class }
 import ./rules/school { Class, School }
 
 live saved = storage.slot(
