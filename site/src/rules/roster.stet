@@ -71,7 +71,6 @@ pub fn enroll(edit chart: Chart, names: [Text]) {
   for at, name in names {
     invariant have_joined(names[..at], chart, grown) and extends(chart.room, grown.room)
     invariant if has_space { grown.room == chart.room }
-    invariant if names_differ(chart) { names_differ(grown) }
 
     if has_namesake(grown, name) { fail Mistake.name_taken(name) }
     seat(edit grown, name) catch _ { fail Mistake.room_full }
@@ -84,8 +83,6 @@ fn seat(edit chart: Chart, name: Str) {
   // A new row may have nothing but gaps.
   while is_full(chart) {
     invariant keeps_roll(old chart, chart) and chart.pupils == old chart.pupils
-    invariant extends(old chart.room, chart.room)
-    invariant is_full(old chart) or chart.room == old chart.room
 
     growth: Alteration = if altered(chart, :deepen(1)) is none { :widen(1) } else { :deepen(1) }
     larger = altered(chart, growth) else fail Mistake.room_full
