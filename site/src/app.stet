@@ -19,7 +19,7 @@ import ./views/room_screen { RoomScreen }
 import ./views/seating_screen { SeatingScreen }
 
 // These cover every handler on every screen, including any that's added later. The page sends
-// nothing anywhere, and only the Pin button and its key set or clear a pin.
+// nothing anywhere, and only `toggle_pin` sets or clears a pin.
 claim never uses network
 claim never uses Chart.set_pinned except [seating.toggle_pin]
 
