@@ -40,6 +40,15 @@ test "a shuffle finds a chart that's as good, however long a good one has been k
   expect recount(shuffled(chart, partnerships_in(List.filled(20, chart)), seed)) <= recount(chart)
 }
 
+// Such a class is rare. If the search is retuned, try other seeds until the first expect holds.
+test "where a bold search ends up worse, a careful one still finds a new chart" {
+  chart = shuffled(random_chart(261), Partnerships([]), 261)
+  past = partnerships_in(List.filled(20, chart))
+  expect recount(seated_as(chart, search(chart, past, 261, :bold))) > recount(chart)
+  next = shuffled(chart, past, 261)
+  expect next != chart and recount(next) <= recount(chart)
+}
+
 test "once everyone has met, the partners are those who've met least" {
   chart = chart_of(:pairs, ["A B C D"])
   past = partnerships_in(["ABCD", "ABCD", "ACBD", "ADBC", "ADBC"].map(it => reseated(chart, it)))
