@@ -73,6 +73,13 @@ test "a suggestion can be a move to an empty desk" {
   expect tab.is_visible("Move Cy to row 1, seat 2")
 }
 
+test "a pupil who needs the front is brought up from the far end of a table of 6" {
+  tab = open_with(chart_of(:sixes, ["Bo:pinned Cy:pinned", "Di:pinned Ed", "Ann:front -"]))
+  expect tab.texts(css(".needs li")) == ["Ann needs to be at the front."]
+  tab.click(each("Do it", "Shuffle"))
+  expect seated(tab).starts_with("Bo Cy Di Ann") and tab.is_visible("Every need is met")
+}
+
 test "with a pupil picked, each desk says what a swap would change" {
   tab = open_with(chart_of(:rows, ["Ann Bo:front", "Cy:front Di"]))
   tab.click(desk_of("Cy"))

@@ -23,15 +23,28 @@ pub spec fn has_problem(chart: Chart, problem: Problem) -> Bool {
 
 pub spec fn is_badly_placed(room: Room, need: Need, pupil: Pupil) -> Bool {
   match need {
-    :front => pupil.notes.needs_front and any desk: Desk {
-      room.has(desk) and desk.row / room.style.group_rows < pupil.desk.row / room.style.group_rows
-    }
+    :front => pupil.notes.needs_front
+      and (is_behind_a_group(room, pupil.desk) or is_behind_two_rows(room, pupil.desk))
     :hearing => match pupil.notes.better_ear {
       some(:left) => floor.teacher_side(room, pupil.desk) is some(:right)
       some(:right) => floor.teacher_side(room, pupil.desk) is some(:left)
       none => false
     }
     :sight | :elbows | :quiet | :distance => false
+  }
+}
+
+pub spec fn is_behind_a_group(room: Room, desk: Desk) -> Bool {
+  any other: Desk {
+    room.has(other) and other.row / room.style.group_rows < desk.row / room.style.group_rows
+  }
+}
+
+pub spec fn is_behind_two_rows(room: Room, desk: Desk) -> Bool {
+  any first: Desk {
+    any second: Desk {
+      room.has(first) and room.has(second) and first.row < second.row < desk.row
+    }
   }
 }
 

@@ -21,6 +21,23 @@ test "if the first row is taken away, the next one is the front" {
   expect found(chart) == ["front Bo -"]
 }
 
+test "the far end of a table of 6 isn't the front" {
+  chart = chart_of(:sixes, ["Ann:front -", "- Bo:front", "Cy:front Di:front"])
+  expect found(chart) == ["front Cy -", "front Di -"]
+}
+
+test "the far end is the front once a row before it is taken away across the whole room" {
+  empty = "- - - - - -"
+  var chart =
+    chart_of(:sixes, [empty, empty, "Ann:front - - - - -", "Bo:front - - - - -", empty, empty])
+  row = each(0, 1)
+  gaps = chart.room.desks().filter(desk => desk.row == row)
+  chart.refurnish(Room { ..chart.room, gaps: gaps[..5] })
+  expect found(chart) == ["front Ann -", "front Bo -"]
+  chart.refurnish(Room { ..chart.room, gaps })
+  expect found(chart) == ["front Bo -"]
+}
+
 test "the teacher mustn't be on a pupil's weaker side" {
   expect found(chart_of(:rows, ["Ann:right_ear Bo:right_ear Cy:right_ear"])) == ["hearing Cy -"]
   expect found(chart_of(:rows, ["Ann:left_ear Bo:left_ear Cy:left_ear"])) == ["hearing Ann -"]

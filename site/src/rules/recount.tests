@@ -23,7 +23,8 @@ pub fn count_unpartnered(chart: Chart) -> Int {
 
 fn alone(room: Room, pupil: Pupil) -> Int {
   group_start = pupil.desk.row - pupil.desk.row % room.style.group_rows
-  is_too_far = pupil.notes.needs_front and room.desks().any(desk => desk.row < group_start)
+  is_too_far = pupil.notes.needs_front
+    and (rows_before(room, group_start) > 0 or rows_before(room, pupil.desk.row) >= 2)
   can_hear = match floor.teacher_side(room, pupil.desk) {
     some(:left) => pupil.notes.better_ear != some(:right)
     some(:right) => pupil.notes.better_ear != some(:left)
@@ -31,6 +32,10 @@ fn alone(room: Room, pupil: Pupil) -> Int {
   }
 
   Int(is_too_far) + Int(not can_hear)
+}
+
+fn rows_before(room: Room, row: Int) -> Int {
+  Set.of(room.desks().map(desk => desk.row).filter(other => other < row)).size
 }
 
 fn together(room: Room, a: Pupil, b: Pupil) -> Int {

@@ -89,9 +89,11 @@ pub fn Room.tier(self, desk: Desk) -> Int {
   }
 }
 
-// A row that has been taken away doesn't count.
+// At most one row of desks is nearer the board, and that's part of the same row of tables. A row
+// that has been taken away doesn't count.
 pub fn Room.is_at_front(self, desk: Desk) -> Bool {
-  @desks().all(other => @tier(other) >= @tier(desk))
+  nearer = @desks().filter(other => other.row < desk.row)
+  nearer.all(other => @tier(other) == @tier(desk) and other.row == nearer[0].row)
 }
 
 // The wall that a pupil faces. At a table, the two sides face each other.
