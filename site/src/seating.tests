@@ -80,6 +80,21 @@ test "a pupil who needs the front is brought up from the far end of a table of 6
   expect seated(tab).starts_with("Bo Cy Di Ann") and tab.is_visible("Every need is met")
 }
 
+test "two who are kept apart get a line on the diagonal, and are moved out of reach" {
+  empty = "- - - - - -"
+  tab = open_with(chart_of(:pairs, ["Ann:chatty - - - - -", "- Bo:chatty:1 - - - -", empty, empty]))
+  expect tab.texts(css(".needs li")) == ["Ann and Bo should be kept apart."]
+  expect tab.attribute(css("g[data-need=distance] path"), "d") == "M118 224 Q204 264 218 356"
+  expect tab.is_visible("Nobody has a partner")
+  tab.click(desk_of("Bo"))
+  expect tab.count(css(".neighbor")) == 3 and tab.count(css(".neighbor[aria-label^=Ann]")) == 0
+  expect tab.texts(css("[aria-label*='row 3, seat 2'] + .forecast")) == ["−1"]
+  expect tab.texts(css("[aria-label*='row 2, seat 3'] + .forecast")) == ["−1"]
+  expect tab.texts(css("[aria-label*='row 2, seat 1'] + .forecast")) == ["+1"]
+  tab.click(each("Do it", "Shuffle"))
+  expect tab.is_visible("Every need is met")
+}
+
 test "with a pupil picked, each desk says what a swap would change" {
   tab = open_with(chart_of(:rows, ["Ann Bo:front", "Cy:front Di"]))
   tab.click(desk_of("Cy"))

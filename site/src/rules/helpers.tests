@@ -9,7 +9,8 @@ import ./room { Desk, Door, Position, Room, Span, Style }
 pub fn desk_at(row: Position, column: Position) -> Desk { Desk { row, column } }
 
 // Builds a chart from its rows, front first, such as ["Ann:short:left Bo", "- Cy:pinned"]. A dash
-// is an empty desk. The ids count from 1, in the order that the names are written.
+// is an empty desk. The ids count from 1, in the order that the names are written, and "Cy:1" is
+// to be kept apart from the first.
 pub fn chart_of(style: Style, rows: [Str], aisles: List<Int> = []) -> Chart {
   cells = rows.map(row => row.words().list())
   var chart = Chart(Room { style, columns: cells[0].size, rows: rows.size, aisles })
@@ -32,6 +33,7 @@ fn notes_of(words: [Str]) -> Notes {
     better_ear: Side.all.first_where(side => words.has("{side.name}_ear")),
     needs_front: words.has("front"),
     is_chatty: words.has("chatty"),
+    keep_from: words.filter_map(word => word.to_int()),
   }
 }
 

@@ -48,9 +48,9 @@ pub spec fn is_behind_two_rows(room: Room, desk: Desk) -> Bool {
   }
 }
 
-// Trouble that two neighbors share is put down to the one with the lower id.
+// Trouble that two pupils share is put down to the one with the lower id.
 pub spec fn is_troubled(room: Room, need: Need, pupil: Pupil, other: Pupil) -> Bool {
-  is_first_of_neighbors = pupil.id < other.id and room.are_neighbors(pupil.desk, other.desk)
+  (is_first, are_neighbors) = (pupil.id < other.id, room.are_neighbors(pupil.desk, other.desk))
   match need {
     :sight => floor.is_in_sight_line(room, pupil.desk, other.desk)
       and match (other.notes.height, pupil.notes.height) {
@@ -61,10 +61,19 @@ pub spec fn is_troubled(room: Room, need: Need, pupil: Pupil, other: Pupil) -> B
     :elbows => room.contact(pupil.desk, other.desk) == some(:left_elbow)
       and pupil.notes.is_left_handed
       and not other.notes.is_left_handed
-    :quiet => is_first_of_neighbors and pupil.notes.is_chatty and other.notes.is_chatty
-    :distance => is_first_of_neighbors
+    :quiet => is_first and are_neighbors and pupil.notes.is_chatty and other.notes.is_chatty
+    :distance => is_first
+      and (are_neighbors or are_corner_to_corner(room, pupil.desk, other.desk))
       and (pupil.notes.keep_from.has(other.id) or other.notes.keep_from.has(pupil.id))
     :front | :hearing => false
+  }
+}
+
+pub spec fn are_corner_to_corner(room: Room, a: Desk, b: Desk) -> Bool {
+  room.style is :rows | :pairs and a.row - b.row is -1 | 1 and match b.column - a.column {
+    1 => not room.has_aisle_after(a.column)
+    -1 => not room.has_aisle_after(b.column)
+    else => false
   }
 }
 
@@ -76,7 +85,7 @@ pub fn outlook(room: Room, desk: Desk) -> Outlook {
 }
 
 // How another desk stands to a pupil's. `rows_ahead` is none unless it's in their sight line.
-pub data Relation { contact: Contact?, rows_ahead: Int? }
+pub data Relation { contact: Contact?, is_diagonal: Bool, rows_ahead: Int? }
 
 // Nobody blocks a view from further ahead than this.
 const max_blocking_rows = 2
@@ -86,6 +95,7 @@ pub fn relation(room: Room, desk: Desk, other: Desk) -> Relation {
   is_in_way = rows_ahead <= max_blocking_rows and floor.is_in_sight_line(room, desk, other)
   Relation {
     contact: room.contact(desk, other),
+    is_diagonal: room.are_diagonal(desk, other),
     rows_ahead: if is_in_way { rows_ahead } else { none },
   }
 }
@@ -110,7 +120,9 @@ pub fn Need.is_broken_by(self, pupil: Pupil, other: Pupil, between: Relation) ->
       and between.contact is some(:left_elbow)
     :quiet =>
       are_neighbors and pupil.id < other.id and pupil.notes.is_chatty and other.notes.is_chatty
-    :distance => are_neighbors and pupil.id < other.id and are_kept_apart(pupil, other)
+    :distance => (are_neighbors or between.is_diagonal)
+      and pupil.id < other.id
+      and are_kept_apart(pupil, other)
     :front | :hearing => false
   }
 }
@@ -121,12 +133,13 @@ fn are_kept_apart(a: Pupil, b: Pupil) -> Bool {
 
 fn problems_between(room: Room, pupil: Pupil, other: Pupil) -> List<Problem> {
   // Nobody is accused of bothering a pupil who isn't their neighbor, or of blocking a view from
-  // behind or from below.
+  // behind or from below. Only keeping apart reaches further, to the desks at the corners.
   claim every problem in result {
     if problem.need == :sight {
       other.desk.row <= pupil.desk.row and other.notes.height.rank > pupil.notes.height.rank
     } else {
       room.are_neighbors(pupil.desk, other.desk)
+        or (problem.need == :distance and are_corner_to_corner(room, pupil.desk, other.desk))
     }
   }
 
@@ -186,9 +199,11 @@ spec fn lists_those(chart: Chart, found: [Problem], is_done: fn(Problem) -> Bool
   }
 }
 
-// Two troublesome neighbors never go without a line or get two, whichever of them has the note.
+// Two troublesome pupils never go without a line or get two, whichever of them has the note.
 pub proof fn trouble_is_shown_once(chart: Chart, a: Pupil, b: Pupil, need: Need) {
-  require chart.pupils.has(a) and chart.pupils.has(b) and chart.room.are_neighbors(a.desk, b.desk)
+  require chart.pupils.has(a) and chart.pupils.has(b)
+  require chart.room.are_neighbors(a.desk, b.desk)
+    or (need == :distance and are_corner_to_corner(chart.room, a.desk, b.desk))
   require (need == :quiet and a.notes.is_chatty and b.notes.is_chatty)
     or (need == :distance and a.notes.keep_from.has(b.id))
 

@@ -1,4 +1,5 @@
 import ./helpers { chart_of, desk_at }
+import ./room { Style }
 
 fn found(chart: Chart) -> List<Text> {
   problems(chart).map(it => "{it.need.name} {it.pupil.name} {it.other?.name else "-"}")
@@ -84,4 +85,24 @@ test "pupils who are kept apart mustn't be neighbors" {
   var chart = chart_of(:rows, ["Ann Bo Cy"])
   chart.describe(3, "Cy", Notes { keep_from: [1, 2] })
   expect found(chart) == ["distance Bo Cy"]
+}
+
+test "pupils who are kept apart mustn't sit diagonally, though chatty ones may" {
+  style = each(Style.rows, Style.pairs)
+  expect found(chart_of(style, ["Ann:chatty -", "- Bo:chatty:1"])) == ["distance Ann Bo"]
+  expect found(chart_of(style, ["- Ann:chatty", "Bo:chatty:1 -"])) == ["distance Ann Bo"]
+  expect found(chart_of(style, ["Ann:chatty -", "- -", "- Bo:chatty:1"])) == []
+  expect found(chart_of(style, ["Ann - - -", "- - Bo:1 -"])) == []
+}
+
+test "an aisle parts a diagonal, but only if it's between the two seats" {
+  rows = each(["- Ann - -", "- - Bo:1 -"], ["- - Ann -", "- Bo:1 - -"])
+  expect found(chart_of(:pairs, rows)) == []
+  expect found(chart_of(:rows, rows, aisles: [1])) == []
+  expect found(chart_of(:rows, rows, aisles: [0, 2])) == ["distance Ann Bo"]
+}
+
+test "a diagonal counts once at a table, and doesn't reach the table behind" {
+  expect found(chart_of(:fours, ["Ann -", "- Bo:1"])) == ["distance Ann Bo"]
+  expect found(chart_of(:fours, ["- -", "Ann -", "- Bo:1", "- -"])) == []
 }

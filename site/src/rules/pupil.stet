@@ -15,7 +15,7 @@ pub data Notes {
   better_ear: Side? = none,
   needs_front: Bool = false,
   is_chatty: Bool = false,
-  // The ids of the pupils who shouldn't be neighbors of this one.
+  // The ids of the pupils who shouldn't be neighbors of this one, or diagonally next to them.
   keep_from: List<Int> = [],
   remark: Text = "",
 }

@@ -39,9 +39,18 @@ fn rows_before(room: Room, row: Int) -> Int {
 }
 
 fn together(room: Room, a: Pupil, b: Pupil) -> Int {
-  if not room.are_neighbors(a.desk, b.desk) { return 0 }
-  Int(a.notes.is_chatty and b.notes.is_chatty)
-    + Int(a.notes.keep_from.has(b.id) or b.notes.keep_from.has(a.id))
+  are_kept_apart = a.notes.keep_from.has(b.id) or b.notes.keep_from.has(a.id)
+  if room.are_neighbors(a.desk, b.desk) {
+    return Int(a.notes.is_chatty and b.notes.is_chatty) + Int(are_kept_apart)
+  }
+
+  if not are_kept_apart or room.has_tables() { return 0 }
+  Int((a.desk.row - b.desk.row).abs() == 1 and across(room, a, b).abs() == floor.desk_width)
+}
+
+// How far to the right of a pupil's desk another's is on the plan, counting any aisle.
+fn across(room: Room, pupil: Pupil, other: Pupil) -> Int {
+  floor.center(room, other.desk).x - floor.center(room, pupil.desk).x
 }
 
 fn suffered(room: Room, pupil: Pupil, other: Pupil) -> Int {

@@ -147,6 +147,14 @@ pub fn Room.are_partners(self, desk: Desk, other: Desk) -> Bool {
   @contact(desk, other) is some(contact) and contact != :in_line
 }
 
+// In rows and pairs, such desks aren't neighbors, but they're within arm's reach.
+pub fn Room.are_diagonal(self, desk: Desk, other: Desk) -> Bool {
+  (desk.row - other.row).abs() == 1
+    and (desk.column - other.column).abs() == 1
+    and not @has_tables()
+    and not @has_aisle_after(min(desk.column, other.column))
+}
+
 pub proof fn neighbors_are_mutual(room: Room, a: Desk, b: Desk) {
   claim room.are_neighbors(a, b) == room.are_neighbors(b, a)
   claim room.are_partners(a, b) == room.are_partners(b, a)

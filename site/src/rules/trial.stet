@@ -55,7 +55,7 @@ fn links_from(room: Room, desk: Desk, desks: [Desk]) -> List<Link> {
   var links = List<Link>()
   for seat, other in desks {
     relation = needs.relation(room, desk, other)
-    if relation.contact is none and relation.rows_ahead is none { continue }
+    if relation.contact is none and not relation.is_diagonal and relation.rows_ahead is none { continue }
     links.push(Link { seat, relation, is_partner: room.are_partners(desk, other) })
   }
 
