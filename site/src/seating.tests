@@ -95,6 +95,25 @@ test "two who are kept apart get a line on the diagonal, and are moved out of re
   expect tab.is_visible("Every need is met")
 }
 
+test "a partner at the weaker ear is mended by a swap, the suggestion or a shuffle" {
+  empty = "- - - - - -"
+  tab = open_with(chart_of(:pairs, ["Bo Ann:right_ear - - - -", empty, empty, empty]))
+  expect tab.texts(css(".needs li")) == ["Ann’s weaker left ear is toward Bo."]
+  expect tab.is_visible("That leaves 0 broken needs.")
+  tab.click(desk_of("Ann"))
+  expect tab.texts(css("[aria-label^=Bo] + .forecast")) == ["−1"]
+  tab.click(each(desk_of("Bo"), "Do it", "Shuffle"))
+  expect seated(tab).contains("Ann Bo") and tab.is_visible("Every need is met")
+}
+
+test "a desk's forecast counts the pupil who'd be left with a partner they can't hear" {
+  tab = open_with(chart_of(:rows, ["Bo Ann:right_ear Cy -"]))
+  tab.click(desk_of("Cy"))
+  expect tab.texts(css("[aria-label^=Empty] + .forecast")) == ["+1"]
+  tab.click(desk_in(1, 4))
+  expect tab.texts(css(".needs li")) == ["Ann’s weaker left ear is toward Bo."]
+}
+
 test "with a pupil picked, each desk says what a swap would change" {
   tab = open_with(chart_of(:rows, ["Ann Bo:front", "Cy:front Di"]))
   tab.click(desk_of("Cy"))

@@ -1,5 +1,5 @@
 [data-need="front"] { --need: #0b8484 }
-[data-need="hearing"] { --need: #8a4fd0 }
+[data-need="hearing"], [data-need="partner_side"] { --need: #8a4fd0 }
 [data-need="sight"] { --need: #2572e0 }
 [data-need="elbows"] { --need: #d06a00 }
 [data-need="quiet"] { --need: #d6337f }

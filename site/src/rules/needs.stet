@@ -4,7 +4,7 @@ import ./floor { Side }
 import ./pupil { Notes, Pupil }
 import ./room { Contact, Desk, Room }
 
-pub type Need = front | hearing | sight | elbows | quiet | distance
+pub type Need = front | hearing | partner_side | sight | elbows | quiet | distance
 
 // One broken need. `other` is whoever else is involved.
 pub data Problem { need: Need, pupil: Pupil, other: Pupil? = none }
@@ -17,7 +17,7 @@ pub spec fn has_problem(chart: Chart, problem: Problem) -> Bool {
   chart.pupils.has(problem.pupil) and match problem.other {
     none => is_badly_placed(chart.room, problem.need, problem.pupil)
     some(other) =>
-      chart.pupils.has(other) and is_troubled(chart.room, problem.need, problem.pupil, other)
+      chart.pupils.has(other) and is_troubled(chart, problem.need, problem.pupil, other)
   }
 }
 
@@ -30,7 +30,7 @@ pub spec fn is_badly_placed(room: Room, need: Need, pupil: Pupil) -> Bool {
       some(:right) => floor.teacher_side(room, pupil.desk) is some(:left)
       none => false
     }
-    :sight | :elbows | :quiet | :distance => false
+    :partner_side | :sight | :elbows | :quiet | :distance => false
   }
 }
 
@@ -49,9 +49,16 @@ pub spec fn is_behind_two_rows(room: Room, desk: Desk) -> Bool {
 }
 
 // Trouble that two pupils share is put down to the one with the lower id.
-pub spec fn is_troubled(room: Room, need: Need, pupil: Pupil, other: Pupil) -> Bool {
+pub spec fn is_troubled(chart: Chart, need: Need, pupil: Pupil, other: Pupil) -> Bool {
+  room = chart.room
   (is_first, are_neighbors) = (pupil.id < other.id, room.are_neighbors(pupil.desk, other.desk))
   match need {
+    :partner_side => room.style is :rows | :pairs
+      and match (pupil.notes.better_ear, room.contact(pupil.desk, other.desk)) {
+        (some(:left), some(:right_elbow)) => is_free(chart, pupil, :left_elbow)
+        (some(:right), some(:left_elbow)) => is_free(chart, pupil, :right_elbow)
+        else => false
+      }
     :sight => floor.is_in_sight_line(room, pupil.desk, other.desk)
       and match (other.notes.height, pupil.notes.height) {
         (:tall, :short) => pupil.desk.row - other.desk.row is 0..=2
@@ -69,6 +76,10 @@ pub spec fn is_troubled(room: Room, need: Need, pupil: Pupil, other: Pupil) -> B
   }
 }
 
+pub spec fn is_free(chart: Chart, pupil: Pupil, elbow: Contact) -> Bool {
+  every other in chart.pupils { chart.room.contact(pupil.desk, other.desk) != some(elbow) }
+}
+
 pub spec fn are_corner_to_corner(room: Room, a: Desk, b: Desk) -> Bool {
   room.style is :rows | :pairs and a.row - b.row is -1 | 1 and match b.column - a.column {
     1 => not room.has_aisle_after(a.column)
@@ -84,8 +95,9 @@ pub fn outlook(room: Room, desk: Desk) -> Outlook {
   Outlook { is_at_front: room.is_at_front(desk), teacher_side: floor.teacher_side(room, desk) }
 }
 
-// How another desk stands to a pupil's. `rows_ahead` is none unless it's in their sight line.
-pub data Relation { contact: Contact?, is_diagonal: Bool, rows_ahead: Int? }
+// How another desk stands to a pupil's. `ear` is none unless it's at their elbow in rows or pairs,
+// and `rows_ahead` is none unless it's in their sight line.
+pub data Relation { contact: Contact?, ear: Side?, is_diagonal: Bool, rows_ahead: Int? }
 
 // Nobody blocks a view from further ahead than this.
 const max_blocking_rows = 2
@@ -95,23 +107,47 @@ pub fn relation(room: Room, desk: Desk, other: Desk) -> Relation {
   is_in_way = rows_ahead <= max_blocking_rows and floor.is_in_sight_line(room, desk, other)
   Relation {
     contact: room.contact(desk, other),
+    ear: ear_toward(room, desk, other),
     is_diagonal: room.are_diagonal(desk, other),
     rows_ahead: if is_in_way { rows_ahead } else { none },
   }
 }
 
+// At a table, partners also sit opposite, so their sides don't matter.
+fn ear_toward(room: Room, desk: Desk, other: Desk) -> Side? {
+  if room.has_tables() { return none }
+  match room.contact(desk, other) {
+    some(:left_elbow) => :left
+    some(:right_elbow) => :right
+    else => none
+  }
+}
+
+fn has_partner_at_better_ear(chart: Chart, pupil: Pupil) -> Bool {
+  ear = pupil.notes.better_ear else return false
+  chart.pupils.any(other => ear_toward(chart.room, pupil.desk, other.desk) == ear)
+}
+
 pub fn Need.is_broken_at(self, notes: Notes, desk: Outlook) -> Bool {
   match self {
     :front => notes.needs_front and not desk.is_at_front
-    :hearing => notes.better_ear is some(ear) and desk.teacher_side is some(side) and ear != side
-    :sight | :elbows | :quiet | :distance => false
+    :hearing => is_weaker_side(notes, desk.teacher_side)
+    :partner_side | :sight | :elbows | :quiet | :distance => false
   }
 }
 
 // A need that two pupils share is put down to the one with the lower id, so that it counts once.
-pub fn Need.is_broken_by(self, pupil: Pupil, other: Pupil, between: Relation) -> Bool {
+// `hears_partner` says whether `pupil` has a partner at their better ear.
+pub fn Need.is_broken_by(
+  self,
+  pupil: Pupil,
+  other: Pupil,
+  between: Relation,
+  hears_partner: Bool,
+) -> Bool {
   are_neighbors = between.contact is not none
   match self {
+    :partner_side => is_weaker_side(pupil.notes, between.ear) and not hears_partner
     // Each step up in height blocks the view for one more row.
     :sight => between.rows_ahead is some(rows)
       and max(rows, 1) <= other.notes.height.rank - pupil.notes.height.rank
@@ -127,19 +163,23 @@ pub fn Need.is_broken_by(self, pupil: Pupil, other: Pupil, between: Relation) ->
   }
 }
 
+fn is_weaker_side(notes: Notes, speaker: Side?) -> Bool {
+  notes.better_ear is some(ear) and speaker is some(side) and ear != side
+}
+
 fn are_kept_apart(a: Pupil, b: Pupil) -> Bool {
   a.notes.keep_from.has(b.id) or b.notes.keep_from.has(a.id)
 }
 
-fn problems_between(room: Room, pupil: Pupil, other: Pupil) -> List<Problem> {
+fn problems_between(chart: Chart, pupil: Pupil, other: Pupil) -> List<Problem> {
   // Nobody is accused of bothering a pupil who isn't their neighbor, or of blocking a view from
   // behind or from below. Only keeping apart reaches further, to the desks at the corners.
   claim every problem in result {
     if problem.need == :sight {
       other.desk.row <= pupil.desk.row and other.notes.height.rank > pupil.notes.height.rank
     } else {
-      room.are_neighbors(pupil.desk, other.desk)
-        or (problem.need == :distance and are_corner_to_corner(room, pupil.desk, other.desk))
+      chart.room.are_neighbors(pupil.desk, other.desk)
+        or (problem.need == :distance and are_corner_to_corner(chart.room, pupil.desk, other.desk))
     }
   }
 
@@ -147,12 +187,13 @@ fn problems_between(room: Room, pupil: Pupil, other: Pupil) -> List<Problem> {
     result.count_of(problem) == Int(
       problem.pupil == pupil
         and problem.other == other
-        and is_troubled(room, problem.need, pupil, other)
+        and is_troubled(chart, problem.need, pupil, other)
     )
   }
 
-  between = relation(room, pupil.desk, other.desk)
-  broken = Need.all.filter(need => need.is_broken_by(pupil, other, between))
+  between = relation(chart.room, pupil.desk, other.desk)
+  hears_partner = between.ear is not none and has_partner_at_better_ear(chart, pupil)
+  broken = Need.all.filter(need => need.is_broken_by(pupil, other, between, hears_partner))
   broken.map(need => Problem { need, pupil, other })
 }
 
@@ -184,7 +225,7 @@ pub fn problems(chart: Chart) -> List<Problem> {
         chart.pupils[..i].has(it.pupil) or (it.pupil == pupil and is_tried)
       })
 
-      found.append(problems_between(chart.room, pupil, other))
+      found.append(problems_between(chart, pupil, other))
     }
   }
 

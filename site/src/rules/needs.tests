@@ -40,9 +40,35 @@ test "the far end is the front once a row before it is taken away across the who
 }
 
 test "the teacher mustn't be on a pupil's weaker side" {
-  expect found(chart_of(:rows, ["Ann:right_ear Bo:right_ear Cy:right_ear"])) == ["hearing Cy -"]
-  expect found(chart_of(:rows, ["Ann:left_ear Bo:left_ear Cy:left_ear"])) == ["hearing Ann -"]
+  expect found(chart_of(:rows, ["Ann:right_ear Bo:right_ear Cy:right_ear"]))
+    == ["hearing Cy -", "partner_side Cy Bo"]
+  expect found(chart_of(:rows, ["Ann:left_ear Bo:left_ear Cy:left_ear"]))
+    == ["hearing Ann -", "partner_side Ann Bo"]
   expect found(chart_of(:fours, ["Ann:right_ear Bo:right_ear", "- -"])) == ["hearing Ann -"]
+}
+
+test "a pupil's only partner mustn't be on their weaker side" {
+  expect found(chart_of(:pairs, ["Bo Ann:right_ear - - - -"])) == ["partner_side Ann Bo"]
+  expect found(chart_of(:pairs, ["Ann:right_ear Bo - - - -"])) == []
+  expect found(chart_of(:pairs, ["Ann:left_ear Bo:right_ear"]))
+    == ["partner_side Ann Bo", "partner_side Bo Ann"]
+}
+
+test "a partner at the better ear makes up for it, unless they're across an aisle" {
+  for (rows, expected) in [
+    (["Bo Ann:right_ear Cy - - -", "- - - - - -"], ""),
+    (["Bo Ann:right_ear - - - -", "- - - - - Cy"], "partner_side Ann Bo"),
+    (["Bo Ann:right_ear - - - -", "- Cy Di - - -"], "partner_side Ann Bo"),
+    (["- Bo Ann:right_ear Cy - -", "- - - - - -"], "partner_side Ann Bo"),
+    (["- - Bo Ann:right_ear - -", "- - - - - -"], ""),
+  ] {
+    expect found(chart_of(:rows, rows, aisles: [2])).join(", ") == expected
+  }
+}
+
+test "at a table, a partner may be on either side" {
+  expect found(chart_of(:fours, ["Ann:left_ear Bo:right_ear", "Cy Di"])) == []
+  expect found(chart_of(:sixes, ["Ann:left_ear -", "Bo -", "- -"])) == []
 }
 
 test "each step in height blocks a view for one more row" {

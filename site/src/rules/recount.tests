@@ -8,7 +8,7 @@ import ./room { Room }
 pub fn recount(chart: Chart) -> Int {
   var broken = 0
   for i, a in chart.pupils {
-    broken += alone(chart.room, a)
+    broken += alone(chart.room, a) + Int(strains_to_hear(chart, a))
     for b in chart.pupils[..i] {
       broken += together(chart.room, a, b) + suffered(chart.room, a, b) + suffered(chart.room, b, a)
     }
@@ -36,6 +36,13 @@ fn alone(room: Room, pupil: Pupil) -> Int {
 
 fn rows_before(room: Room, row: Int) -> Int {
   Set.of(room.desks().map(desk => desk.row).filter(other => other < row)).size
+}
+
+fn strains_to_hear(chart: Chart, pupil: Pupil) -> Bool {
+  better_ear = pupil.notes.better_ear else return false
+  partners = chart.pupils.filter(other => chart.room.are_partners(pupil.desk, other.desk))
+  [only] = partners else return false
+  not chart.room.has_tables() and (across(chart.room, pupil, only) > 0) == (better_ear == :left)
 }
 
 fn together(room: Room, a: Pupil, b: Pupil) -> Int {

@@ -109,10 +109,12 @@ fn Trial.add_cost(self, seat: Seat, edit cost: Cost) {
   cost.broken += Need.all.count(need => need.is_broken_at(pupil.notes, seat.outlook))
   cost.drawbacks += row_weight * seat.tier
 
+  hears_partner = pupil.notes.better_ear is some(ear)
+    and seat.links.any(link => link.relation.ear == ear and @is_taken(link.seat))
   var is_alone = true
   for link in seat.links {
     other = @seats[link.seat].pupil else continue
-    cost.broken += Need.all.count(need => need.is_broken_by(pupil, @pupils[other], link.relation))
+    cost.broken += Need.all.count(need => need.is_broken_by(pupil, @pupils[other], link.relation, hears_partner))
     if link.is_partner {
       is_alone = false
       cost.drawbacks += old_partner_weight * @times_together[index][other]

@@ -9,12 +9,11 @@ import ./roster { Mistake }
 pub fn explain(problem: Problem) -> Text {
   name = problem.pupil.name
   other = problem.other?.name else ""
+  weaker_side = if problem.pupil.notes.better_ear is some(:right) { "left" } else { "right" }
   match problem.need {
     :front => "{name} needs to be at the front."
-    :hearing => {
-      weaker_side = if problem.pupil.notes.better_ear is some(:right) { "left" } else { "right" }
-      "{name}’s weaker {weaker_side} ear is toward the board."
-    }
+    :hearing => "{name}’s weaker {weaker_side} ear is toward the board."
+    :partner_side => "{name}’s weaker {weaker_side} ear is toward {other}."
     :sight => "{name} can’t see past {other}."
     :elbows => "{name} writes left-handed and bumps {other}."
     :quiet => "{name} and {other} are both chatty."

@@ -12,12 +12,13 @@ const badge_size = Point { x: 25, y: 25 }
 const repeat_size = Point { x: 19, y: 19 }
 
 pub table icon_for(need: Need) -> icons.Drawing {
-  :front    => icons.presentation
-  :hearing  => icons.ear
-  :sight    => icons.eye_off
-  :elbows   => icons.hand
-  :quiet    => icons.message_circle
-  :distance => icons.zap
+  :front        => icons.presentation
+  :hearing      => icons.ear
+  :partner_side => icons.ear_off
+  :sight        => icons.eye_off
+  :elbows       => icons.hand
+  :quiet        => icons.message_circle
+  :distance     => icons.zap
 }
 
 // A line runs from a pupil's head, through its badge, to the other pupil or else to the board.
@@ -37,6 +38,11 @@ fn route_for(room: Room, problem: Problem) -> Route {
 
   to = floor.head(room, other.desk)
   if problem.need == :sight { return Route { from, badge: along(to, from, 30.0, 0.0), to } }
+
+  // Each of two partners can be at the other's weaker ear, so the badge is nearer its own pupil.
+  if problem.need == :partner_side {
+    return Route { from, badge: along(from, to, 24.0, 0.0).toward(:front, 16), to }
+  }
 
   // Two pupils can have several problems, so each kind bows its own way. A line to the row in
   // front bows further, to clear the name that's in between.

@@ -10,10 +10,11 @@ test "each broken need is listed, and has a line and a badge" {
     chart_of(:rows, ["Ann:chatty Bo:tall Cy:right_ear", "Di:chatty Ed:left Flo:front:tall"])
   chart.describe(3, "Cy", Notes { better_ear: :right, keep_from: [6] })
   tab = open_with(chart)
-  expect tab.texts(css(".needs h2")) == ["6 broken needs"]
+  expect tab.texts(css(".needs h2")) == ["7 broken needs"]
   expect tab.texts(css(".needs li")) == [
     "Flo needs to be at the front.",
     "Cy’s weaker left ear is toward the board.",
+    "Cy’s weaker left ear is toward Bo.",
     "Ed can’t see past Bo.",
     "Ed writes left-handed and bumps Di.",
     "Ann and Di are both chatty.",
@@ -29,6 +30,23 @@ test "a line joins the two pupils' heads, and goes when they're swapped" {
   tab.click(desk_of("Ann"))
   tab.click(desk_of("Bo"))
   expect tab.count(css(".line")) == 0 and tab.texts(css(".needs h2")) == ["Every need is met"]
+}
+
+test "a weaker ear can have one line to the board, and another to a partner" {
+  tab = open_with(chart_of(:pairs, ["Ann:left_ear Bo - - - -"]))
+  expect tab.texts(css(".needs li"))
+    == ["Ann’s weaker right ear is toward the board.", "Ann’s weaker right ear is toward Bo."]
+  expect tab.attribute(css("g[data-need=partner_side] path"), "d") == "M118 224 Q116 192 218 224"
+}
+
+test "two partners who can't hear each other get a badge each, clear of all their others" {
+  tab = open_with(chart_of(:pairs, ["Ann:left_ear:chatty Bo:right_ear:chatty:left:1 - - - -"]))
+  badges = tab.bounding_boxes(css(".plan .need-badge"))
+  ears = tab.bounding_boxes(css(".plan .need-badge[data-need=partner_side]"))
+  expect ears.size == 2 and badges.size == 6
+  for ear in ears {
+    expect badges.count(other => (other.x - ear.x).hypot(other.y - ear.y) < ear.width) == 1
+  }
 }
 
 test "pointing at a problem, or picking a pupil, fades the other lines" {

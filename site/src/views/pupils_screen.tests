@@ -46,6 +46,7 @@ test "each note in the list counts on the chart" {
   expect tab.texts(css(".needs li")) == [
     "Flo needs to be at the front.",
     "Ann’s weaker right ear is toward the board.",
+    "Ann’s weaker right ear is toward Bo.",
     "Ed can’t see past Bo.",
     "Ed writes left-handed and bumps Di.",
     "Bo and Cy are both chatty.",
