@@ -34,10 +34,15 @@ pub spec fn extends(before: Room, after: Room) -> Bool {
     and after.columns >= before.columns
 }
 
+pub spec fn rounds_up(span: Int, group: Span, rounded: Int) -> Bool {
+  rounded % group == 0 and span <= rounded < span + group
+}
+
 // The alteration has been made, and the rest of the teacher's layout is as she left it.
 pub spec fn changes_only(alteration: Alteration, before: Room, after: Room) -> Bool {
   has_right_size = match alteration {
-    :restyle(_) => true
+    :restyle(chosen) => rounds_up(before.columns, chosen.group_columns, after.columns)
+      and rounds_up(before.rows, chosen.group_rows, after.rows)
     :widen(groups) => after.rows == before.rows
       and after.columns == before.columns + groups * before.style.group_columns
     :deepen(groups) => after.columns == before.columns
@@ -72,7 +77,7 @@ pub fn altered(chart: Chart, alteration: Alteration) -> Room? {
 
   var room = chart.room
   match alteration {
-    :restyle(style) => room = restyled(chart, style)
+    :restyle(style) => room = restyled(room, style)
     :widen(groups) => room.columns = try Span.of(room.columns + groups * room.style.group_columns)
     :deepen(groups) => room.rows = try Span.of(room.rows + groups * room.style.group_rows)
     :toggle_aisle(column) => toggle(edit room.aisles, column)
@@ -83,22 +88,17 @@ pub fn altered(chart: Chart, alteration: Alteration) -> Room? {
   if room.desks().is_empty() { none } else { room }
 }
 
-// Everyone keeps their place, so the teacher can try each style without losing her chart.
-fn restyled(chart: Chart, style: Style) -> Room {
-  columns_used = chart.pupils.map(pupil => pupil.desk.column + 1).max() else 1
-  rows_used = chart.pupils.map(pupil => pupil.desk.row + 1).max() else 1
+// No desk goes, so the teacher can try each style without losing her chart.
+fn restyled(room: Room, style: Style) -> Room {
   Room {
-    ..chart.room,
+    ..room,
     style,
-    columns: in_whole_groups(chart.room.columns, style.group_columns, columns_used),
-    rows: in_whole_groups(chart.room.rows, style.group_rows, rows_used),
+    columns: in_whole_groups(room.columns, style.group_columns),
+    rows: in_whole_groups(room.rows, style.group_rows),
   }
 }
 
-// Rounds down, unless that would take away desks that are used.
-fn in_whole_groups(span: Span, group: Span, used: Int) -> Span {
-  Span(max(span / group, used.ceil_div(group)) * group)
-}
+fn in_whole_groups(span: Span, group: Span) -> Span { Span(span.ceil_div(group) * group) }
 
 fn toggle<T: Equal + Copy + Owned>(edit items: List<T>, item: T) {
   if items.has(item) { items.retain(other => other != item) } else { items.push(item) }

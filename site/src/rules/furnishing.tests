@@ -9,10 +9,10 @@ test "a new style has whole groups, and moves nobody" (seed: u16, style: Style) 
   expect chart.room.columns % style.group_columns == 0 and chart.room.rows % style.group_rows == 0
 }
 
-test "part of a group is filled out if it's in use, and otherwise goes" {
+test "part of a group is filled out, whether or not it's in use" {
   var chart = chart_of(:rows, ["Ann - Bo", "- - -", "- - -"])
   alter(edit chart, :restyle(:fours))
-  expect rows_of(chart) == ["Ann - Bo -", "- - - -"]
+  expect rows_of(chart) == ["Ann - Bo -", "- - - -", "- - - -", "- - - -"]
 }
 
 test "a room grows by whole tables, up to its limit" {
