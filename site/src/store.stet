@@ -2,8 +2,9 @@
 // each can be undone.
 import storage
 import extra/undo
+import ./rules/furnishing
 import ./rules/merging { find_open_class }
-import ./rules/room { Desk }
+import ./rules/room { Desk, Room, Style }
 import ./rules/salvage { read_saved }
 import ./rules/sample { sample_class }
 import ./rules/school { Class, School }
@@ -17,6 +18,9 @@ live saved = storage.slot(
 )
 
 var steps = undo.History<School>.new(max_steps: 200)
+
+// The room from before a run of styles. It's none once anything else has changed.
+var room_before_styles: Room? = none
 
 // The first of the two desks in a swap.
 pub var picked: Desk? = none
@@ -52,7 +56,11 @@ pub fn change_school<E>(make_change: pure fn(edit School) fails E) fails E {
   })
 
   @school = @saved.value
-  if before != @school { @steps.record(before) }
+  if before != @school {
+    @steps.record(before)
+    @room_before_styles = none
+  }
+
   let_go()
 }
 
@@ -64,14 +72,30 @@ pub fn change<E>(make_change: pure fn(edit Class) fails E) fails E {
   })
 }
 
+pub fn try_style(style: Style) {
+  // Another tab's save ends the run, even one that hasn't been heard of yet.
+  seen = copy @school
+  @saved.read_again()
+  if find_open_class(seen, @school) is none { return }
+
+  first = copy (@room_before_styles else @chart.room)
+  change(class => furnishing.alter(edit class.chart, :restyle(style, first)))
+  @room_before_styles = first
+}
+
 pub fn step_back() {
-  if @steps.undo(edit @school) { @saved.set(@school) }
+  if @steps.undo(edit @school) { save_step() }
   let_go()
 }
 
 pub fn step_forward() {
-  if @steps.redo(edit @school) { @saved.set(@school) }
+  if @steps.redo(edit @school) { save_step() }
   let_go()
+}
+
+fn save_step() {
+  @saved.set(@school)
+  @room_before_styles = none
 }
 
 // A form stays open for as long as its class, or its pupil, is there.
@@ -79,6 +103,6 @@ fn follow_other_tab() {
   open = find_open_class(@school, @saved.value)
   @school = School { ..@saved.value, open: open else @saved.value.open }
   if open is none or (@form is some(:notes(id)) and @chart.pupil(id) is none) { @form = none }
-  @picked = none
+  (@picked, @room_before_styles) = (none, none)
   @steps.clear()  // Undo would erase the other tab's work.
 }

@@ -3,8 +3,9 @@ import ./chart { Chart, keeps_pins }
 import ./room { Desk, Door, Room, Span, Style }
 
 // `widen` and `deepen` count whole groups of desks, and a negative number takes some away.
+// A style is sized from `first`, which is the room from before the present run of styles.
 pub type Alteration =
-  | restyle(Style)
+  | restyle(style: Style, first: Room)
   | widen(Int)
   | deepen(Int)
   | toggle_aisle(column: Int)
@@ -41,8 +42,10 @@ pub spec fn rounds_up(span: Int, group: Span, rounded: Int) -> Bool {
 // The alteration has been made, and the rest of the teacher's layout is as she left it.
 pub spec fn changes_only(alteration: Alteration, before: Room, after: Room) -> Bool {
   has_right_size = match alteration {
-    :restyle(chosen) => rounds_up(before.columns, chosen.group_columns, after.columns)
-      and rounds_up(before.rows, chosen.group_rows, after.rows)
+    :restyle(chosen, first) if chosen == first.style =>
+      after.rows == first.rows and after.columns == first.columns
+    :restyle(chosen, first) => rounds_up(first.columns, chosen.group_columns, after.columns)
+      and rounds_up(first.rows, chosen.group_rows, after.rows)
     :widen(groups) => after.rows == before.rows
       and after.columns == before.columns + groups * before.style.group_columns
     :deepen(groups) => after.columns == before.columns
@@ -58,7 +61,7 @@ pub spec fn changes_only(alteration: Alteration, before: Room, after: Room) -> B
     (after.gaps.has(desk) != before.gaps.has(desk)) == (alteration == :toggle_desk(desk))
   }
 
-  style = if alteration is :restyle(chosen) { chosen } else { before.style }
+  style = if alteration is :restyle(chosen, _) { chosen } else { before.style }
   door = if alteration is :move_door(chosen) { chosen } else { before.door }
   has_right_size
     and has_right_aisles
@@ -77,7 +80,7 @@ pub fn altered(chart: Chart, alteration: Alteration) -> Room? {
 
   var room = chart.room
   match alteration {
-    :restyle(style) => room = restyled(room, style)
+    :restyle(style, first) => restyle(edit room, style, first)
     :widen(groups) => room.columns = try Span.of(room.columns + groups * room.style.group_columns)
     :deepen(groups) => room.rows = try Span.of(room.rows + groups * room.style.group_rows)
     :toggle_aisle(column) => toggle(edit room.aisles, column)
@@ -88,13 +91,16 @@ pub fn altered(chart: Chart, alteration: Alteration) -> Room? {
   if room.desks().is_empty() { none } else { room }
 }
 
-// No desk goes, so the teacher can try each style without losing her chart.
-fn restyled(room: Room, style: Style) -> Room {
-  Room {
-    ..room,
-    style,
-    columns: in_whole_groups(room.columns, style.group_columns),
-    rows: in_whole_groups(room.rows, style.group_rows),
+// None of the first room's desks goes, so the teacher can try each style without losing her chart.
+fn restyle(edit room: Room, style: Style, first: Room) {
+  room.style = style
+
+  // Going back isn't rounded, since a room in an edited backup may have part of a group.
+  if style == first.style {
+    (room.columns, room.rows) = (first.columns, first.rows)
+  } else {
+    room.columns = in_whole_groups(first.columns, style.group_columns)
+    room.rows = in_whole_groups(first.rows, style.group_rows)
   }
 }
 

@@ -20,8 +20,9 @@ test "a room that can't get deeper gets wider, and its gaps stay" {
 test "a newcomer isn't seated at a pillar after the teacher has tried another style" {
   var chart = chart_of(:pairs, ["A B", "C D", "E F", "- -"])
   furnishing.alter(edit chart, :toggle_desk(desk_at(3, 0)))
-  furnishing.alter(edit chart, :restyle(:sixes))
-  furnishing.alter(edit chart, :restyle(:pairs))
+  first = copy chart.room
+  furnishing.alter(edit chart, :restyle(:sixes, first))
+  furnishing.alter(edit chart, :restyle(:pairs, first))
   enroll(edit chart, ["G"])
   expect rows_of(chart) == ["A B", "C D", "E F", "- G"]
 }

@@ -18,6 +18,10 @@ fn alter(alteration: Alteration) {
   }
 }
 
+fn try_style(style: Style) {
+  store.try_style(style) catch refusal { toasts.show(wording.explain_refusal(refusal)) }
+}
+
 pub view RoomScreen() {
   <div class="workspace">
     <section class="stage">
@@ -90,7 +94,7 @@ view RoomPanel() {
     <h2>"{desks} for {store.chart.pupils.size.with_noun("pupil", "pupils")}"</h2>
     <div class="styles" role="group" aria-label="Layout">
       for style in Style.all {
-        <button aria-pressed={style == @room.style} on.click={alter(:restyle(style))}>
+        <button aria-pressed={style == @room.style} on.click={try_style(style)}>
           <StyleSketch style={style}/>{style.label}
         </button>
       }

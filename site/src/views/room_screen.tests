@@ -1,6 +1,9 @@
-import test_tabs { css }
-import ../driver { open_with, seated }
+import json
+import test_tabs { BrowserTab, css, open_tab, role }
+import ../driver { desk_in, desk_of, open_school, open_with, saved_school, seated }
+import ../rules/chart { Chart }
 import ../rules/helpers { chart_of }
+import ../rules/school { Class, School }
 
 with test_tabs
 
@@ -40,4 +43,129 @@ test "a desk that's needed stays, and the page says why" {
   tab.click("Take away row 1, seat 1")
   expect tab.is_visible("Ann is pinned to a desk that would go. Unpin them first.")
   expect tab.is_visible("4 desks for 2 pupils")
+}
+
+// Chooses each style in turn, and returns how many desks the page then says there are.
+fn try_styles(tab: BrowserTab, styles: [Style]) -> Text {
+  var counts = List<Text>()
+  tab.click("Room")
+  for style in styles {
+    tab.click(role(:button, style.label))
+    counts.push(tab.texts(css("aside h2"))[0].cut(' ').0)
+  }
+
+  counts.join(" ")
+}
+
+fn rows_of_five() -> Chart {
+  chart_of(:rows, ["A B C D E", "F G H I J", "K L M N O", "P Q R S T"], aisles: [1])
+}
+
+test "an empty room loses no desks to a run of styles" {
+  school = School { classes: [Class("Otters")] }
+  tab = open_school(school)
+  expect try_styles(tab, [:sixes, :fours, :pairs]) == "36 24 24" and saved_school(tab) == school
+}
+
+test "a full room gains no desks from a run of styles" {
+  tab = open_with(rows_of_five())
+  expect try_styles(tab, [:pairs, :sixes, :rows]) == "24 36 20"
+  expect saved_school(tab).open_class().chart == rows_of_five()
+}
+
+test "a pupil who's moved to one of a style's new desks stays there" {
+  tab = open_with(rows_of_five())
+  expect try_styles(tab, [:sixes]) == "36"
+  for control in ["Seating", desk_of("A"), desk_in(6, 6)] { tab.click(control) }
+  expect try_styles(tab, [:rows]) == "36"
+  tab.click("Seating")
+  expect tab.name_of(desk_of("A")) == "A, row 6, seat 6"
+}
+
+// The Otters had one desk in a row, and are trying a table of 6.
+fn open_in_a_run() -> BrowserTab {
+  otters = Class { name: "Otters", chart: chart_of(:rows, ["Ann:pinned"]) }
+  tab = open_school(School { classes: [otters, Class("Wrens")] })
+  expect try_styles(tab, [:sixes]) == "6"
+  tab
+}
+
+fn switch_class(tab: BrowserTab, from: Str, to: Str) {
+  tab.click("Class: {from}")
+  tab.click(role(:menuitemradio, to))
+}
+
+type Ending = move_door | unpin | undo | redo | visit_class | reload | other_tab
+
+test "once a run has ended, the next starts from the room as it then is" {
+  set_time_limit(120s)
+  tab = open_in_a_run()
+  match each(Ending.all) {
+    :move_door => tab.type("Where the door is", "Back wall, on the left")
+    :unpin => for control in ["Seating", desk_of("Ann"), "Unpin"] { tab.click(control) }
+    :undo => for control in ["Pairs", "Undo"] { tab.click(control) }
+    :redo => for control in ["Undo", role(:button, "Rows"), "Redo"] { tab.click(control) }
+    :visit_class => {
+      switch_class(tab, "Otters", "Wrens")
+      switch_class(tab, "Wrens", "Otters")
+    }
+    :reload => tab.reload()
+    :other_tab => switch_class(open_tab("/"), "Otters", "Wrens")
+  }
+
+  expect try_styles(tab, [:fours, :rows, :sixes]) == "8 6 6"
+}
+
+test "one class's run doesn't size another's room" {
+  tab = open_in_a_run()
+  switch_class(tab, "Otters", "Wrens")
+  expect try_styles(tab, [:rows]) == "24"
+}
+
+test "a run outlasts looking around, and steps that are refused or change nothing" {
+  tab = open_in_a_run()
+  for control in ["Tables of 6", "Take away row 1, seat 1", "Seating", desk_of("Ann")] {
+    tab.click(control)
+  }
+
+  tab.press("ctrl+shift+z")
+  switch_class(tab, "Otters", "Otters")
+  _ = open_tab("/")
+  expect try_styles(tab, [:rows]) == "1"
+}
+
+test "each style in a run is a step to undo" {
+  tab = open_in_a_run()
+  expect try_styles(tab, [:fours]) == "4"
+  for heading in ["6 desks for 1 pupil", "1 desk for 1 pupil"] {
+    tab.click("Undo")
+    expect tab.is_visible(heading)
+  }
+}
+
+test "another tab's save ends a run, whether or not it has been heard" {
+  tab = open_in_a_run()
+  var school = saved_school(tab)
+  (widened, expected) = each((0, "16 12"), (1, "8 6"))
+  furnishing.alter(edit school.classes[widened].chart, :widen(1))
+  tab.store(:unsent, "seat-shuffle", json.encode(school), is_heard: each(true, false))
+  expect try_styles(tab, [:fours, :sixes]) == expected and saved_school(tab) == school
+}
+
+test "a style for a class that another tab has just deleted changes no other class" {
+  tab = open_in_a_run()
+  remaining = School { classes: [Class("Wrens")] }
+  tab.store(:unsent, "seat-shuffle", json.encode(remaining), is_heard: false)
+  expect try_styles(tab, [:rows]) == "24" and saved_school(tab) == remaining
+  expect try_styles(tab, [:sixes, :pairs]) == "36 24"
+}
+
+test "a run goes on while the storage is full, and loses no unsaved work" {
+  tab = open_in_a_run()
+  tab.set_storage_full(true)
+  tab.click("Tables across: more")
+  expect try_styles(tab, [:fours, :rows]) == "16 12"
+  tab.set_storage_full(false)
+  expect try_styles(tab, [:fours, :sixes]) == "16 12"
+  expect saved_school(tab).open_class().chart.room.desks().size == 12
 }
