@@ -163,7 +163,7 @@ pub fn Need.is_broken_by(
   }
 }
 
-fn is_weaker_side(notes: Notes, speaker: Side?) -> Bool {
+pub fn is_weaker_side(notes: Notes, speaker: Side?) -> Bool {
   notes.better_ear is some(ear) and speaker is some(side) and ear != side
 }
 

@@ -55,7 +55,10 @@ fn links_from(room: Room, desk: Desk, desks: [Desk]) -> List<Link> {
   var links = List<Link>()
   for seat, other in desks {
     relation = needs.relation(room, desk, other)
-    if relation.contact is none and not relation.is_diagonal and relation.rows_ahead is none { continue }
+    if relation.contact is none and not relation.is_diagonal and relation.rows_ahead is none {
+      continue
+    }
+
     links.push(Link { seat, relation, is_partner: room.are_partners(desk, other) })
   }
 
@@ -95,18 +98,24 @@ pub fn Trial.effect_of_swap(edit self, a: Size, b: Size) -> Cost {
 
 fn Trial.cost_around(self, a: Size, b: Size) -> Cost {
   var cost = Cost {}
-  for seat in @seats[a].watchers { @add_cost(@seats[seat], edit cost) }
+  for seat in @seats[a].watchers { @add_cost(seat, a, b, edit cost) }
   for seat in @seats[b].watchers {
-    if not @seats[a].watchers.has(seat) { @add_cost(@seats[seat], edit cost) }
+    if not @seats[a].watchers.has(seat) { @add_cost(seat, a, b, edit cost) }
   }
 
   cost
 }
 
-fn Trial.add_cost(self, seat: Seat, edit cost: Cost) {
+// Adds a seat's cost, leaving out the needs that can't depend on who is at `a` and `b`.
+fn Trial.add_cost(self, at: Size, a: Size, b: Size, edit cost: Cost) {
+  seat = @seats[at]
   index = seat.pupil else return
   pupil = @pupils[index]
-  cost.broken += Need.all.count(need => need.is_broken_at(pupil.notes, seat.outlook))
+  is_swapped = at == a or at == b
+  if is_swapped {
+    cost.broken += Need.all.count(need => need.is_broken_at(pupil.notes, seat.outlook))
+  }
+
   cost.drawbacks += row_weight * seat.tier
 
   hears_partner = pupil.notes.better_ear is some(ear)
@@ -114,7 +123,18 @@ fn Trial.add_cost(self, seat: Seat, edit cost: Cost) {
   var is_alone = true
   for link in seat.links {
     other = @seats[link.seat].pupil else continue
-    cost.broken += Need.all.count(need => need.is_broken_by(pupil, @pupils[other], link.relation, hears_partner))
+
+    // A partner at the weaker ear can become a problem without moving, if the other one leaves.
+    is_affected = is_swapped
+      or link.seat == a
+      or link.seat == b
+      or needs.is_weaker_side(pupil.notes, link.relation.ear)
+    if is_affected {
+      cost.broken += Need.all.count(
+        need => need.is_broken_by(pupil, @pupils[other], link.relation, hears_partner)
+      )
+    }
+
     if link.is_partner {
       is_alone = false
       cost.drawbacks += old_partner_weight * @times_together[index][other]

@@ -5,13 +5,13 @@ import ../rules/needs { Need }
 import ./lines { icon_for }
 
 table how_checked(need: Need) -> (Str, Str) {
-  :front    => ("The front", "That’s the first row of desks, or of tables, but not the far end of a table of 6.")
-  :hearing  => ("Hearing", "You speak from the board, which shouldn’t be on a pupil’s weaker side.")
+  :front        => ("The front", "That’s the first row of desks, or of tables, but not the far end of a table of 6.")
+  :hearing      => ("Hearing", "You speak from the board, which shouldn’t be on a pupil’s weaker side.")
   :partner_side => ("A partner’s side", "In rows and pairs, a pupil’s only partner shouldn’t be on their weaker side.")
-  :sight    => ("Sight lines", "A taller pupil in the same row or the next hides the middle of the board if they’re in line with it. A tall one hides it from a short one for two rows.")
-  :elbows   => ("Elbow room", "A left-hander bumps a right-hander who sits at their left.")
-  :quiet    => ("Chatty neighbors", "Neighbors sit side by side, one behind the other, or at one table. An aisle parts them.")
-  :distance => ("Keeping apart", "Choose who shouldn’t be a pupil’s neighbors in their notes. In rows and pairs, they shouldn’t sit diagonally next to each other either, unless an aisle parts them.")
+  :sight        => ("Sight lines", "A taller pupil in the same row or the next hides the middle of the board if they’re in line with it. A tall one hides it from a short one for two rows.")
+  :elbows       => ("Elbow room", "A left-hander bumps a right-hander who sits at their left.")
+  :quiet        => ("Chatty neighbors", "Neighbors sit side by side, one behind the other, or at one table. An aisle parts them.")
+  :distance     => ("Keeping apart", "Choose who shouldn’t be a pupil’s neighbors in their notes. In rows and pairs, they shouldn’t sit diagonally next to each other either, unless an aisle parts them.")
 }
 
 // The children list the keyboard's shortcuts.
