@@ -63,7 +63,7 @@ test "whatever the history, of the best swaps, one that leaves fewest alone is s
 }
 
 test "a forecast says what each swap really does" (seed: u16, choice: u8) {
-  chart = random_chart(seed)
+  chart = each(random_chart(seed), sparse_chart(seed))
   desks = chart.room.desks()
   desk = desks.get(Int(choice) % max(desks.size, 1)) else return
   changes = forecast(chart, desk)

@@ -1,4 +1,5 @@
-import ./helpers { chart_of, desk_at }
+import ./helpers { chart_of, desk_at, random_chart, sparse_chart }
+import ./recount { recount }
 import ./room { Style }
 
 fn found(chart: Chart) -> List<Text> {
@@ -131,4 +132,10 @@ test "an aisle parts a diagonal, but only if it's between the two seats" {
 test "a diagonal counts once at a table, and doesn't reach the table behind" {
   expect found(chart_of(:fours, ["Ann -", "- Bo:1"])) == ["distance Ann Bo"]
   expect found(chart_of(:fours, ["- -", "Ann -", "- Bo:1", "- -"])) == []
+}
+
+test "the list is as long as a plain count says, in full rooms and half-empty ones" (seed: u16) {
+  for chart in [random_chart(seed), sparse_chart(seed)] {
+    expect problems(chart).size == recount(chart)
+  }
 }

@@ -4,6 +4,7 @@ import ./helpers {
   sparse_chart,
 }
 import ./recount { count_unpartnered, recount }
+import ./room
 
 const crowded: List<Str> = [
   "A:tall B:tall C:tall D:tall",
@@ -21,6 +22,21 @@ test "a shuffle meets every need, and gives everyone a new partner five times ru
     expect next.pupil(15)?.desk == charts[0].pupil(15)?.desk
     charts.push(next)
   }
+}
+
+const class_of_28: List<Str> = [
+  "A B:1 C D:3 E F:5",
+  "G:1:2 H:3 I:5 J:9 K L:11",
+  "M:left_ear N:right_ear O P:right_ear Q:left_ear R",
+  "S:chatty T:chatty U:left V W:tall X:short",
+  "Y:front Z:front a:front b:front - -",
+  "- - - - - -",
+]
+
+test "in each style, a class of 28 has every need met, and nobody is left alone for it" {
+  set_time_limit(120s)
+  next = shuffled(chart_of(each(room.Style.all), class_of_28), Partnerships([]), each(0..5))
+  expect recount(next) == 0 and problems(next) == [] and count_unpartnered(next) == 0
 }
 
 test "a need comes before a new partner" {
