@@ -24,6 +24,19 @@ pub fn alter(edit chart: Chart, alteration: Alteration) {
     not chart.room.has(pupil.desk) or chart.pupils[i] == pupil
   }
 
+  // However many styles are tried, none is refused, moves anyone or takes one of the first room's
+  // desks, and going back gives that very room.
+  claim if alteration is :restyle(style, first)
+      and is_in_run(old chart, first)
+      and not first.desks().is_empty() {
+    succeeds
+      and is_in_run(chart, first)
+      and chart.room.style == style
+      and chart.pupils == old chart.pupils
+      and every desk in first.desks() { chart.room.has(desk) }
+      and (style != first.style or chart.room == first)
+  }
+
   room = altered(chart, alteration) else return
   chart.refurnish(room)
 }
@@ -108,4 +121,11 @@ fn in_whole_groups(span: Span, group: Span) -> Span { Span(span.ceil_div(group) 
 
 fn toggle<T: Equal + Copy + Owned>(edit items: List<T>, item: T) {
   if items.has(item) { items.retain(other => other != item) } else { items.push(item) }
+}
+
+// A run of styles has changed only the first room's style and size, and everyone is still at one
+// of its desks. That's true of any chart and its own room, which is how a run starts.
+pub spec fn is_in_run(chart: Chart, first: Room) -> Bool {
+  first == Room { ..chart.room, style: first.style, rows: first.rows, columns: first.columns }
+    and every pupil in chart.pupils { first.has(pupil.desk) }
 }

@@ -92,6 +92,8 @@ pub spec fn are_corner_to_corner(room: Room, a: Desk, b: Desk) -> Bool {
 pub data Outlook { is_at_front: Bool, teacher_side: Side? }
 
 pub fn outlook(room: Room, desk: Desk) -> Outlook {
+  claim result.is_at_front == not (is_behind_a_group(room, desk) or is_behind_two_rows(room, desk))
+
   Outlook { is_at_front: room.is_at_front(desk), teacher_side: floor.teacher_side(room, desk) }
 }
 
@@ -258,4 +260,24 @@ pub proof fn the_front_can_be_reached(chart: Chart, pupil: Pupil) {
   claim if problems(chart).has(Problem { need: :front, pupil }) {
     any desk: Desk { chart.room.has(desk) and desk.row < pupil.desk.row }
   }
+}
+
+// An aisle between two pupils keeps them apart, and keeps each from the other's weaker ear.
+pub proof fn an_aisle_is_enough(chart: Chart, pupil: Pupil, other: Pupil, column: Int) {
+  require chart.room.has_aisle_after(column)
+  require (pupil.desk.column <= column) != (other.desk.column <= column)
+  claim not problems(chart).has(Problem { need: :distance, pupil, other })
+  claim not problems(chart).has(Problem { need: :partner_side, pupil, other })
+}
+
+// In rows and pairs, "Every need is met" is never said while a pupil can't hear their only partner.
+pub proof fn an_only_partner_is_heard(chart: Chart, pupil: Pupil, partner: Pupil) {
+  require chart.pupils.has(pupil) and chart.pupils.has(partner) and not chart.room.has_tables()
+  require every other in chart.pupils {
+    chart.room.are_partners(pupil.desk, other.desk) == (other == partner)
+  }
+
+  spec far_ear = if partner.desk.column < pupil.desk.column { Side.right } else { Side.left }
+  claim problems(chart).has(Problem { need: :partner_side, pupil, other: partner })
+    == (pupil.notes.better_ear == some(far_ear))
 }
