@@ -113,10 +113,10 @@ test "random clicking never breaks the page" {
   tab.run_random_steps(200)
 }
 
-test "the help explains each of the seven needs, and old partners" {
+test "the help explains each of the eight needs, and old partners" {
   tab = open_tab("/")
   tab.click("Help")
-  expect tab.count(css(".help li")) == 8
+  expect tab.count(css(".help li")) == 9
   tab.press("escape")
   expect tab.count(css(".help li")) == 0
 }

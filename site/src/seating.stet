@@ -27,7 +27,9 @@ pub fn point_at(problem: Problem?) { @pointed = problem }
 // While one problem or one desk has the teacher's attention, the other problems fade.
 pub fn is_faded(problem: Problem) -> Bool {
   if @pointed is some(pointed) and @problems.has(pointed) { return problem != pointed }
-  store.picked is some(desk) and not problem.involves(desk)
+  desk = store.picked else return false
+  picked = store.chart.pupil_at(desk) else return true
+  not problem.involves(picked.id)
 }
 
 pub fn click_desk(desk: Desk) {

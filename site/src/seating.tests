@@ -204,3 +204,12 @@ test "a suggestion steers clear of an old partner" {
   tab = open_with(chart, [chart.swapped(desk_at(1, 0), desk_at(0, 0))])
   expect tab.is_visible("Swap Bo and Cy")
 }
+
+test "helpers take turns, and come before a new partner" {
+  tab = open_with(chart_of(:pairs, ["Ann:with2:with3 Bo Cy Dev"]))
+  for expected in [["Ann Cy"][..], ["Ann Bo", "Ann Cy"][..]] {
+    for control in ["Start the next chart", "Remember and shuffle"] { tab.click(control) }
+    names = seated(tab)
+    expect names.words().list().chunks(2).any(pair => expected.has(pair.sorted().join(" ")))
+  }
+}

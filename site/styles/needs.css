@@ -2,12 +2,14 @@
 [data-need="hearing"], [data-need="partner_side"] { --need: #8a4fd0 }
 [data-need="sight"] { --need: #2572e0 }
 [data-need="elbows"] { --need: #d06a00 }
+[data-need="helper"] { --need: #3f8a1c }
 [data-need="quiet"] { --need: #d6337f }
 [data-need="distance"] { --need: #d92d20 }
 
 .line { pointer-events: none }
 .line path { fill: none; stroke: var(--need); stroke-width: 4; stroke-linecap: round }
 .line circle { fill: var(--need); stroke: white; stroke-width: 1.5 }
+.line .to-helper { stroke-width: 3; stroke-dasharray: 8 7 }
 .line .to-board { stroke-width: 2.5; stroke-dasharray: 1 7; opacity: 0.7 }
 
 .need-badge { border-radius: 50%; background: var(--need); color: white }

@@ -1,6 +1,6 @@
 import ./helpers {
   after_each_swap, chart_of, desk_at, partnerships_among, partnerships_in, random_chart, rows_of,
-  sparse_chart,
+  sparse_chart, with_support,
 }
 import ./recount { count_unpartnered, recount }
 
@@ -63,7 +63,8 @@ test "whatever the history, of the best swaps, one that leaves fewest alone is s
 }
 
 test "a forecast says what each swap really does" (seed: u16, choice: u8) {
-  chart = each(random_chart(seed), sparse_chart(seed))
+  plain = each(random_chart(seed), sparse_chart(seed))
+  chart = each(plain, with_support(plain, seed))
   desks = chart.room.desks()
   desk = desks.get(Int(choice) % max(desks.size, 1)) else return
   changes = forecast(chart, desk)

@@ -30,6 +30,11 @@ pub fn Chart.pupil_at(self, desk: Desk) -> read Pupil? {
   @pupils.first_where(pupil => pupil.desk == desk)
 }
 
+// They're in the order that they joined the class.
+pub fn Chart.helpers_of(self, pupil: Pupil) -> List<Pupil> {
+  @pupils.filter(other => pupil.notes.helpers.has(other.id))
+}
+
 pub fn Chart.is_pinned(self, desk: Desk) -> Bool {
   @pupils.any(pupil => pupil.desk == desk and pupil.is_pinned)
 }
@@ -197,20 +202,32 @@ fn avoided_by(pupil: Pupil, classmates: [Pupil]) -> List<Int> {
   own + theirs.map(other => other.id)
 }
 
+// The one with this id is off both of a pupil's lists, and nothing else about them has changed.
+pub spec fn has_forgotten(id: Int, before: Pupil, after: Pupil) -> Bool {
+  Notes { keep_from, helpers, .. } = after.notes
+  after == Pupil { ..before, notes: Notes { ..before.notes, keep_from, helpers } }
+    and every other: Int {
+      keep_from.has(other) == (other != id and before.notes.keep_from.has(other))
+        and helpers.has(other) == (other != id and before.notes.helpers.has(other))
+    }
+}
+
 pub fn Chart.remove(edit self, id: Int) {
   claim @room == old @room and @next_id == old @next_id
   claim every pupil in @pupils {
-    pupil.id != id
-      and not pupil.notes.keep_from.has(id)
-      and any before in old @pupils { is_same_apart_from(id, before, pupil) }
+    pupil.id != id and any before in old @pupils { has_forgotten(id, before, pupil) }
   }
 
   // Everyone else stays, with their desk, their pin and their notes.
   claim every before in old @pupils {
-    before.id == id or any pupil in @pupils { is_same_apart_from(id, before, pupil) }
+    before.id == id or any pupil in @pupils { has_forgotten(id, before, pupil) }
   }
 
-  @describe(id, "", Notes {})  // This takes them out of the others' notes.
+  for edit pupil in @pupils {
+    pupil.notes.keep_from.retain(other => other != id)
+    pupil.notes.helpers.retain(other => other != id)
+  }
+
   position = @pupils.find_where(pupil => pupil.id == id) else return
   _ = @pupils.remove(position)
 }

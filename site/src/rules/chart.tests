@@ -31,6 +31,12 @@ test "keeping apart goes both ways, and ends when one of the two leaves" {
   expect chart.pupils.all(pupil => pupil.notes.keep_from.is_empty())
 }
 
+test "a pupil who leaves comes off every list of helpers" {
+  var chart = chart_of(:rows, ["Ann:with2:with3 Bo:with3 Cy:with1"])
+  chart.remove(3)
+  expect chart.pupils.map(pupil => pupil.notes.helpers) == [[2], []]
+}
+
 test "a pin outlasts new notes, and a classmate's leaving" {
   var chart = chart_of(:rows, ["Ann:pinned Bo:left:pinned Cy"])
   chart.describe(1, "Anna", Notes { is_chatty: true, keep_from: [3] })

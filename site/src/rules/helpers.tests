@@ -10,7 +10,7 @@ pub fn desk_at(row: Position, column: Position) -> Desk { Desk { row, column } }
 
 // Builds a chart from its rows, front first, such as ["Ann:short:left Bo", "- Cy:pinned"]. A dash
 // is an empty desk. The ids count from 1, in the order that the names are written, and "Cy:1" is
-// to be kept apart from the first.
+// to be kept apart from the first. "Ann:with2" has the second as a helper.
 pub fn chart_of(style: Style, rows: [Str], aisles: List<Int> = []) -> Chart {
   cells = rows.map(row => row.words().list())
   var chart = Chart(Room { style, columns: cells[0].size, rows: rows.size, aisles })
@@ -34,6 +34,7 @@ fn notes_of(words: [Str]) -> Notes {
     needs_front: words.has("front"),
     is_chatty: words.has("chatty"),
     keep_from: words.filter_map(word => word.to_int()),
+    helpers: words.filter_map(word => word.strip_prefix("with")?.to_int()),
   }
 }
 
@@ -83,6 +84,22 @@ pub fn sparse_chart(seed: u16) -> Chart {
   for id in 1..chart.pupils.size by 2 { chart.remove(id) }
 
   chart
+}
+
+// Gives support plans to some of a class.
+pub fn with_support(chart: Chart, seed: u16) -> Chart {
+  var supported = chart, rng = random.new(Int(seed) + (1 << 16))
+  for pupil in chart.pupils {
+    var notes = copy pupil.notes
+    if rng.chance(0.25) {
+      others = chart.pupils.filter(it => it.id != pupil.id and not notes.keep_from.has(it.id))
+      notes.helpers = others.filter(_ => rng.below(others.size) < 2).map(other => other.id)
+    }
+
+    supported.describe(pupil.id, pupil.name, notes)
+  }
+
+  supported
 }
 
 // Each chart that's one swap away.

@@ -24,17 +24,14 @@ pub fn find_open_class(seen: School, newest: School) -> Size? {
 pub fn save_form(edit chart: Chart, opened: Pupil, name: Text, notes: Notes) {
   newest = copy (chart.pupil(opened.id) else return)
   (was, now) = (opened.notes, newest.notes)
-  candidates = now.keep_from + notes.keep_from.filter(id => not now.keep_from.has(id))
   merged = Notes {
     height: merge(was.height, notes.height, now.height),
     is_left_handed: merge(was.is_left_handed, notes.is_left_handed, now.is_left_handed),
     better_ear: merge(was.better_ear, notes.better_ear, now.better_ear),
     needs_front: merge(was.needs_front, notes.needs_front, now.needs_front),
     is_chatty: merge(was.is_chatty, notes.is_chatty, now.is_chatty),
-    keep_from: candidates.filter(id => {
-      chart.pupil(id) is not none
-        and merge(was.keep_from.has(id), notes.keep_from.has(id), now.keep_from.has(id))
-    }),
+    keep_from: in_class(chart, merge_each(was.keep_from, notes.keep_from, now.keep_from)),
+    helpers: in_class(chart, merge_each(was.helpers, notes.helpers, now.helpers)),
     remark: merge(was.remark, notes.remark, now.remark),
   }
 
@@ -44,3 +41,10 @@ pub fn save_form(edit chart: Chart, opened: Pupil, name: Text, notes: Notes) {
 fn merge<T: Equal + Copy + Owned>(opened: T, typed: T, newest: T) -> T {
   if typed == opened { newest } else { typed }
 }
+
+fn merge_each<T: Equal + Copy + Owned>(opened: [T], typed: [T], newest: [T]) -> List<T> {
+  candidates = newest + typed.filter(item => not newest.has(item))
+  candidates.filter(item => merge(opened.has(item), typed.has(item), newest.has(item)))
+}
+
+fn in_class(chart: Chart, ids: [Int]) -> List<Int> { ids.filter(id => chart.pupil(id) is not none) }

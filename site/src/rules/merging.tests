@@ -2,10 +2,11 @@ import ./helpers { chart_of }
 import ./school { Class }
 
 fn with_notes(notes: Notes) -> Chart {
-  var chart = chart_of(:rows, ["Ann Bo"])
+  var chart = chart_of(:rows, ["Ann Bo Cy"])
   chart.describe(1, "Ann", Notes {
     ..notes,
     keep_from: if notes.keep_from.is_empty() { [] } else { [2] },
+    helpers: if notes.helpers.is_empty() { [] } else { [3] },
   })
 
   chart

@@ -4,24 +4,28 @@ import ./floor { Side }
 import ./pupil { Notes, Pupil }
 import ./room { Contact, Desk, Room }
 
-pub type Need = front | hearing | partner_side | sight | elbows | quiet | distance
+pub type Need = front | hearing | partner_side | sight | elbows | helper | quiet | distance
 
-// One broken need. `other` is whoever else is involved.
+// One broken need. `other` is whoever else is involved, though a pupil's helpers are only in their
+// notes.
 pub data Problem { need: Need, pupil: Pupil, other: Pupil? = none }
 
-pub fn Problem.involves(self, desk: Desk) -> Bool { @pupil.desk == desk or @other?.desk == desk }
+pub fn Problem.involves(self, id: Int) -> Bool {
+  @pupil.id == id or @other?.id == id or (@need == :helper and @pupil.notes.helpers.has(id))
+}
 
 // What it means for a chart to have a problem, in the README's terms. The functions that look for
 // problems are proved against this, so it mustn't call them.
 pub spec fn has_problem(chart: Chart, problem: Problem) -> Bool {
   chart.pupils.has(problem.pupil) and match problem.other {
-    none => is_badly_placed(chart.room, problem.need, problem.pupil)
+    none => is_badly_placed(chart, problem.need, problem.pupil)
     some(other) =>
       chart.pupils.has(other) and is_troubled(chart, problem.need, problem.pupil, other)
   }
 }
 
-pub spec fn is_badly_placed(room: Room, need: Need, pupil: Pupil) -> Bool {
+pub spec fn is_badly_placed(chart: Chart, need: Need, pupil: Pupil) -> Bool {
+  room = chart.room
   match need {
     :front => pupil.notes.needs_front
       and (is_behind_a_group(room, pupil.desk) or is_behind_two_rows(room, pupil.desk))
@@ -29,6 +33,9 @@ pub spec fn is_badly_placed(room: Room, need: Need, pupil: Pupil) -> Bool {
       some(:left) => floor.teacher_side(room, pupil.desk) is some(:right)
       some(:right) => floor.teacher_side(room, pupil.desk) is some(:left)
       none => false
+    }
+    :helper => not pupil.notes.helpers.is_empty() and every other in chart.pupils {
+      not (pupil.notes.helpers.has(other.id) and room.are_partners(pupil.desk, other.desk))
     }
     :partner_side | :sight | :elbows | :quiet | :distance => false
   }
@@ -72,7 +79,7 @@ pub spec fn is_troubled(chart: Chart, need: Need, pupil: Pupil, other: Pupil) ->
     :distance => is_first
       and (are_neighbors or are_corner_to_corner(room, pupil.desk, other.desk))
       and (pupil.notes.keep_from.has(other.id) or other.notes.keep_from.has(pupil.id))
-    :front | :hearing => false
+    :front | :hearing | :helper => false
   }
 }
 
@@ -130,10 +137,18 @@ fn has_partner_at_better_ear(chart: Chart, pupil: Pupil) -> Bool {
   chart.pupils.any(other => ear_toward(chart.room, pupil.desk, other.desk) == ear)
 }
 
-pub fn Need.is_broken_at(self, notes: Notes, desk: Outlook) -> Bool {
+fn sits_with_helper(chart: Chart, pupil: Pupil) -> Bool {
+  chart.pupils.any(other => {
+    pupil.notes.helpers.has(other.id) and chart.room.are_partners(pupil.desk, other.desk)
+  })
+}
+
+// `is_helped` says whether one of the pupil's helpers is their partner.
+pub fn Need.is_broken_at(self, notes: Notes, desk: Outlook, is_helped: Bool) -> Bool {
   match self {
     :front => notes.needs_front and not desk.is_at_front
     :hearing => is_weaker_side(notes, desk.teacher_side)
+    :helper => not notes.helpers.is_empty() and not is_helped
     :partner_side | :sight | :elbows | :quiet | :distance => false
   }
 }
@@ -161,7 +176,7 @@ pub fn Need.is_broken_by(
     :distance => (are_neighbors or between.is_diagonal)
       and pupil.id < other.id
       and are_kept_apart(pupil, other)
-    :front | :hearing => false
+    :front | :hearing | :helper => false
   }
 }
 
@@ -199,17 +214,18 @@ fn problems_between(chart: Chart, pupil: Pupil, other: Pupil) -> List<Problem> {
   broken.map(need => Problem { need, pupil, other })
 }
 
-fn problems_at_desk(room: Room, pupil: Pupil) -> List<Problem> {
+fn problems_at_desk(chart: Chart, pupil: Pupil) -> List<Problem> {
   claim every problem: Problem {
     result.count_of(problem) == Int(
       problem.pupil == pupil
         and problem.other is none
-        and is_badly_placed(room, problem.need, pupil)
+        and is_badly_placed(chart, problem.need, pupil)
     )
   }
 
-  desk = outlook(room, pupil.desk)
-  Need.all.filter(need => need.is_broken_at(pupil.notes, desk)).map(need => Problem { need, pupil })
+  (desk, is_helped) = (outlook(chart.room, pupil.desk), sits_with_helper(chart, pupil))
+  broken = Need.all.filter(need => need.is_broken_at(pupil.notes, desk, is_helped))
+  broken.map(need => Problem { need, pupil })
 }
 
 pub fn problems(chart: Chart) -> List<Problem> {
@@ -220,7 +236,7 @@ pub fn problems(chart: Chart) -> List<Problem> {
   for i, pupil in chart.pupils {
     invariant lists_those(chart, found, it => chart.pupils[..i].has(it.pupil))
 
-    found.append(problems_at_desk(chart.room, pupil))
+    found.append(problems_at_desk(chart, pupil))
     for j, other in chart.pupils {
       invariant lists_those(chart, found, it => {
         is_tried = it.other is not some(tried) or chart.pupils[..j].has(tried)

@@ -1,4 +1,4 @@
-import ./helpers { chart_of, desk_at, random_chart, sparse_chart }
+import ./helpers { chart_of, desk_at, random_chart, sparse_chart, with_support }
 import ./recount { recount }
 import ./room { Style }
 
@@ -134,8 +134,21 @@ test "a diagonal counts once at a table, and doesn't reach the table behind" {
   expect found(chart_of(:fours, ["- -", "Ann -", "- Bo:1", "- -"])) == []
 }
 
+test "any one helper will do, but only as a partner, and the helper gains no need" {
+  expect found(chart_of(:pairs, ["Ann:with2:with3 Bo Cy -"])) == []
+  expect found(chart_of(:pairs, ["- Ann:with2:with3 Bo -", "- Cy - -"])) == ["helper Ann -"]
+  expect found(chart_of(:rows, ["Ann:with3 Bo Cy"])) == ["helper Ann -"]
+  expect found(chart_of(:sixes, ["Ann:with2 -", "- -", "- Bo"])) == []
+}
+
+test "a helper may help several pupils, and their other needs still count" {
+  expect found(chart_of(:rows, ["Ann:with2:chatty Bo:chatty Cy:with2"])) == ["quiet Ann Bo"]
+}
+
 test "the list is as long as a plain count says, in full rooms and half-empty ones" (seed: u16) {
   for chart in [random_chart(seed), sparse_chart(seed)] {
     expect problems(chart).size == recount(chart)
+    supported = with_support(chart, seed)
+    expect problems(supported).size == recount(supported)
   }
 }

@@ -17,6 +17,8 @@ pub data Notes {
   is_chatty: Bool = false,
   // The ids of the pupils who shouldn't be neighbors of this one, or diagonally next to them.
   keep_from: List<Int> = [],
+  // The ids of the classmates who can help this pupil, one of whom should be their partner.
+  helpers: List<Int> = [],
   remark: Text = "",
 }
 

@@ -8,7 +8,7 @@ import ./room { Room }
 pub fn recount(chart: Chart) -> Int {
   var broken = 0
   for i, a in chart.pupils {
-    broken += alone(chart.room, a) + Int(strains_to_hear(chart, a))
+    broken += alone(chart.room, a) + Int(strains_to_hear(chart, a)) + Int(lacks_help(chart, a))
     for b in chart.pupils[..i] {
       broken += together(chart.room, a, b) + suffered(chart.room, a, b) + suffered(chart.room, b, a)
     }
@@ -43,6 +43,11 @@ fn strains_to_hear(chart: Chart, pupil: Pupil) -> Bool {
   partners = chart.pupils.filter(other => chart.room.are_partners(pupil.desk, other.desk))
   [only] = partners else return false
   not chart.room.has_tables() and (across(chart.room, pupil, only) > 0) == (better_ear == :left)
+}
+
+fn lacks_help(chart: Chart, pupil: Pupil) -> Bool {
+  desks = pupil.notes.helpers.filter_map(id => chart.pupil(id)?.desk)
+  desks.size > 0 and desks.count(desk => chart.room.are_partners(desk, pupil.desk)) == 0
 }
 
 fn together(room: Room, a: Pupil, b: Pupil) -> Int {

@@ -112,8 +112,11 @@ fn Trial.add_cost(self, at: Size, a: Size, b: Size, edit cost: Cost) {
   index = seat.pupil else return
   pupil = @pupils[index]
   is_swapped = at == a or at == b
-  if is_swapped {
-    cost.broken += Need.all.count(need => need.is_broken_at(pupil.notes, seat.outlook))
+
+  // A pupil can gain or lose a helper without moving.
+  if is_swapped or not pupil.notes.helpers.is_empty() {
+    is_helped = @is_helped(seat, pupil)
+    cost.broken += Need.all.count(need => need.is_broken_at(pupil.notes, seat.outlook, is_helped))
   }
 
   cost.drawbacks += row_weight * seat.tier
@@ -142,4 +145,12 @@ fn Trial.add_cost(self, at: Size, a: Size, b: Size, edit cost: Cost) {
   }
 
   if is_alone { cost.alone += 1 }
+}
+
+fn Trial.is_helped(self, seat: Seat, pupil: Pupil) -> Bool {
+  not pupil.notes.helpers.is_empty() and seat.links.any(link => {
+    link.is_partner
+      and @occupant(link.seat) is some(other)
+      and pupil.notes.helpers.has(@pupils[other].id)
+  })
 }

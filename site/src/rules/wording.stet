@@ -3,10 +3,11 @@ import ./advice { Swap }
 import ./chart { Chart, Refusal }
 import ./history { Pair }
 import ./needs { Problem }
+import ./pupil { Pupil }
 import ./room { Desk }
 import ./roster { Mistake }
 
-pub fn explain(problem: Problem) -> Text {
+pub fn explain(chart: Chart, problem: Problem) -> Text {
   name = problem.pupil.name
   other = problem.other?.name else ""
   weaker_side = if problem.pupil.notes.better_ear is some(:right) { "left" } else { "right" }
@@ -16,9 +17,16 @@ pub fn explain(problem: Problem) -> Text {
     :partner_side => "{name}’s weaker {weaker_side} ear is toward {other}."
     :sight => "{name} can’t see past {other}."
     :elbows => "{name} writes left-handed and bumps {other}."
+    :helper => "{name} needs to sit with {one_of(chart.helpers_of(problem.pupil))}."
     :quiet => "{name} and {other} are both chatty."
     :distance => "{name} and {other} should be kept apart."
   }
+}
+
+fn one_of(pupils: [Pupil]) -> Text {
+  var names = pupils.map(pupil => pupil.name)
+  last = names.pop() else return "a helper"
+  if names.is_empty() { last } else { "{names.join(", ")} or {last}" }
 }
 
 pub fn broken_needs(count: Int) -> Text { count.with_noun("broken need", "broken needs") }

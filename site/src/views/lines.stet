@@ -1,5 +1,6 @@
 // The line and the badge that show a problem on the plan.
 import icons { Icon }
+import ../rules/chart { Chart }
 import ../rules/floor { Point }
 import ../rules/frame { Frame }
 import ../rules/history { Pair }
@@ -17,6 +18,7 @@ pub table icon_for(need: Need) -> icons.Drawing {
   :partner_side => icons.ear_off
   :sight        => icons.eye_off
   :elbows       => icons.hand
+  :helper       => icons.handshake
   :quiet        => icons.message_circle
   :distance     => icons.zap
 }
@@ -26,6 +28,10 @@ type Route { from: Point, badge: Point, to: Point }
 
 fn route_for(room: Room, problem: Problem) -> Route {
   from = floor.head(room, problem.pupil.desk)
+
+  // However many helpers there are, there's one badge, where their lines meet.
+  if problem.need == :helper { return Route { from, badge: from, to: from } }
+
   other = problem.other else {
     offset = if problem.need == :front { -30 } else { 30 }
     badge = from.toward(if room.has_tables() { :back } else { :right }, offset)
@@ -69,7 +75,8 @@ fn whole(length: F64) -> Int {
   length.round().to_int() else panic("no two heads are in one place")
 }
 
-pub view ProblemLine(room: Room, problem: Problem, ...g) {
+pub view ProblemLine(chart: Chart, problem: Problem, ...g) {
+  room = chart.room
   Route { from, badge, to } = route_for(room, problem)
   board = floor.board(room)
 
@@ -83,6 +90,13 @@ pub view ProblemLine(room: Room, problem: Problem, ...g) {
         <path d="M{from.x} {from.y} Q{x} {y} {to.x} {to.y}"/>
       }
       <circle cx={to.x} cy={to.y} r="5"/>
+    }
+    if problem.need == :helper {
+      for helper in chart.helpers_of(problem.pupil) {
+        end = floor.head(room, helper.desk)
+        <path class="to-helper" d="M{from.x} {from.y} L{end.x} {end.y}"/>
+        <circle cx={end.x} cy={end.y} r="5"/>
+      }
     }
     if problem.need is :front | :hearing | :sight {
       start = if problem.need == :sight { to } else { from }

@@ -7,16 +7,17 @@ with test_tabs
 
 test "each broken need is listed, and has a line and a badge" {
   var chart =
-    chart_of(:rows, ["Ann:chatty Bo:tall Cy:right_ear", "Di:chatty Ed:left Flo:front:tall"])
+    chart_of(:rows, ["Ann:chatty:with3 Bo:tall Cy:right_ear", "Di:chatty Ed:left Flo:front:tall"])
   chart.describe(3, "Cy", Notes { better_ear: :right, keep_from: [6] })
   tab = open_with(chart)
-  expect tab.texts(css(".needs h2")) == ["7 broken needs"]
+  expect tab.texts(css(".needs h2")) == ["8 broken needs"]
   expect tab.texts(css(".needs li")) == [
     "Flo needs to be at the front.",
     "Cy’s weaker left ear is toward the board.",
     "Cy’s weaker left ear is toward Bo.",
     "Ed can’t see past Bo.",
     "Ed writes left-handed and bumps Di.",
+    "Ann needs to sit with Cy.",
     "Ann and Di are both chatty.",
     "Cy and Flo should be kept apart.",
   ]
@@ -55,4 +56,19 @@ test "pointing at a problem, or picking a pupil, fades the other lines" {
   expect tab.attribute(css(".line.faded"), "data-need") == "elbows"
   tab.click(desk_of("Bo"))
   expect tab.attribute(css(".line.faded"), "data-need") == "sight"
+}
+
+test "a pupil with no helper beside them has one badge, and a line to each" {
+  tab = open_with(chart_of(:pairs, ["Ann:with4:with2:with3 -", "Bo Cy", "Dev Ed"]))
+  expect tab.texts(css(".needs li")) == ["Ann needs to sit with Bo, Cy or Dev."]
+  expect tab.count(css(".plan .need-badge")) == 1 and tab.count(css(".line path")) == 3
+  for end in ["118 356", "218 356", "118 488"] {
+    expect tab.count(css(".line path[d='M118 224 L{end}']")) == 1
+  }
+
+  for (name, faded) in [("Ann", 0), ("Dev", 0), ("Ed", 1), ("Empty desk", 1)] {
+    tab.click(desk_of(name))
+    expect tab.count(css(".line.faded")) == faded
+    tab.press("escape")
+  }
 }

@@ -57,7 +57,7 @@ view ProblemList() {
         <span class="need-badge" data-need={problem.need}>
           <Icon name={icon_for(problem.need)}/>
         </span>
-        {wording.explain(problem)}
+        {wording.explain(store.chart, problem)}
       </li>
     }
   </ul>

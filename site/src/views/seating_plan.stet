@@ -25,7 +25,7 @@ pub view SeatingPlan() {
         <Figure room={@room} pupil={pupil} on.click={seating.click_desk(pupil.desk)}/>
       }
       for problem in seating.problems key problem_key(problem) {
-        <ProblemLine room={@room} problem={problem} class.faded={seating.is_faded(problem)}/>
+        <ProblemLine chart={store.chart} problem={problem} class.faded={seating.is_faded(problem)}/>
       }
     }
     for desk in @room.desks() key desk { <DeskButton desk={desk}/> }
