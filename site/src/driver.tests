@@ -1,6 +1,6 @@
 // Helpers for the page tests.
 import json
-import test_tabs { BrowserTab, css, open_tab }
+import test_tabs { BrowserTab, css, open_tab, role }
 import ./rules/chart { Chart }
 import ./rules/helpers { as_earlier }
 import ./rules/school { Class, School }
@@ -23,6 +23,18 @@ pub fn desk_of(name: Str) -> Text { css(".desk-button[aria-label^='{name},']") }
 
 pub fn desk_in(row: Int, seat: Int) -> Text {
   css(".desk-button[aria-label*='row {row}, seat {seat}']")
+}
+
+// Opens a pupil's notes from the seating plan.
+pub fn open_notes(tab: BrowserTab, name: Str) {
+  for control in [desk_of(name), "Notes"] { tab.click(control) }
+}
+
+// Adds a classmate to one of the lists in the notes.
+pub fn choose(tab: BrowserTab, list: Str, name: Str) {
+  tab.type(list, name)
+  tab.click(role(:option, name))
+  tab.focus("Private remark")
 }
 
 // Who is at each desk of the plan, a row at a time. A dash is an empty desk.

@@ -22,6 +22,9 @@ pub Chart is Json
 
 pub type Refusal = too_few_desks | pinned(name: Text)
 
+// The names of two pupils who would have to sit together, and also be kept apart.
+pub data Clash { name: Text, other: Text }
+
 pub fn Chart.new(room: Room) -> Chart { Chart { room, pupils: [], next_id: 1 } }
 
 pub fn Chart.pupil(self, id: Int) -> read Pupil? { @pupils.first_where(pupil => pupil.id == id) }
@@ -151,13 +154,43 @@ pub spec fn is_described(id: Int, name: Str, notes: Notes, before: Chart, after:
   }
 }
 
+// These notes would keep the pupil with this id apart from a helper, or from someone they help.
+pub spec fn would_clash(chart: Chart, id: Int, notes: Notes) -> Bool {
+  any other in chart.pupils {
+    notes.keep_from.has(other.id) and (notes.helpers.has(other.id) or other.notes.helpers.has(id))
+  }
+}
+
+// Nobody is kept apart from their own helper, by the notes of either.
+pub spec fn helpers_are_welcome(chart: Chart) -> Bool {
+  every pupil in chart.pupils {
+    every id in pupil.notes.helpers {
+      not pupil.notes.keep_from.has(id) and every other in chart.pupils {
+        other.id != id or not other.notes.keep_from.has(pupil.id)
+      }
+    }
+  }
+}
+
 // Keeping two pupils apart goes both ways, so the others' notes are brought into line.
 pub fn Chart.describe(edit self, id: Int, name: Str, notes: Notes) {
-  claim is_described(id, name, notes, old self, self)
+  claim if fails {
+    identical(self, old self)
+  } else {
+    is_described(id, name, notes, old self, self)
+  }
+
+  claim fails == would_clash(old self, id, notes)
+  claim if helpers_are_welcome(old self) { helpers_are_welcome(self) }
 
   // Ticking a note never moves a pupil, or costs one their pin.
   claim every i, pupil in old @pupils {
     @pupils[i].desk == pupil.desk and @pupils[i].is_pinned == pupil.is_pinned
+  }
+
+  for other in @pupils {
+    are_together = notes.helpers.has(other.id) or other.notes.helpers.has(id)
+    if are_together and notes.keep_from.has(other.id) { fail Clash { name, other: other.name } }
   }
 
   for edit pupil in @pupils {
@@ -200,6 +233,26 @@ fn avoided_by(pupil: Pupil, classmates: [Pupil]) -> List<Int> {
   own = pupil.notes.keep_from.filter(id => classmates.any(other => other.id == id))
   theirs = classmates.filter(other => other.notes.keep_from.has(pupil.id) and not own.has(other.id))
   own + theirs.map(other => other.id)
+}
+
+pub spec fn helpers_are_classmates(chart: Chart) -> Bool {
+  every pupil in chart.pupils {
+    every id in pupil.notes.helpers {
+      id != pupil.id and any other in chart.pupils { other.id == id }
+    }
+  }
+}
+
+// Drops each helper who isn't a classmate, or is kept apart from the pupil.
+pub fn Chart.drop_unfit_helpers(edit self) {
+  classmates = copy @pupils
+  for edit pupil in @pupils { pupil.notes.helpers = fit_helpers(pupil, classmates) }
+}
+
+fn fit_helpers(pupil: Pupil, classmates: [Pupil]) -> List<Int> {
+  pupil.notes.helpers.filter(id => {
+    id != pupil.id and classmates.any(other => other.id == id and not pupil.is_kept_from(other))
+  })
 }
 
 // The one with this id is off both of a pupil's lists, and nothing else about them has changed.

@@ -23,8 +23,19 @@ pub fn find_open_class(seen: School, newest: School) -> Size? {
 // Saves a form that began with `opened`. Only what was changed in it is written.
 pub fn save_form(edit chart: Chart, opened: Pupil, name: Text, notes: Notes) {
   newest = copy (chart.pupil(opened.id) else return)
-  (was, now) = (opened.notes, newest.notes)
-  merged = Notes {
+  merged = merge_notes(chart, opened.notes, notes, newest.notes)
+  roster.revise(edit chart, opened.id, merge(opened.name, name, newest.name), merged)
+}
+
+// The same for a note that's set in the class list, whose row may be out of date.
+pub fn save_notes(edit chart: Chart, shown: Pupil, notes: Notes) {
+  newest = copy (chart.pupil(shown.id) else return)
+  merged = merge_notes(chart, shown.notes, notes, newest.notes)
+  chart.describe(shown.id, newest.name, merged)
+}
+
+fn merge_notes(chart: Chart, was: Notes, notes: Notes, now: Notes) -> Notes {
+  Notes {
     height: merge(was.height, notes.height, now.height),
     is_left_handed: merge(was.is_left_handed, notes.is_left_handed, now.is_left_handed),
     better_ear: merge(was.better_ear, notes.better_ear, now.better_ear),
@@ -34,8 +45,6 @@ pub fn save_form(edit chart: Chart, opened: Pupil, name: Text, notes: Notes) {
     helpers: in_class(chart, merge_each(was.helpers, notes.helpers, now.helpers)),
     remark: merge(was.remark, notes.remark, now.remark),
   }
-
-  roster.revise(edit chart, opened.id, merge(opened.name, name, newest.name), merged)
 }
 
 fn merge<T: Equal + Copy + Owned>(opened: T, typed: T, newest: T) -> T {

@@ -173,19 +173,14 @@ pub fn Need.is_broken_by(
       and between.contact is some(:left_elbow)
     :quiet =>
       are_neighbors and pupil.id < other.id and pupil.notes.is_chatty and other.notes.is_chatty
-    :distance => (are_neighbors or between.is_diagonal)
-      and pupil.id < other.id
-      and are_kept_apart(pupil, other)
+    :distance =>
+      (are_neighbors or between.is_diagonal) and pupil.id < other.id and pupil.is_kept_from(other)
     :front | :hearing | :helper => false
   }
 }
 
 pub fn is_weaker_side(notes: Notes, speaker: Side?) -> Bool {
   notes.better_ear is some(ear) and speaker is some(side) and ear != side
-}
-
-fn are_kept_apart(a: Pupil, b: Pupil) -> Bool {
-  a.notes.keep_from.has(b.id) or b.notes.keep_from.has(a.id)
 }
 
 fn problems_between(chart: Chart, pupil: Pupil, other: Pupil) -> List<Problem> {

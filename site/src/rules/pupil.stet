@@ -23,3 +23,7 @@ pub data Notes {
 }
 
 pub data Pupil { key id: Int, name: Text, notes: Notes, desk: Desk, is_pinned: Bool = false }
+
+pub fn Pupil.is_kept_from(self, other: Pupil) -> Bool {
+  @notes.keep_from.has(other.id) or other.notes.keep_from.has(@id)
+}

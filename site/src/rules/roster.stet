@@ -1,11 +1,11 @@
 // Adding and naming pupils. No two may have the same name, or a printed chart couldn't tell them
 // where to sit.
 import unicode
-import ./chart { Chart, is_described, keeps_roll }
+import ./chart { Chart, Clash, is_described, keeps_roll, would_clash }
 import ./furnishing { Alteration, altered, extends }
 import ./pupil { Notes, Pupil }
 
-pub type Mistake = no_name | name_taken(Text) | room_full
+pub type Mistake = no_name | name_taken(Text) | room_full | clash(Clash)
 
 // Invisible characters stay within a word, since some scripts need them to join its letters.
 pub fn tidy(name: Str) -> Text {
@@ -102,12 +102,13 @@ pub fn revise(edit chart: Chart, id: Int, typed_name: Str, notes: Notes) {
     other.id == id or differ(other.name, tidy(typed_name))
   }
 
-  claim succeeds == (is_free and not tidy(typed_name).is_empty())
+  claim succeeds
+    == (is_free and not tidy(typed_name).is_empty() and not would_clash(old chart, id, notes))
 
   name = tidy(typed_name)
   if name.is_empty() { fail Mistake.no_name }
   if has_namesake(chart, name, except: id) { fail Mistake.name_taken(name) }
-  chart.describe(id, name, notes)
+  chart.describe(id, name, notes) catch clash { fail Mistake.clash(clash) }
 }
 
 fn has_namesake(chart: Chart, name: Str, except: Int? = none) -> Bool {

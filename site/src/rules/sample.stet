@@ -39,7 +39,7 @@ pub fn sample_class() -> Class {
   var sample = Class(sample_name)
   for (name, notes) in pupils {
     id = sample.chart.add(name) catch _ { panic("the sample room has a desk for everyone") }
-    sample.chart.describe(id, name, notes)
+    sample.chart.describe(id, name, notes) catch _ { panic("the sample has no helpers") }
   }
 
   sample.earlier = [

@@ -2,7 +2,9 @@
 import json { Json }
 import time
 import unicode
-import ./chart { Chart, avoidance_is_mutual, keeps_pins }
+import ./chart {
+  Chart, avoidance_is_mutual, helpers_are_classmates, helpers_are_welcome, keeps_pins,
+}
 import ./history { EarlierChart, Partnerships }
 import ./room { Room }
 import ./shuffle { shuffled }
@@ -69,6 +71,8 @@ const unreachable_id = 1 << 62
 pub spec fn is_sound(class: Class) -> Bool {
   class.chart.pupils.all_distinct(pupil => unicode.name_key(pupil.name))
     and avoidance_is_mutual(class.chart)
+    and helpers_are_welcome(class.chart)
+    and helpers_are_classmates(class.chart)
     and not class.chart.has_used(unreachable_id)
     and every earlier in class.earlier {
       every seat in earlier.seats { class.chart.has_used(seat.pupil_id) }
@@ -92,6 +96,7 @@ fn checked(class: Class) -> Class? {
 
   var chart = class.chart
   chart.make_avoidance_mutual()
+  chart.drop_unfit_helpers()
   if chart.has_used(unreachable_id) { return none }
 
   // Names that only look the same are let through, since the page has written such backups.

@@ -1,4 +1,4 @@
-import ./helpers { as_earlier, chart_of, random_chart }
+import ./helpers { as_earlier, chart_of, random_chart, with_support }
 import ./needs { problems }
 import ./roster { enroll }
 import ./pupil { Notes }
@@ -47,6 +47,15 @@ test "a newcomer to a restored class isn't kept apart from anyone" {
   expect problems(chart).all(problem => problem.need != :distance)
 }
 
+test "a backup loses just the helpers who are kept apart from the pupil, or aren't classmates" {
+  chart = chart_of(:rows, ["Ann:with4 Bo Cy Dev Ed:1:3"])
+  text = json.encode(School { classes: [Class { name: "Otters", chart }] })
+    .replace(`"keep_from":[5],"helpers":[4]`, `"keep_from":[2],"helpers":[1,2,3,4,5,6]`)
+    .replace(`"keep_from":[5]`, `"keep_from":[1]`)
+  ann = copy chart_in(text).pupils[0]
+  expect ann.notes.helpers == [4] and ann.notes.keep_from == [2, 3, 5]
+}
+
 test "a backup is refused if it leaves no ids for newcomers" {
   expect read_backup(first_backup.replace(`"next_id":3`, `"next_id":9223372036854775807`)) is none
 }
@@ -57,7 +66,7 @@ test "an older backup is read even if two of its names look the same" {
 }
 
 test "any class reads back from its backup, even after a pupil has left" (seed: u16) {
-  var chart = random_chart(seed)
+  var chart = each(random_chart(seed), with_support(random_chart(seed), seed))
   earlier = as_earlier([chart])
   chart.remove(chart.pupils.size)
   school = School { classes: [Class("Wrens"), Class { name: "Otters", chart, earlier }], open: 1 }

@@ -23,7 +23,7 @@ pub fn explain(chart: Chart, problem: Problem) -> Text {
   }
 }
 
-fn one_of(pupils: [Pupil]) -> Text {
+pub fn one_of(pupils: [Pupil]) -> Text {
   var names = pupils.map(pupil => pupil.name)
   last = names.pop() else return "a helper"
   if names.is_empty() { last } else { "{names.join(", ")} or {last}" }
@@ -51,6 +51,7 @@ pub fn explain_mistake(mistake: Mistake) -> Text {
     :no_name => "Type a name first."
     :name_taken(name) => "Two pupils would be called {name}. Add an initial to tell them apart."
     :room_full => "The room can’t hold that many desks."
+    :clash(pair) => "{pair.name} and {pair.other} can’t both sit together and be kept apart."
   }
 }
 

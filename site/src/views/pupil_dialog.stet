@@ -14,6 +14,12 @@ pub view PupilDialog(pupil: Pupil) {
   var notes = copy pupil.notes
   var complaint: Text? = none
 
+  task withdraw_complaint {
+    restart on @name, @notes.keep_from, @notes.helpers
+
+    @complaint = none
+  }
+
   fn save() {
     (before, new_name, new_notes) = (copy @opened, copy @name, copy @notes)
     store.change(class => save_form(edit class.chart, before, new_name, new_notes)) catch mistake {
@@ -24,8 +30,7 @@ pub view PupilDialog(pupil: Pupil) {
   <dialog.AlertDialog aria-label="Notes on {pupil.name}" on.close={store.show_form(none)}>
     <form class="pupil-form" on.submit={save()}>
       <h2>"Notes on {pupil.name}"</h2>
-      <label>"Name" <input value={edit @name} on.input={@complaint = none}/></label>
-      if @complaint is some(complaint) { <p class="danger" role="alert">{complaint}</p> }
+      <label>"Name" <input value={edit @name}/></label>
       <div class="halves">
         <label>"Height" <select value={edit @notes.height}><HeightOptions/></select></label>
         <label>"Hears better" <select value={edit @notes.better_ear}><EarOptions/></select></label>
@@ -35,8 +40,20 @@ pub view PupilDialog(pupil: Pupil) {
         <label><input type="checkbox" checked={edit @notes.needs_front}/>"Needs the front"</label>
         <label><input type="checkbox" checked={edit @notes.is_chatty}/>"Chatty"</label>
       </div>
-      <KeepApartField pupil={pupil} ids={edit @notes.keep_from}/>
+      <ClassmatesField
+        id="keep-from"
+        label="Keep apart from"
+        pupil={pupil}
+        ids={edit @notes.keep_from}
+      />
+      <ClassmatesField
+        id="helpers"
+        label="Sit with one of"
+        pupil={pupil}
+        ids={edit @notes.helpers}
+      />
       <label>"Private remark" <textarea value={edit @notes.remark}></textarea></label>
+      if @complaint is some(complaint) { <p class="danger" role="alert">{complaint}</p> }
       <footer>
         <button type="button" on.click={store.show_form(none)}>"Cancel"</button>
         <button class="primary">"Save"</button>
@@ -54,14 +71,14 @@ pub view EarOptions() {
   for side in Side.all { <option value={side.name}>"On the {side.name}"</option> }
 }
 
-view KeepApartField(pupil: Pupil, edit ids: List<Int>) {
+view ClassmatesField(id: HtmlName, label: Str, pupil: Pupil, edit ids: List<Int>) {
   var search = ""
   live others = store.chart.pupils.filter(other => other.id != pupil.id)
 
   <div class="field">
-    <label for="keep-from">"Keep apart from"</label>
+    <label for={id}>{label}</label>
     <combobox.MultiSelect
-      id="keep-from"
+      id={id}
       chosen={@others.filter(other => @ids.has(other.id)).map(option_for)}
       options={@others.filter(other => text_search.contains(other.name, @search)).map(option_for)}
       no_options="Nobody else has that name."

@@ -1,5 +1,6 @@
+import json
 import test_tabs { css, role }
-import ../driver { desk_of, open_with, saved_school, seated }
+import ../driver { choose, desk_of, open_notes, open_with, saved_school, seated }
 import ../rules/helpers { chart_of }
 
 with test_tabs
@@ -44,4 +45,68 @@ test "a form that's refused or canceled changes nothing, and isn't carried to th
   expect tab.is_disabled("Undo")
   tab.click("Notes on Ann")
   expect not tab.is_checked(role(:checkbox, "Chatty"))
+}
+
+const empty = "- - - - - -"
+
+test "helpers are named in the order they joined, and are needed one way until they leave" {
+  tab = open_with(chart_of(:pairs, ["- Ann Bo - - -", "- Cy - - - -", empty, empty]))
+  open_notes(tab, "Ann")
+  for name in ["Cy", "Bo"] { choose(tab, "Sit with one of", name) }
+  tab.click("Save")
+  expect tab.texts(css(".needs li")) == ["Ann needs to sit with Bo or Cy."]
+  for control in ["Room", "Tables of 4", "Seating"] { tab.click(control) }
+  expect tab.is_visible("Every need is met")
+
+  tab.click("Pupils")
+  expect tab.texts(css("td small")) == ["Sit with Bo or Cy"]
+  for control in ["Remove Cy", "Seating"] { tab.click(control) }
+  expect tab.texts(css(".needs li")) == ["Ann needs to sit with Bo."]
+
+  open_notes(tab, "Bo")
+  choose(tab, "Sit with one of", "Ann")
+  tab.click("Save")
+  expect tab.texts(css(".needs li")) == ["Ann needs to sit with Bo.", "Bo needs to sit with Ann."]
+}
+
+test "a Save that keeps a pupil from their helper is refused whole, unless it drops the helper" {
+  chart = chart_of(:pairs, ["Ann:with2 Bo"])
+  tab = open_with(chart)
+  open_notes(tab, "Bo")
+  tab.click("Chatty")
+  choose(tab, "Keep apart from", "Ann")
+  tab.click("Save")
+  expect tab.texts(css("dialog .danger"))
+    == ["Bo and Ann can’t both sit together and be kept apart."]
+  for control in ["Cancel", "Let go"] { tab.click(control) }
+  expect saved_school(tab).open_class().chart == chart and tab.is_disabled("Undo")
+
+  open_notes(tab, "Ann")
+  choose(tab, "Keep apart from", "Bo")
+  tab.click("Save")
+  expect tab.texts(css("dialog .danger"))
+    == ["Ann and Bo can’t both sit together and be kept apart."]
+  tab.press_in("Sit with one of", "backspace")
+  expect tab.count(css("dialog .danger")) == 0
+  tab.click("Save")
+  expect saved_school(tab).open_class().chart == chart_of(:pairs, ["Ann Bo:1"])
+}
+
+test "a Save is refused if another tab wrote the other note, heard of or not" {
+  (list, elsewhere) = each(
+    ("Sit with one of", "Ann Bo:1"),
+    ("Keep apart from", "Ann:with2 Bo"),
+    ("Keep apart from", "Ann Bo:with1"),
+  )
+  tab = open_with(chart_of(:pairs, ["Ann Bo"]))
+  open_notes(tab, "Bo")
+  choose(tab, list, "Ann")
+
+  var newest = saved_school(tab)
+  newest.open_class().chart = chart_of(:pairs, [elsewhere])
+  tab.store(:unsent, "seat-shuffle", json.encode(newest), is_heard: each(true, false))
+  tab.click("Save")
+  expect tab.texts(css("dialog .danger"))
+    == ["Bo and Ann can’t both sit together and be kept apart."]
+  expect saved_school(tab) == newest
 }

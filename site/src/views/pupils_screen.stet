@@ -3,7 +3,9 @@ import fields
 import icons { Icon }
 import extra/data_table
 import widgets/toasts
+import ../rules/merging { save_notes }
 import ../rules/pupil { Notes, Pupil }
+import ../rules/wording
 import ../store
 import ./add_pupils { AddPupils }
 import ./pupil_dialog { EarOptions, HeightOptions }
@@ -53,7 +55,9 @@ pub view PupilsScreen() {
 }
 
 fn note(pupil: Pupil, notes: Notes) {
-  store.change(class => class.chart.describe(pupil.id, pupil.name, notes))
+  store.change(class => save_notes(edit class.chart, pupil, notes)) catch clash {
+    toasts.show(wording.explain_mistake(:clash(clash)))
+  }
 }
 
 view Cell(pupil: Pupil, field: Str) {
@@ -101,12 +105,14 @@ view Cell(pupil: Pupil, field: Str) {
 
 view NameCell(pupil: Pupil) {
   avoided = store.chart.pupils.filter(other => pupil.notes.keep_from.has(other.id))
+  helpers = store.chart.helpers_of(pupil)
 
   <div class="pupil-name">
     <strong>{pupil.name}</strong>
     if not avoided.is_empty() {
       <small>"Apart from {avoided.map(other => other.name).join(", ")}"</small>
     }
+    if not helpers.is_empty() { <small>"Sit with {wording.one_of(helpers)}"</small> }
     if not pupil.notes.remark.is_blank() { <small>{pupil.notes.remark}</small> }
   </div>
 }
@@ -121,7 +127,7 @@ view RowButtons(pupil: Pupil) {
     <button
       class="ghost icon small"
       aria-label="Notes on {pupil.name}"
-      data-tip="Rename, keep apart or add a remark"
+      data-tip="Rename, keep apart, plan support or add a remark"
       on.click={store.show_form(:notes(pupil.id))}
     >
       <Icon name={icons.pencil}/>

@@ -1,3 +1,4 @@
+import json
 import test_tabs { css, role }
 import ../driver { open_with, saved_school, seated }
 import ../rules/helpers { chart_of }
@@ -98,4 +99,20 @@ test "a double click removes only one pupil" {
   tab.click("Pupils")
   tab.double_click("Remove Ann")
   expect tab.texts(css("td strong")) == ["Bo", "Cy"]
+}
+
+test "a tick in a row that's out of date doesn't undo another tab's notes" {
+  (shown, elsewhere, expected) = each(
+    ("Ann Bo:1", "Ann:with2 Bo", "Ann:with2 Bo:chatty"),
+    ("Ann Bo", "Ann Bo:with1", "Ann Bo:with1:chatty"),
+    ("Ann Bo:with1", "Ann Bo:1", "Ann Bo:1:chatty"),
+  )
+  tab = open_with(chart_of(:pairs, [shown]))
+  tab.click("Pupils")
+
+  var newest = saved_school(tab)
+  newest.open_class().chart = chart_of(:pairs, [elsewhere])
+  tab.store(:unsent, "seat-shuffle", json.encode(newest), is_heard: false)
+  tab.click("Bo is chatty")
+  expect saved_school(tab).open_class().chart == chart_of(:pairs, [expected])
 }
