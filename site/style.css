@@ -22,6 +22,7 @@
   --wood-ink: #6b4c17;
   --chalkboard: #214b3c;
   --ink: #2b2620;
+  --suitable: #4b4fd6;
 }
 
 @media screen and (prefers-color-scheme: dark) {
@@ -34,5 +35,6 @@
     --wood-edge: #96794a;
     --wood-ink: #f6e7c8;
     --chalkboard: #275a48;
+    --suitable: #7f83f5;
   }
 }

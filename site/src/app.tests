@@ -113,10 +113,10 @@ test "random clicking never breaks the page" {
   tab.run_random_steps(200)
 }
 
-test "the help explains each of the eight needs, and old partners" {
+test "the help explains each of the nine needs, and old partners" {
   tab = open_tab("/")
   tab.click("Help")
-  expect tab.count(css(".help li")) == 9
+  expect tab.count(css(".help li")) == 10
   tab.press("escape")
   expect tab.count(css(".help li")) == 0
 }

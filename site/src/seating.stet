@@ -4,6 +4,7 @@ import widgets/toasts
 import ./rules/advice
 import ./rules/history { Partnerships }
 import ./rules/needs { Problem }
+import ./rules/pupil { Pupil }
 import ./rules/room { Desk }
 import ./store
 
@@ -12,6 +13,12 @@ pub live past = Partnerships(store.class.earlier)
 pub live pairs = @past.pairs(store.chart)
 pub live repeats = @past.repeats(store.chart)
 pub live suggestion = advice.suggest(store.chart, @past)
+
+pub live picked_pupil: Pupil? = if store.picked is some(desk) {
+  store.chart.pupil_at(desk)
+} else {
+  none
+}
 
 pub live forecast = if store.picked is some(desk) {
   advice.forecast(store.chart, desk)
@@ -27,9 +34,11 @@ pub fn point_at(problem: Problem?) { @pointed = problem }
 // While one problem or one desk has the teacher's attention, the other problems fade.
 pub fn is_faded(problem: Problem) -> Bool {
   if @pointed is some(pointed) and @problems.has(pointed) { return problem != pointed }
-  desk = store.picked else return false
-  picked = store.chart.pupil_at(desk) else return true
-  not problem.involves(picked.id)
+  if @picked_pupil is some(pupil) {
+    not problem.involves(pupil.id)
+  } else {
+    store.picked is not none
+  }
 }
 
 pub fn click_desk(desk: Desk) {

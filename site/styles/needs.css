@@ -3,6 +3,7 @@
 [data-need="sight"] { --need: #2572e0 }
 [data-need="elbows"] { --need: #d06a00 }
 [data-need="helper"] { --need: #3f8a1c }
+[data-need="desk"] { --need: var(--suitable) }
 [data-need="quiet"] { --need: #d6337f }
 [data-need="distance"] { --need: #d92d20 }
 

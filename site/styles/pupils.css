@@ -15,6 +15,13 @@
 .pupil-form .row { --gap: 0.5rem 1.25rem }
 .pupil-form .field { display: grid; gap: 0.35rem }
 
+.desks-field header { display: flex; align-items: center; justify-content: space-between; gap: 0.5rem; font-weight: 500 }
+.desks-field small { display: block; font-weight: normal; color: var(--muted-foreground) }
+.desks-field .plan { --plan-height: calc(var(--down) * 0.33px) }
+.desks-field .plan text { font-size: 26px; letter-spacing: 0 }
+.desks-field .spot > button { display: grid; place-content: center; font-size: calc(48 * var(--unit)) }
+.desks-field .spot > [aria-pressed="true"] { background: var(--suitable); color: white }
+
 @media (min-width: 60.01rem) {
   .roster { grid-template-columns: minmax(0, 1fr) 18rem }
 }

@@ -34,6 +34,7 @@
 
 .spot > button:hover { background: #ffffff55 }
 .spot > .neighbor { background: #2f9e7740 }
+.spot > .suitable { border: calc(5 * var(--unit)) solid var(--suitable) }
 .spot > .desk-button[aria-pressed="true"] { background: #2f9e7780; box-shadow: 0 0 0 calc(4 * var(--unit)) var(--primary) }
 
 .pin {
@@ -55,10 +56,12 @@
   bottom: calc(4 * var(--unit));
   display: flex;
   gap: calc(2 * var(--unit));
+  max-width: 94%;
   color: var(--wood-ink);
   font-size: calc(13 * var(--unit));
 }
 
+.tag-icons svg { flex: 0 1 auto; min-width: 0 }
 .plan .spot svg { width: 1em; height: 1em }
 
 .spot > .suggested { border: calc(3 * var(--unit)) dashed var(--primary-text) }

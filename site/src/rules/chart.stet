@@ -164,9 +164,9 @@ pub spec fn would_clash(chart: Chart, id: Int, notes: Notes) -> Bool {
 // Nobody is kept apart from their own helper, by the notes of either.
 pub spec fn helpers_are_welcome(chart: Chart) -> Bool {
   every pupil in chart.pupils {
-    every id in pupil.notes.helpers {
-      not pupil.notes.keep_from.has(id) and every other in chart.pupils {
-        other.id != id or not other.notes.keep_from.has(pupil.id)
+    every other in chart.pupils {
+      if pupil.notes.helpers.has(other.id) {
+        not pupil.notes.keep_from.has(other.id) and not other.notes.keep_from.has(pupil.id)
       }
     }
   }

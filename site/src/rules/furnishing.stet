@@ -119,7 +119,7 @@ fn restyle(edit room: Room, style: Style, first: Room) {
 
 fn in_whole_groups(span: Span, group: Span) -> Span { Span(span.ceil_div(group) * group) }
 
-fn toggle<T: Equal + Copy + Owned>(edit items: List<T>, item: T) {
+pub fn toggle<T: Equal + Copy + Owned>(edit items: List<T>, item: T) {
   if items.has(item) { items.retain(other => other != item) } else { items.push(item) }
 }
 

@@ -96,6 +96,10 @@ pub fn with_support(chart: Chart, seed: u16) -> Chart {
       notes.helpers = others.filter(_ => rng.below(others.size) < 2).map(other => other.id)
     }
 
+    if rng.chance(0.2) {
+      notes.suitable_desks = chart.room.places().filter(_ => rng.chance(0.3))
+    }
+
     supported.describe(pupil.id, pupil.name, notes)
   }
 

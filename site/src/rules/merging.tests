@@ -1,4 +1,5 @@
-import ./helpers { chart_of }
+import ./helpers { chart_of, desk_at }
+import ./room { Desk }
 import ./school { Class }
 
 fn with_notes(notes: Notes) -> Chart {
@@ -12,13 +13,29 @@ fn with_notes(notes: Notes) -> Chart {
   chart
 }
 
+// Only which desks are marked matters, and not in what order or how often.
+fn with_marks_as_set(chart: Chart) -> (Chart, Set<Desk>) {
+  var unmarked = chart
+  notes = chart.pupils[0].notes
+  unmarked.describe(1, chart.pupils[0].name, Notes { ..notes, suitable_desks: [] })
+  (unmarked, Set.of(notes.suitable_desks))
+}
+
 test "a change to any note is kept, whichever tab made it" (first: Notes, second: Notes) {
   (before, after) = (with_notes(first), with_notes(second))
   for (typed, newest) in [(after, before), (before, after)] {
     var chart = copy newest
     save_form(edit chart, before.pupils[0], "Ann", typed.pupils[0].notes)
-    expect chart == after
+    expect with_marks_as_set(chart) == with_marks_as_set(after)
   }
+}
+
+test "two tabs can each mark and unmark desks for one pupil" {
+  (a, b, c, d) = (desk_at(0, 0), desk_at(0, 1), desk_at(0, 2), desk_at(5, 5))
+  opened = copy with_notes(Notes { suitable_desks: [a, a, b] }).pupils[0]
+  var chart = with_notes(Notes { suitable_desks: [a, a, d] })
+  save_form(edit chart, opened, "Ann", Notes { suitable_desks: [b, c] })
+  expect chart.pupils[0].notes.suitable_desks == [d, c]
 }
 
 test "a deleted class isn't mistaken for another with its name" {

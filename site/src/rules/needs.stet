@@ -4,7 +4,7 @@ import ./floor { Side }
 import ./pupil { Notes, Pupil }
 import ./room { Contact, Desk, Room }
 
-pub type Need = front | hearing | partner_side | sight | elbows | helper | quiet | distance
+pub type Need = front | hearing | partner_side | sight | elbows | helper | desk | quiet | distance
 
 // One broken need. `other` is whoever else is involved, though a pupil's helpers are only in their
 // notes.
@@ -37,6 +37,8 @@ pub spec fn is_badly_placed(chart: Chart, need: Need, pupil: Pupil) -> Bool {
     :helper => not pupil.notes.helpers.is_empty() and every other in chart.pupils {
       not (pupil.notes.helpers.has(other.id) and room.are_partners(pupil.desk, other.desk))
     }
+    :desk => pupil.notes.suitable_desks.size > 0
+      and every desk in pupil.notes.suitable_desks { desk != pupil.desk }
     :partner_side | :sight | :elbows | :quiet | :distance => false
   }
 }
@@ -79,7 +81,7 @@ pub spec fn is_troubled(chart: Chart, need: Need, pupil: Pupil, other: Pupil) ->
     :distance => is_first
       and (are_neighbors or are_corner_to_corner(room, pupil.desk, other.desk))
       and (pupil.notes.keep_from.has(other.id) or other.notes.keep_from.has(pupil.id))
-    :front | :hearing | :helper => false
+    :front | :hearing | :helper | :desk => false
   }
 }
 
@@ -96,12 +98,16 @@ pub spec fn are_corner_to_corner(room: Room, a: Desk, b: Desk) -> Bool {
 }
 
 // What a desk is like for whoever sits there.
-pub data Outlook { is_at_front: Bool, teacher_side: Side? }
+pub data Outlook { place: Desk, is_at_front: Bool, teacher_side: Side? }
 
 pub fn outlook(room: Room, desk: Desk) -> Outlook {
   claim result.is_at_front == not (is_behind_a_group(room, desk) or is_behind_two_rows(room, desk))
 
-  Outlook { is_at_front: room.is_at_front(desk), teacher_side: floor.teacher_side(room, desk) }
+  Outlook {
+    place: desk,
+    is_at_front: room.is_at_front(desk),
+    teacher_side: floor.teacher_side(room, desk),
+  }
 }
 
 // How another desk stands to a pupil's. `ear` is none unless it's at their elbow in rows or pairs,
@@ -149,6 +155,7 @@ pub fn Need.is_broken_at(self, notes: Notes, desk: Outlook, is_helped: Bool) -> 
     :front => notes.needs_front and not desk.is_at_front
     :hearing => is_weaker_side(notes, desk.teacher_side)
     :helper => not notes.helpers.is_empty() and not is_helped
+    :desk => not notes.suitable_desks.is_empty() and not notes.suitable_desks.has(desk.place)
     :partner_side | :sight | :elbows | :quiet | :distance => false
   }
 }
@@ -175,7 +182,7 @@ pub fn Need.is_broken_by(
       are_neighbors and pupil.id < other.id and pupil.notes.is_chatty and other.notes.is_chatty
     :distance =>
       (are_neighbors or between.is_diagonal) and pupil.id < other.id and pupil.is_kept_from(other)
-    :front | :hearing | :helper => false
+    :front | :hearing | :helper | :desk => false
   }
 }
 

@@ -19,6 +19,8 @@ pub data Notes {
   keep_from: List<Int> = [],
   // The ids of the classmates who can help this pupil, one of whom should be their partner.
   helpers: List<Int> = [],
+  // With none, any desk will do. A mark stays while its desk is out of the room.
+  suitable_desks: List<Desk> = [],
   remark: Text = "",
 }
 

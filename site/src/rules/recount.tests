@@ -31,7 +31,8 @@ fn alone(room: Room, pupil: Pupil) -> Int {
     none => true
   }
 
-  Int(is_too_far) + Int(not can_hear)
+  marks = pupil.notes.suitable_desks
+  Int(is_too_far) + Int(not can_hear) + Int(marks.size > 0 and marks.find(pupil.desk) is none)
 }
 
 fn rows_before(room: Room, row: Int) -> Int {

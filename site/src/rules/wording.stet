@@ -4,7 +4,7 @@ import ./chart { Chart, Refusal }
 import ./history { Pair }
 import ./needs { Problem }
 import ./pupil { Pupil }
-import ./room { Desk }
+import ./room { Desk, Room }
 import ./roster { Mistake }
 
 pub fn explain(chart: Chart, problem: Problem) -> Text {
@@ -18,6 +18,9 @@ pub fn explain(chart: Chart, problem: Problem) -> Text {
     :sight => "{name} can’t see past {other}."
     :elbows => "{name} writes left-handed and bumps {other}."
     :helper => "{name} needs to sit with {one_of(chart.helpers_of(problem.pupil))}."
+    :desk if problem.pupil.notes.suitable_desks.any(desk => chart.room.has(desk)) =>
+      "{name} needs a suitable desk."
+    :desk => "No desk in the room suits {name}."
     :quiet => "{name} and {other} are both chatty."
     :distance => "{name} and {other} should be kept apart."
   }
@@ -38,6 +41,14 @@ pub fn describe_swap(chart: Chart, swap: Swap) -> Text {
 }
 
 pub fn place(desk: Desk) -> Text { "row {desk.row + 1}, seat {desk.column + 1}" }
+
+pub fn describe_marks(room: Room, marks: [Desk]) -> Text {
+  if marks.is_empty() { return "With none marked, any desk will do" }
+  places = Set.of(marks)  // An edited backup may repeat one.
+  desks = places.size.with_noun("suitable desk", "suitable desks")
+  gone = places.count(desk => not room.has(desk))
+  if gone == 0 { desks } else { "{desks}, {gone} not in the room now" }
+}
 
 pub fn explain_refusal(refusal: Refusal) -> Text {
   match refusal {

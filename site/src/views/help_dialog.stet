@@ -11,6 +11,7 @@ table how_checked(need: Need) -> (Str, Str) {
   :sight        => ("Sight lines", "A taller pupil in the same row or the next hides the middle of the board if they’re in line with it. A tall one hides it from a short one for two rows.")
   :elbows       => ("Elbow room", "A left-hander bumps a right-hander who sits at their left.")
   :helper       => ("Helpers", "One of a pupil’s helpers should be their partner, beside them or at their table.")
+  :desk         => ("Suitable desks", "If you mark desks in a pupil’s notes, they should sit at one of those.")
   :quiet        => ("Chatty neighbors", "Neighbors sit side by side, one behind the other, or at one table. An aisle parts them.")
   :distance     => ("Keeping apart", "Choose who shouldn’t be a pupil’s neighbors in their notes. In rows and pairs, they shouldn’t sit diagonally next to each other either, unless an aisle parts them.")
 }

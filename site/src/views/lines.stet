@@ -19,6 +19,7 @@ pub table icon_for(need: Need) -> icons.Drawing {
   :sight        => icons.eye_off
   :elbows       => icons.hand
   :helper       => icons.handshake
+  :desk         => icons.armchair
   :quiet        => icons.message_circle
   :distance     => icons.zap
 }
@@ -31,6 +32,10 @@ fn route_for(room: Room, problem: Problem) -> Route {
 
   // However many helpers there are, there's one badge, where their lines meet.
   if problem.need == :helper { return Route { from, badge: from, to: from } }
+
+  if problem.need == :desk {
+    return Route { from, badge: from.toward(room.facing(problem.pupil.desk), 26), to: from }
+  }
 
   other = problem.other else {
     offset = if problem.need == :front { -30 } else { 30 }

@@ -1,6 +1,6 @@
 import test_tabs { css }
 import ../driver { desk_of, open_with }
-import ../rules/helpers { chart_of }
+import ../rules/helpers { chart_of, desk_at }
 import ../rules/pupil { Notes }
 
 with test_tabs
@@ -8,9 +8,14 @@ with test_tabs
 test "each broken need is listed, and has a line and a badge" {
   var chart =
     chart_of(:rows, ["Ann:chatty:with3 Bo:tall Cy:right_ear", "Di:chatty Ed:left Flo:front:tall"])
-  chart.describe(3, "Cy", Notes { better_ear: :right, keep_from: [6] })
+  chart.describe(3, "Cy", Notes {
+    better_ear: :right,
+    keep_from: [6],
+    suitable_desks: [desk_at(0, 0)],
+  })
+
   tab = open_with(chart)
-  expect tab.texts(css(".needs h2")) == ["8 broken needs"]
+  expect tab.texts(css(".needs h2")) == ["9 broken needs"]
   expect tab.texts(css(".needs li")) == [
     "Flo needs to be at the front.",
     "Cy’s weaker left ear is toward the board.",
@@ -18,6 +23,7 @@ test "each broken need is listed, and has a line and a badge" {
     "Ed can’t see past Bo.",
     "Ed writes left-handed and bumps Di.",
     "Ann needs to sit with Cy.",
+    "Cy needs a suitable desk.",
     "Ann and Di are both chatty.",
     "Cy and Flo should be kept apart.",
   ]

@@ -7,6 +7,7 @@ import ../rules/merging { save_form }
 import ../rules/pupil { Height, Pupil }
 import ../rules/wording
 import ../store
+import ./desks_field { DesksField }
 
 pub view PupilDialog(pupil: Pupil) {
   var opened = copy pupil
@@ -52,6 +53,7 @@ pub view PupilDialog(pupil: Pupil) {
         pupil={pupil}
         ids={edit @notes.helpers}
       />
+      <DesksField room={store.chart.room} marks={edit @notes.suitable_desks}/>
       <label>"Private remark" <textarea value={edit @notes.remark}></textarea></label>
       if @complaint is some(complaint) { <p class="danger" role="alert">{complaint}</p> }
       <footer>

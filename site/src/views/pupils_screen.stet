@@ -113,6 +113,9 @@ view NameCell(pupil: Pupil) {
       <small>"Apart from {avoided.map(other => other.name).join(", ")}"</small>
     }
     if not helpers.is_empty() { <small>"Sit with {wording.one_of(helpers)}"</small> }
+    if not pupil.notes.suitable_desks.is_empty() {
+      <small>{wording.describe_marks(store.chart.room, pupil.notes.suitable_desks)}</small>
+    }
     if not pupil.notes.remark.is_blank() { <small>{pupil.notes.remark}</small> }
   </div>
 }

@@ -61,13 +61,19 @@ fn problem_key(problem: Problem) -> (Need, Desk, Desk?) {
 view DeskButton(desk: Desk) {
   who = store.chart.pupil_at(desk)?.name else "Empty desk"
   pinned = if store.chart.is_pinned(desk) { ", pinned" } else { "" }
+  suits = if seating.picked_pupil is some(pupil) and pupil.notes.suitable_desks.has(desk) {
+    ", suits {pupil.name}"
+  } else {
+    ""
+  }
 
   <Spot frame={@frame} at={floor.center(@room, desk)} size={desk_size}>
     <button
       class="plain desk-button"
       class.neighbor={store.picked is some(picked) and @room.are_neighbors(picked, desk)}
+      class.suitable={not suits.is_empty()}
       class.suggested={store.picked is none and is_suggested(desk)}
-      aria-label="{who}, {wording.place(desk)}{pinned}"
+      aria-label="{who}, {wording.place(desk)}{pinned}{suits}"
       data-tip={notes_tip(desk)}
       aria-pressed={store.picked == desk}
       on.click={seating.click_desk(desk)}

@@ -41,12 +41,17 @@ view PickBar() {
     <p role="status">
       if store.picked is some(desk) {
         if store.chart.pupil_at(desk) is some(pupil) {
+          has_marks = not pupil.notes.suitable_desks.is_empty()
           <strong>{pupil.name}</strong>
           if pupil.is_pinned {
             " is pinned to this desk."
+            if has_marks { <small>"Outlined desks suit them."</small> }
           } else {
             " is picked. Click a desk to swap."
-            <small>"Green desks are neighbors. Numbers show the change in broken needs."</small>
+            <small>
+              "Green desks are neighbors. Numbers show the change in broken needs."
+              if has_marks { " Outlined desks suit them." }
+            </small>
           }
         } else {
           "Click the pupil who should move to this desk."

@@ -11,6 +11,8 @@ pub table Tag | label: Str                  | icon: icons.Drawing {
   front       | "Needs the front"           | icons.presentation
   chatty      | "Chatty"                    | icons.message_circle
   kept_apart  | "Kept apart"                | icons.zap
+  helpers     | "Needs a helper"            | icons.handshake
+  desks       | "Needs a suitable desk"     | icons.armchair
 }
 
 fn Tag.fits(self, notes: Notes) -> Bool {
@@ -23,6 +25,8 @@ fn Tag.fits(self, notes: Notes) -> Bool {
     :front => notes.needs_front
     :chatty => notes.is_chatty
     :kept_apart => not notes.keep_from.is_empty()
+    :helpers => not notes.helpers.is_empty()
+    :desks => not notes.suitable_desks.is_empty()
   }
 }
 
