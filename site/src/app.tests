@@ -57,6 +57,16 @@ test "the page says so if what was saved can't be read" {
   expect tab.has_text(css("main"), "Your saved classes couldn’t be read.")
 }
 
+const first_backup: Str = embed "rules/first_backup.json"
+
+test "a class that the first version saved opens with no support plans" {
+  tab = open_tab("/")
+  tab.store(:unsent, "seat-shuffle", first_backup)
+  tab.reload()
+  tab.click("Pupils")
+  expect tab.texts(css(".pupil-name")) == ["Ann", "Bo"]
+}
+
 // The first version of the page would restore such a chart from a backup, and then save it.
 test "a wrongly seated earlier chart doesn't hide the saved classes" {
   chart = chart_of(:pairs, ["Ann Bo"])

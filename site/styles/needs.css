@@ -43,6 +43,7 @@
 
 .problems { max-height: 19rem; overflow-y: auto; padding: 0; list-style: none }
 .problems li { display: flex; align-items: center; gap: 0.6rem; padding-block: 0.3rem; line-height: 1.3; overflow-wrap: anywhere }
+.problems .badge { flex: none; margin-inline-start: auto }
 .problems .faded { opacity: 0.5 }
 .problems .need-badge { display: grid; flex: none; place-items: center; width: 1.65rem; height: 1.65rem }
 

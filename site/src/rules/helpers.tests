@@ -35,6 +35,7 @@ fn notes_of(words: [Str]) -> Notes {
     is_chatty: words.has("chatty"),
     keep_from: words.filter_map(word => word.to_int()),
     helpers: words.filter_map(word => word.strip_prefix("with")?.to_int()),
+    is_protected: words.has("protected"),
   }
 }
 
@@ -100,6 +101,7 @@ pub fn with_support(chart: Chart, seed: u16) -> Chart {
       notes.suitable_desks = chart.room.places().filter(_ => rng.chance(0.3))
     }
 
+    notes.is_protected = rng.chance(0.35)
     supported.describe(pupil.id, pupil.name, notes)
   }
 

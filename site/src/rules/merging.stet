@@ -44,6 +44,7 @@ fn merge_notes(chart: Chart, was: Notes, notes: Notes, now: Notes) -> Notes {
     keep_from: in_class(chart, merge_each(was.keep_from, notes.keep_from, now.keep_from)),
     helpers: in_class(chart, merge_each(was.helpers, notes.helpers, now.helpers)),
     suitable_desks: merge_each(was.suitable_desks, notes.suitable_desks, now.suitable_desks),
+    is_protected: merge(was.is_protected, notes.is_protected, now.is_protected),
     remark: merge(was.remark, notes.remark, now.remark),
   }
 }

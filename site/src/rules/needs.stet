@@ -6,12 +6,25 @@ import ./room { Contact, Desk, Room }
 
 pub type Need = front | hearing | partner_side | sight | elbows | helper | desk | quiet | distance
 
+// Such a need belongs to both of the pupils.
+pub fn Need.is_shared(self) -> Bool { self is :quiet | :distance }
+
 // One broken need. `other` is whoever else is involved, though a pupil's helpers are only in their
 // notes.
 pub data Problem { need: Need, pupil: Pupil, other: Pupil? = none }
 
 pub fn Problem.involves(self, id: Int) -> Bool {
   @pupil.id == id or @other?.id == id or (@need == :helper and @pupil.notes.helpers.has(id))
+}
+
+// Being in someone's way isn't a need of one's own.
+pub fn Problem.belongs_to(self, id: Int) -> Bool {
+  @pupil.id == id or (@need.is_shared() and @other?.id == id)
+}
+
+pub fn Problem.is_protected(self) -> Bool {
+  @pupil.notes.is_protected
+    or (@need.is_shared() and @other is some(other) and other.notes.is_protected)
 }
 
 // What it means for a chart to have a problem, in the README's terms. The functions that look for
@@ -249,7 +262,7 @@ pub fn problems(chart: Chart) -> List<Problem> {
     }
   }
 
-  found.sort_by(problem => Int(problem.need))
+  found.sort_by(problem => (not problem.is_protected(), Int(problem.need)))
   found
 }
 

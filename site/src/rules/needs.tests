@@ -1,5 +1,5 @@
 import ./helpers { chart_of, desk_at, random_chart, sparse_chart, with_support }
-import ./recount { recount }
+import ./recount { count_protected, recount }
 import ./room { Style }
 
 fn found(chart: Chart) -> List<Text> {
@@ -151,4 +151,25 @@ test "the list is as long as a plain count says, in full rooms and half-empty on
     supported = with_support(chart, seed)
     expect problems(supported).size == recount(supported)
   }
+}
+
+fn protected_in(rows: [Str]) -> List<Need> {
+  problems(chart_of(:pairs, rows)).filter(it => it.is_protected()).map(it => it.need)
+}
+
+test "chatting and keeping apart are protected if either pupil is, and count once" {
+  (ann, bo) = each((":protected", ""), ("", ":protected"), (":protected", ":protected"))
+  expect protected_in(["Ann:chatty{ann} Bo:chatty:1{bo}"]) == [:quiet, :distance]
+}
+
+test "being in the way, or being wanted as a helper, isn't a need of one's own" {
+  expect protected_in(["Ann:tall:protected Bo:left:right_ear", "Cy:with1 -"]) == []
+  expect protected_in(["Ann:tall Bo:left:right_ear:protected", "Cy:with1:protected -"])
+    == [:partner_side, :sight, :elbows, :helper]
+}
+
+test "the protected needs come first, and are as many as a plain count says" (seed: u16) {
+  chart = with_support(random_chart(seed), seed)
+  protected = count_protected(chart)
+  for i, problem in problems(chart) { expect problem.is_protected() == (i < protected) }
 }

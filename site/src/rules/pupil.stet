@@ -21,6 +21,7 @@ pub data Notes {
   helpers: List<Int> = [],
   // With none, any desk will do. A mark stays while its desk is out of the room.
   suitable_desks: List<Desk> = [],
+  is_protected: Bool = false,
   remark: Text = "",
 }
 

@@ -1,6 +1,8 @@
 import test_tabs { css, open_tab, role }
-import ../driver { desk_of, open_school, open_with, saved_school, seated }
-import ../rules/helpers { as_earlier, chart_of }
+import ../driver { choose, desk_of, open_notes, open_school, open_with, saved_school, seated }
+import ../rules/helpers { as_earlier, chart_of, desk_at }
+import ../rules/pupil { Notes }
+import ../rules/room { Desk }
 import ../rules/school { School }
 
 with test_tabs
@@ -92,4 +94,34 @@ test "a backup brings a class to another browser, once, and a damaged one is ref
   home.click("Close")
   expect seated(home) == "Ann Bo" and home.is_visible("1 broken need")
   expect home.is_visible("Ann and Bo sat together in 1 earlier chart.")
+}
+
+test "a support plan is undone, saved and backed up like any other note" {
+  var chart = chart_of(:pairs, ["Ann -", "- Bo"])
+  tab = open_with(chart)
+  open_notes(tab, "Ann")
+  choose(tab, "Sit with one of", "Bo")
+  for control in ["row 1, seat 2", "row 2, seat 1", "Protect their needs", "Save", "Undo"] {
+    tab.click(control)
+  }
+
+  expect saved_school(tab).open_class().chart == chart
+  tab.click("Redo")
+  tab.reload()
+  for control in ["Class: Class 4", "Back up or restore…", "Download a backup"] {
+    tab.click(control)
+  }
+
+  home = open_tab("/", browser: "home")
+  for control in ["Class: Sample class", "Back up or restore…"] { home.click(control) }
+  home.add_file("backup.json", "application/json", tab.downloads()[0].text().bytes)
+  home.type(css("input[type=file]"), "backup.json")
+
+  suitable_desks: List<Desk> = [desk_at(0, 1), desk_at(1, 0)]
+  chart.describe(1, "Ann", Notes { helpers: [2], suitable_desks, is_protected: true })
+  for browser in [tab, home] {
+    for control in ["Close", "Pupils"] { browser.click(control) }
+    expect browser.texts(css("td small")) == ["Sit with Bo", "2 suitable desks", "Protected"]
+    expect saved_school(browser).open_class().chart == chart
+  }
 }

@@ -57,7 +57,8 @@ view ProblemList() {
         <span class="need-badge" data-need={problem.need}>
           <Icon name={icon_for(problem.need)}/>
         </span>
-        {wording.explain(store.chart, problem)}
+        <span class="wording">{wording.explain(store.chart, problem)}</span>
+        if problem.is_protected() { " " <span class="badge warning">"Protected"</span> }
       </li>
     }
   </ul>

@@ -1,8 +1,9 @@
 import test_tabs { BrowserTab, css, role }
 import unicode
-import ../driver { as_drawn, desk_of, open_with }
+import ../driver { as_drawn, desk_of, open_notes, open_with }
 import ../rules/chart { Chart }
-import ../rules/helpers { chart_of }
+import ../rules/helpers { chart_of, desk_at }
+import ../rules/pupil { Notes }
 
 with test_tabs
 
@@ -35,6 +36,22 @@ test "printing gives names only, even while a pupil's notes are open" {
   expect words
     == "Class 4 Seen from the teacher’s desk Board Door Teacher Ann Bo "
       + "Class 4 Seen from the door Board Door Teacher Ann Bo"
+}
+
+test "a support plan changes nothing on either sheet, even while it's open" {
+  var chart = chart_of(:pairs, ["Ann -", "- Bo"])
+  plain = open_with(chart)
+  plain.set_printing(true)
+  (words, shapes) = (plain.texts(css("body")), plain.bounding_boxes(css(".paper *")))
+  plain.set_printing(false)
+
+  notes = Notes { helpers: [2], suitable_desks: [desk_at(0, 1), desk_at(1, 0)], is_protected: true }
+  chart.describe(1, "Ann", notes)
+  tab = open_with(chart)
+  open_notes(tab, "Ann")
+  expect tab.is_checked("Protect their needs")
+  tab.set_printing(true)
+  expect tab.texts(css("body")) == words and tab.bounding_boxes(css(".paper *")) == shapes
 }
 
 test "a long name stays on its desk" {

@@ -54,6 +54,9 @@ pub view PupilDialog(pupil: Pupil) {
         ids={edit @notes.helpers}
       />
       <DesksField room={store.chart.room} marks={edit @notes.suitable_desks}/>
+      <label>
+        <input type="checkbox" checked={edit @notes.is_protected}/>"Protect their needs"
+      </label>
       <label>"Private remark" <textarea value={edit @notes.remark}></textarea></label>
       if @complaint is some(complaint) { <p class="danger" role="alert">{complaint}</p> }
       <footer>

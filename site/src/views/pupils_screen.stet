@@ -116,6 +116,7 @@ view NameCell(pupil: Pupil) {
     if not pupil.notes.suitable_desks.is_empty() {
       <small>{wording.describe_marks(store.chart.room, pupil.notes.suitable_desks)}</small>
     }
+    if pupil.notes.is_protected { <small>"Protected"</small> }
     if not pupil.notes.remark.is_blank() { <small>{pupil.notes.remark}</small> }
   </div>
 }

@@ -13,6 +13,7 @@ pub table Tag | label: Str                  | icon: icons.Drawing {
   kept_apart  | "Kept apart"                | icons.zap
   helpers     | "Needs a helper"            | icons.handshake
   desks       | "Needs a suitable desk"     | icons.armchair
+  protected   | "Protected"                 | icons.shield
 }
 
 fn Tag.fits(self, notes: Notes) -> Bool {
@@ -27,6 +28,7 @@ fn Tag.fits(self, notes: Notes) -> Bool {
     :kept_apart => not notes.keep_from.is_empty()
     :helpers => not notes.helpers.is_empty()
     :desks => not notes.suitable_desks.is_empty()
+    :protected => notes.is_protected
   }
 }
 
