@@ -23,7 +23,7 @@ pub live picked_pupil: Pupil? = if store.picked is some(desk) {
 pub live forecast = if store.picked is some(desk) {
   advice.forecast(store.chart, desk)
 } else {
-  Map<Desk, Int>()
+  Map<Desk, advice.Forecast>()
 }
 
 // The problem in the list that the pointer is on.

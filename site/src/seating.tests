@@ -1,5 +1,5 @@
-import test_tabs { css }
-import ./driver { as_drawn, desk_in, desk_of, open_with, seated }
+import test_tabs { BrowserTab, css }
+import ./driver { as_drawn, desk_in, desk_of, open_notes, open_with, seated }
 import ./rules/helpers { chart_of, desk_at, reseated }
 
 with test_tabs
@@ -212,4 +212,52 @@ test "helpers take turns, and come before a new partner" {
     names = seated(tab)
     expect names.words().list().chunks(2).any(pair => expected.has(pair.sorted().join(" ")))
   }
+}
+
+fn protect(tab: BrowserTab, name: Str) {
+  open_notes(tab, name)
+  for control in ["Protect their needs", "Save"] { tab.click(control) }
+}
+
+test "a swap that breaks a protected need isn't suggested, but can be made by hand" {
+  tab = open_with(chart_of(:rows, ["Ann:front", "Bo:short:front"]))
+  expect tab.is_visible("2 broken needs") and tab.is_visible("That leaves 1 broken need.")
+  protect(tab, "Ann")
+  expect tab.is_visible("Each swap that would lower that breaks a protected need.")
+  expect tab.count(css(".suggestion, .suggested")) == 0
+
+  tab.click(desk_of("Ann"))
+  expect tab.texts(css("[aria-label^=Bo] ~ span")) == ["−1", "Breaks a protected need"]
+  tab.click(desk_of("Bo"))
+  expect seated(tab) == "Bo Ann"
+  expect tab.texts(css(".needs li")) == ["Ann needs to be at the front. Protected"]
+  expect tab.has_text(css(".needs"), "No single swap would lower that.")
+}
+
+test "a desk warns even where the total wouldn't change, and only where it must" {
+  tab = open_with(chart_of(:pairs, ["Ann:front:protected Bo", "Cy:front -"]))
+  tab.click(desk_of("Cy"))
+  expect tab.texts(css("[aria-label^=Ann] ~ span")) == ["Breaks a protected need"]
+  expect tab.texts(css("[aria-label^=Bo] ~ span")) == ["−1"] and tab.count(css(".ruled-out")) == 1
+}
+
+test "a protected need is listed first, and mended first" {
+  tab = open_with(chart_of(:rows, ["Ann", "Bo:short:front", "Cy:front"]))
+  expect tab.is_visible("3 broken needs")
+  expect tab.is_visible("Swap Ann and Bo") and tab.is_visible("That leaves 1 broken need.")
+  protect(tab, "Cy")
+  expect tab.texts(css(".needs li")) == [
+    "Cy needs to be at the front. Protected",
+    "Bo needs to be at the front.",
+    "Bo can’t see past Ann.",
+  ]
+  expect tab.is_visible("Swap Ann and Cy") and tab.is_visible("That leaves 2 broken needs.")
+}
+
+test "a protected pupil is no worse off for having someone else in their way" {
+  tab = open_with(chart_of(:rows, ["Ann", "Bo:short:front:protected:pinned", "Cy:front"]))
+  expect tab.is_visible("Swap Ann and Cy") and tab.is_visible("That leaves 2 broken needs.")
+  tab.click("Do it")
+  expect tab.texts(css(".needs li"))
+    == ["Bo needs to be at the front. Protected", "Bo can’t see past Cy. Protected"]
 }

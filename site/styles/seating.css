@@ -81,4 +81,18 @@
 
 .forecast.better { background: #17754f; color: white }
 
+.ruled-out {
+  position: absolute;
+  z-index: 1;
+  inset: auto calc(6 * var(--unit)) 0;
+  border-radius: calc(4 * var(--unit));
+  background: #9c1f14;
+  color: white;
+  font-size: calc(10.5 * var(--unit));
+  font-weight: 600;
+  line-height: 1.05;
+  text-align: center;
+  pointer-events: none;
+}
+
 .sample-note { margin: 0; padding: 0.35rem 1rem; color: var(--muted-foreground) }

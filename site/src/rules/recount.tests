@@ -36,6 +36,18 @@ fn own_needs(chart: Chart, pupil: Pupil) -> List<Int> {
   counts
 }
 
+pub fn sets_back_protected(before: Chart, after: Chart) -> Bool {
+  for i, pupil in before.pupils {
+    if not pupil.notes.is_protected { continue }
+    had = own_needs(before, pupil)
+    for kind, count in own_needs(after, after.pupils[i]) {
+      if count > had[kind] { return true }
+    }
+  }
+
+  false
+}
+
 pub fn count_protected(chart: Chart) -> Int {
   protected = chart.pupils.filter(pupil => pupil.notes.is_protected)
   var broken = 0

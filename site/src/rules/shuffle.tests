@@ -111,5 +111,5 @@ test "after a shuffle there's no swap left to suggest" {
   seed = each(0..25)
   chart = random_chart(u16(seed))
   past = partnerships_in([chart])
-  expect advice.suggest(shuffled(chart, past, seed), past) is none
+  expect advice.suggest(shuffled(chart, past, seed), past) is :nothing_helps
 }

@@ -10,10 +10,22 @@ import ./room { Desk, Room }
 const old_partner_weight = 15
 const row_weight = 10
 
-// Broken needs matter most. Next come the pupils who are alone, or the search would avoid old
-// partners by giving pupils none. The drawbacks only decide between charts that tie on both.
-pub data Cost { broken: Int = 0, alone: Int = 0, drawbacks: Int = 0 }
+// Each of these only decides between charts that tie on those before it.
+pub data Cost {
+  // The broken needs that protected pupils have beyond those they began with, kind by kind.
+  setbacks: Int = 0,
+  // The broken needs that are protected, and then all of them.
+  protected: Int = 0,
+  broken: Int = 0,
+  // Without this, the search would avoid old partners by giving pupils none.
+  alone: Int = 0,
+  drawbacks: Int = 0,
+}
+
 pub Cost is Ordered
+
+// How many of a pupil's own needs are broken, for each kind.
+type Tally = [Int; Need.all.size]
 
 type Link { seat: Size, relation: Relation, is_partner: Bool }
 
@@ -27,6 +39,7 @@ pub type Trial {
   seats: List<Seat>,
   pupils: List<Pupil>,
   times_together: List<List<Int>>,
+  first_tallies: List<Tally> = [],
 }
 
 pub fn Trial.new(chart: Chart, past: Partnerships) -> Trial {
@@ -48,7 +61,13 @@ pub fn Trial.new(chart: Chart, past: Partnerships) -> Trial {
   }
 
   times_together = chart.pupils.map(a => chart.pupils.map(b => past.times(a, b)))
-  Trial { desks, unpinned, seats, pupils: chart.pupils, times_together }
+  var trial = Trial { desks, unpinned, seats, pupils: chart.pupils, times_together }
+  trial.first_tallies = chart.pupils.map(pupil => {
+    at = desks.find(pupil.desk) else panic("every pupil has a desk")
+    trial.tally(trial.seats[at], pupil).0
+  })
+
+  trial
 }
 
 fn links_from(room: Room, desk: Desk, desks: [Desk]) -> List<Link> {
@@ -90,6 +109,8 @@ pub fn Trial.effect_of_swap(edit self, a: Size, b: Size) -> Cost {
   after = @cost_around(a, b)
   @swap(a, b)
   Cost {
+    setbacks: after.setbacks - before.setbacks,
+    protected: after.protected - before.protected,
     broken: after.broken - before.broken,
     alone: after.alone - before.alone,
     drawbacks: after.drawbacks - before.drawbacks,
@@ -121,8 +142,7 @@ fn Trial.add_cost(self, at: Size, a: Size, b: Size, edit cost: Cost) {
 
   cost.drawbacks += row_weight * seat.tier
 
-  hears_partner = pupil.notes.better_ear is some(ear)
-    and seat.links.any(link => link.relation.ear == ear and @is_taken(link.seat))
+  hears_partner = @hears_partner(seat, pupil)
   var is_alone = true
   for link in seat.links {
     other = @seats[link.seat].pupil else continue
@@ -145,6 +165,41 @@ fn Trial.add_cost(self, at: Size, a: Size, b: Size, edit cost: Cost) {
   }
 
   if is_alone { cost.alone += 1 }
+  if pupil.notes.is_protected { @add_protection(seat, index, edit cost) }
+}
+
+fn Trial.add_protection(self, seat: Seat, index: Size, edit cost: Cost) {
+  (tally, counted_by_others) = @tally(seat, @pupils[index])
+  cost.protected += tally.sum() - counted_by_others
+  for kind, count in tally { cost.setbacks += max(count - @first_tallies[index][kind], 0) }
+}
+
+// Also returns how many of those needs are put down to another protected pupil, who shares them.
+fn Trial.tally(self, seat: Seat, pupil: Pupil) -> (Tally, Int) {
+  var tally: Tally = [0; Need.all.size], counted_by_others = 0
+  (is_helped, hears_partner) = (@is_helped(seat, pupil), @hears_partner(seat, pupil))
+  for kind, need in Need.all {
+    if need.is_broken_at(pupil.notes, seat.outlook, is_helped) { tally[kind] += 1 }
+  }
+
+  for link in seat.links {
+    other = @pupils[@occupant(link.seat) else continue]
+    for kind, need in Need.all {
+      if need.is_broken_by(pupil, other, link.relation, hears_partner) {
+        tally[kind] += 1
+      } else if need.is_shared() and need.is_broken_by(other, pupil, link.relation, false) {
+        tally[kind] += 1
+        if other.notes.is_protected { counted_by_others += 1 }
+      }
+    }
+  }
+
+  (tally, counted_by_others)
+}
+
+fn Trial.hears_partner(self, seat: Seat, pupil: Pupil) -> Bool {
+  pupil.notes.better_ear is some(ear)
+    and seat.links.any(link => link.relation.ear == ear and @is_taken(link.seat))
 }
 
 fn Trial.is_helped(self, seat: Seat, pupil: Pupil) -> Bool {

@@ -24,10 +24,12 @@ pub view NeedsPanel() {
       </button>
     </header>
     if count > 0 {
-      if seating.suggestion is some(swap) {
-        <Suggestion swap={swap}/>
-      } else {
-        <p class="muted">
+      match seating.suggestion {
+        :swap(swap) => <Suggestion swap={swap}/>
+        :ruled_out => <p class="muted">
+          "Each swap that would lower that breaks a protected need."
+        </p>
+        :nothing_helps => <p class="muted">
           "No single swap would lower that. Try a shuffle, fewer pins or more desks."
         </p>
       }
@@ -57,7 +59,7 @@ view ProblemList() {
         <span class="need-badge" data-need={problem.need}>
           <Icon name={icon_for(problem.need)}/>
         </span>
-        <span class="wording">{wording.explain(store.chart, problem)}</span>
+        <span>{wording.explain(store.chart, problem)}</span>
         if problem.is_protected() { " " <span class="badge warning">"Protected"</span> }
       </li>
     }

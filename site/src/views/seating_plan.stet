@@ -12,6 +12,8 @@ import ./lines { ProblemBadge, ProblemLine, RepeatBadge, RepeatLine }
 import ./plan { NameCard, Plan, Spot, desk_size }
 import ./tags { TagIcons, tags_for }
 
+const protection_warning = "Breaks a protected need"
+
 live room = store.chart.room
 live frame = Frame(@room)
 
@@ -67,6 +69,9 @@ view DeskButton(desk: Desk) {
     ""
   }
 
+  forecast = seating.forecast.get(desk)
+  is_ruled_out = forecast?.breaks_protection == true
+
   <Spot frame={@frame} at={floor.center(@room, desk)} size={desk_size}>
     <button
       class="plain desk-button"
@@ -74,20 +79,22 @@ view DeskButton(desk: Desk) {
       class.suitable={not suits.is_empty()}
       class.suggested={store.picked is none and is_suggested(desk)}
       aria-label="{who}, {wording.place(desk)}{pinned}{suits}"
+      aria-description={if is_ruled_out { some(protection_warning) } else { none }}
       data-tip={notes_tip(desk)}
       aria-pressed={store.picked == desk}
       on.click={seating.click_desk(desk)}
     ></button>
-    if seating.forecast.get(desk) is some(change) and change != 0 {
+    if forecast?.change is some(change) and change != 0 {
       <span class="forecast" class.better={change < 0}>
         if change < 0 { "−{-change}" } else { "+{change}" }
       </span>
     }
+    if is_ruled_out { <span class="ruled-out">{protection_warning}</span> }
   </Spot>
 }
 
 fn is_suggested(desk: Desk) -> Bool {
-  seating.suggestion is some(swap) and (swap.from == desk or swap.to == desk)
+  seating.suggestion is :swap(swap) and (swap.from == desk or swap.to == desk)
 }
 
 fn notes_tip(desk: Desk) -> Text? {
