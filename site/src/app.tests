@@ -123,10 +123,10 @@ test "random clicking never breaks the page" {
   tab.run_random_steps(200)
 }
 
-test "the help explains each of the nine needs, and old partners" {
+test "the help explains each of the nine needs, old partners and protection" {
   tab = open_tab("/")
   tab.click("Help")
-  expect tab.count(css(".help li")) == 10
+  expect tab.count(css(".help li")) == 11
   tab.press("escape")
   expect tab.count(css(".help li")) == 0
 }

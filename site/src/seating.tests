@@ -225,6 +225,10 @@ test "a swap that breaks a protected need isn't suggested, but can be made by ha
   protect(tab, "Ann")
   expect tab.is_visible("Each swap that would lower that breaks a protected need.")
   expect tab.count(css(".suggestion, .suggested")) == 0
+  for control in ["Shuffle", "Start the next chart", "Remember and shuffle"] { tab.click(control) }
+  expect seated(tab) == "Ann Bo"
+  tab.click("Undo")
+  expect seated(tab) == "Ann Bo"
 
   tab.click(desk_of("Ann"))
   expect tab.texts(css("[aria-label^=Bo] ~ span")) == ["−1", "Breaks a protected need"]
@@ -232,6 +236,8 @@ test "a swap that breaks a protected need isn't suggested, but can be made by ha
   expect seated(tab) == "Bo Ann"
   expect tab.texts(css(".needs li")) == ["Ann needs to be at the front. Protected"]
   expect tab.has_text(css(".needs"), "No single swap would lower that.")
+  tab.click("Shuffle")
+  expect seated(tab) == "Bo Ann"
 }
 
 test "a desk warns even where the total wouldn't change, and only where it must" {
@@ -252,6 +258,8 @@ test "a protected need is listed first, and mended first" {
     "Bo can’t see past Ann.",
   ]
   expect tab.is_visible("Swap Ann and Cy") and tab.is_visible("That leaves 2 broken needs.")
+  tab.click("Shuffle")
+  expect seated(tab).starts_with("Cy")
 }
 
 test "a protected pupil is no worse off for having someone else in their way" {

@@ -52,5 +52,6 @@ path.repeat { stroke: var(--wood-ink); stroke-width: 2; stroke-dasharray: 4 4 }
 .plan .need-badge.repeat { box-shadow: none; font-size: calc(12 * var(--unit)) }
 .partners .problems { max-height: 10rem }
 
+.help .protected { --need: #8a6100 }
 .help { width: 36rem }
 .help .problems { max-height: none }

@@ -1,8 +1,10 @@
-// Seats a whole class afresh, looking for few broken needs and then for new partners.
+// Seats a whole class afresh, looking for few broken needs, with the protected ones first, and then
+// for new partners.
 import random { Rng }
 import ./chart { Chart, keeps_pins }
 import ./history { Partnerships }
 import ./needs { problems }
+import ./protection { spares_protected }
 import ./trial { Cost, Trial }
 
 const tries_per_desk = 1000
@@ -13,18 +15,31 @@ const max_tries = 40_000
 const first_temperature_in_needs = 0.6
 const last_temperature = 2.0
 
-// What a broken need and a pupil who's alone are worth in drawbacks.
-type Weights { need: Int, alone: Int }
+// What a broken need and a pupil who's alone are worth in drawbacks. A need that's protected is
+// worth `protected` more, and as much again if it's a setback.
+type Weights { protected: Int, need: Int, alone: Int }
 
 // Old partners weigh more with each chart, so these have to keep ahead of them.
 fn Weights.new(trial: Trial) -> Weights {
   alone = 50 + 2 * trial.stalest_pairing()
-  Weights { need: 4 * alone, alone }
+  need = 4 * alone
+  Weights { protected: if trial.protects_anyone() { 8 * need } else { 0 }, need, alone }
 }
 
 fn Weights.harm(self, effect: Cost) -> Int {
-  effect.broken * @need + effect.alone * @alone + effect.drawbacks
+  (effect.setbacks + effect.protected) * @protected
+    + effect.broken * @need
+    + effect.alone * @alone
+    + effect.drawbacks
 }
+
+// How a chart ranks, given how its cost differs from that of the chart before the shuffle. Mending
+// a protected need counts for nothing if the total has gone up.
+fn standing(change: Cost) -> Cost {
+  if change.broken > 0 { Cost { ..change, protected: max(change.protected, 0) } } else { change }
+}
+
+fn needs_in(cost: Cost) -> (Int, Int, Int) { (cost.setbacks, cost.protected, cost.broken) }
 
 // A bold search may break a need on its way to a better chart, and so it can end at a worse one.
 type Manner = bold | careful
@@ -34,13 +49,22 @@ pub fn shuffled(chart: Chart, past: Partnerships, seed: Int) -> Chart {
 
   // Needs come first, so new partners are never paid for with more broken ones.
   claim problems(result).size <= problems(chart).size
+  claim spares_protected(chart, result)
 
   for manner in Manner.all {
     seated = seated_as(chart, search(chart, past, seed, manner))
-    if problems(seated).size <= problems(chart).size { return seated }
+    if is_no_worse(chart, seated) { return seated }
   }
 
-  panic("a careful search never adds to the broken needs")
+  panic("a careful search never ends at a worse chart")
+}
+
+fn is_no_worse(before: Chart, after: Chart) -> Bool {
+  (were, are) = (problems(before), problems(after))
+  are.size <= were.size
+    and are.count(problem => problem.is_protected())
+      <= were.count(problem => problem.is_protected())
+    and protection.allows(before, after)
 }
 
 fn seated_as(chart: Chart, found: Trial) -> Chart {
@@ -56,17 +80,17 @@ fn seated_as(chart: Chart, found: Trial) -> Chart {
 }
 
 fn search(chart: Chart, past: Partnerships, seed: Int, manner: Manner) -> Trial {
-  var trial = Trial(chart, past), rng = random.new(seed)
-  anneal(edit trial, edit rng, manner)
-  while improve(edit trial) {}
+  var trial = Trial(chart, past), change = Cost {}, rng = random.new(seed)
+  anneal(edit trial, edit change, edit rng, manner)
+  while improve(edit trial, edit change) {}
 
   trial
 }
 
-fn anneal(edit trial: Trial, edit rng: Rng, manner: Manner) {
+fn anneal(edit trial: Trial, edit change: Cost, edit rng: Rng, manner: Manner) {
   tries = min(tries_per_desk * trial.unpinned.size, max_tries)
   weights = Weights(trial)
-  first_temperature = first_temperature_in_needs * F64(weights.need)
+  first_temperature = first_temperature_in_needs * F64(weights.need + weights.protected)
   for tried in 0..tries {
     a = rng.choice(trial.unpinned) else return
     b = rng.choice(trial.unpinned) else return
@@ -74,8 +98,9 @@ fn anneal(edit trial: Trial, edit rng: Rng, manner: Manner) {
 
     cooling = (last_temperature / first_temperature).pow(F64(tried) / F64(tries))
     tolerance = -first_temperature * cooling * (1.0 - rng.float()).ln()
-    attempt(edit trial, swaps_for(trial, a, b, edit rng), effect => {
-      F64(weights.harm(effect)) <= tolerance and (manner == :bold or effect.broken <= 0)
+    attempt(edit trial, edit change, swaps_for(trial, a, b, edit rng), (before, after) => {
+      F64(weights.harm(after) - weights.harm(before)) <= tolerance
+        and (manner == :bold or needs_in(after) <= needs_in(before))
     })
   }
 }
@@ -93,30 +118,36 @@ fn swaps_for(trial: Trial, a: Size, b: Size, edit rng: Rng) -> List<(Size, Size)
   [(a, b)]
 }
 
-// Makes the swaps, and takes them back unless their whole effect is acceptable.
-fn attempt(edit trial: Trial, swaps: [(Size, Size)], is_acceptable: fn(Cost) -> Bool) {
-  var total = Cost {}
+// Makes the swaps, and takes them back unless the step from one standing to the next is acceptable.
+fn attempt(
+  edit trial: Trial,
+  edit change: Cost,
+  swaps: [(Size, Size)],
+  is_acceptable: fn(Cost, Cost) -> Bool,
+) {
+  var total = change
   for (a, b) in swaps {
-    effect = trial.effect_of_swap(a, b)
-    total.broken += effect.broken
-    total.alone += effect.alone
-    total.drawbacks += effect.drawbacks
+    total = total.plus(trial.effect_of_swap(a, b))
     trial.swap(a, b)
   }
 
-  if not is_acceptable(total) {
+  if is_acceptable(standing(change), standing(total)) {
+    change = total
+  } else {
     for (a, b) in reverse swaps { trial.swap(a, b) }
   }
 }
 
 // Makes each swap that helps, and returns whether there was one.
-fn improve(edit trial: Trial) -> Bool {
+fn improve(edit trial: Trial, edit change: Cost) -> Bool {
   var has_improved = false
   seats = copy trial.unpinned
   for i, a in seats {
     for b in seats[..i] {
-      if trial.effect_of_swap(a, b) < (Cost {}) {
+      total = change.plus(trial.effect_of_swap(a, b))
+      if standing(total) < standing(change) {
         trial.swap(a, b)
+        change = total
         has_improved = true
       }
     }

@@ -1,9 +1,10 @@
 import ./advice
 import ./helpers {
-  after_each_swap, chart_of, partnerships_among, partnerships_in, random_chart, reseated,
-  sparse_chart,
+  after_each_swap, chart_of, desk_at, partnerships_among, partnerships_in, random_chart, reseated,
+  sparse_chart, with_support,
 }
-import ./recount { count_unpartnered, recount }
+import ./pupil { Notes }
+import ./recount { count_protected, count_unpartnered, recount, sets_back_protected }
 import ./room
 
 const crowded: List<Str> = [
@@ -112,4 +113,67 @@ test "after a shuffle there's no swap left to suggest" {
   chart = random_chart(u16(seed))
   past = partnerships_in([chart])
   expect advice.suggest(shuffled(chart, past, seed), past) is :nothing_helps
+}
+
+test "a shuffle sets no protected pupil back, and nor does its second search" (
+  seed: u16,
+  times: u8,
+) {
+  set_time_limit(480s)
+  first = with_support(sparse_chart(seed), seed)
+  past = partnerships_among(first, times % 20)
+  second = shuffled(first, past, seed)
+  third = seated_as(first, search(first, past, seed, :careful))
+  for next in [second, third] {
+    expect not sets_back_protected(first, next) and recount(next) <= recount(first)
+    expect count_protected(next) <= count_protected(first)
+  }
+}
+
+fn every_seating(chart: Chart) -> List<Chart> {
+  desks = chart.room.desks().filter(desk => not chart.is_pinned(desk))
+  var charts: List<Chart> = [chart]
+  for i, desk in desks {
+    charts = charts.flat_map(seated => desks[..i + 1].map(other => seated.swapped(desk, other)))
+  }
+
+  charts
+}
+
+test "in a tiny room, a shuffle finds the best of all the charts that are allowed" {
+  set_time_limit(240s)
+  seed = u16(each(0..200))
+  chart = with_support(random_chart(seed), seed)
+  if chart.room.desks().count(desk => not chart.is_pinned(desk)) > 5 { return }
+  allowed = every_seating(chart).filter(other => {
+    recount(other) <= recount(chart) and not sets_back_protected(chart, other)
+  })
+
+  next = shuffled(chart, partnerships_in([chart]), seed)
+  best = allowed.map(other => (count_protected(other), recount(other))).min()
+  expect allowed.has(next) and best == (count_protected(next), recount(next))
+}
+
+test "a protected need stays broken if mending it would raise the total" {
+  chart = chart_of(:rows, ["Ann:short:front", "Bo:front:protected"])
+  expect shuffled(chart, Partnerships([]), each(0..10)) == chart
+}
+
+test "in a class of 28, protected pupils keep their support and still move, and helpers take turns" {
+  set_time_limit(120s)
+  var chart = chart_of(:pairs, class_of_28)
+  ends: List<room.Desk> = [desk_at(1, 5), desk_at(2, 5), desk_at(3, 5)]
+  chart.describe(15, "O", Notes { helpers: [4, 18, 22], is_protected: true })
+  chart.describe(23, "W", Notes { suitable_desks: ends, is_protected: true })
+
+  var charts = List<Chart>()
+  for seed in 0..3 {
+    chart = shuffled(chart, partnerships_in(charts), seed)
+    expect recount(chart) == 0
+    charts.push(chart)
+  }
+
+  (past, newcomer) = (partnerships_in(charts), chart.pupils[14])
+  expect chart.helpers_of(newcomer).map(helper => past.times(newcomer, helper)) == [1, 1, 1]
+  expect Set.of(charts.map(it => it.pupils[22].desk)).size > 1
 }

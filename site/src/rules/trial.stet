@@ -24,6 +24,16 @@ pub data Cost {
 
 pub Cost is Ordered
 
+pub fn Cost.plus(self, other: Cost) -> Cost {
+  Cost {
+    setbacks: @setbacks + other.setbacks,
+    protected: @protected + other.protected,
+    broken: @broken + other.broken,
+    alone: @alone + other.alone,
+    drawbacks: @drawbacks + other.drawbacks,
+  }
+}
+
 // How many of a pupil's own needs are broken, for each kind.
 type Tally = [Int; Need.all.size]
 
@@ -97,6 +107,8 @@ pub fn Trial.joined_to(self, seat: Size) -> List<Size> {
 pub fn Trial.stalest_pairing(self) -> Int {
   2 * old_partner_weight * (@times_together.filter_map(times => times.max()).max() else 0)
 }
+
+pub fn Trial.protects_anyone(self) -> Bool { @pupils.any(pupil => pupil.notes.is_protected) }
 
 pub fn Trial.swap(edit self, a: Size, b: Size) {
   (@seats[a].pupil, @seats[b].pupil) = (@seats[b].pupil, @seats[a].pupil)

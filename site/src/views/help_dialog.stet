@@ -39,6 +39,14 @@ pub view HelpDialog(children: view(), on.close) {
             "Partners sit side by side or at one table. New ones are preferred, but needs come first."
           </span>
         </li>
+        <li>
+          <span class="need-badge protected"><Icon name={icons.shield}/></span>
+          <span>
+            <strong>"Protected needs. "</strong>
+            "These are mended first. No suggestion or shuffle leaves a protected pupil with more "
+            "broken needs of any one kind, though you can still swap them by hand."
+          </span>
+        </li>
       </ul>
       children()
     </div>
