@@ -82,8 +82,9 @@ test "a forecast says what each swap really does" (seed: u16, choice: u8) {
 }
 
 test "with support plans, the suggestion is the best of the swaps that are allowed" (seed: u16) {
-  set_time_limit(240s)
-  chart = with_support(each(random_chart(seed), sparse_chart(seed)), seed)
+  set_time_limit(480s)
+  first = with_support(each(random_chart(seed), sparse_chart(seed)), seed)
+  chart = if each(false, true) { after_every_suggestion(first) } else { first }
   total = recount(chart)
   lower = after_each_swap(chart).filter(other => recount(other) < total)
   allowed = lower.filter(other => not sets_back_protected(chart, other))
@@ -95,6 +96,13 @@ test "with support plans, the suggestion is the best of the swaps that are allow
     :ruled_out => expect allowed.is_empty() and not lower.is_empty()
     :nothing_helps => expect lower.is_empty()
   }
+}
+
+fn after_every_suggestion(chart: Chart) -> Chart {
+  var settled = chart
+  while suggest(settled, Partnerships([])) is :swap(swap) { settled.swap(swap.from, swap.to) }
+
+  settled
 }
 
 fn rank(chart: Chart) -> (Int, Int, Int) {
