@@ -49,6 +49,7 @@ pub type Trial {
   seats: List<Seat>,
   pupils: List<Pupil>,
   times_together: List<List<Int>>,
+  concerns: List<List<Need>>,
   first_tallies: List<Tally> = [],
 }
 
@@ -71,13 +72,26 @@ pub fn Trial.new(chart: Chart, past: Partnerships) -> Trial {
   }
 
   times_together = chart.pupils.map(a => chart.pupils.map(b => past.times(a, b)))
-  var trial = Trial { desks, unpinned, seats, pupils: chart.pupils, times_together }
-  trial.first_tallies = chart.pupils.map(pupil => {
-    at = desks.find(pupil.desk) else panic("every pupil has a desk")
-    trial.tally(trial.seats[at], pupil).0
+  concerns = chart.pupils.map(pupil => Need.all.filter(need => can_be_troubled(chart, pupil, need)))
+  var trial = Trial { desks, unpinned, seats, pupils: chart.pupils, times_together, concerns }
+  trial.first_tallies = List.filled_by(chart.pupils.size, index => {
+    at = desks.find(chart.pupils[index].desk) else panic("every pupil has a desk")
+    trial.tally(trial.seats[at], index).0
   })
 
   trial
+}
+
+// Whether a classmate could break this need of a pupil's. Most can't be, so a tally skips them.
+fn can_be_troubled(chart: Chart, pupil: Pupil, need: Need) -> Bool {
+  match need {
+    :partner_side => pupil.notes.better_ear is not none
+    :sight => pupil.notes.height != :tall
+    :elbows => pupil.notes.is_left_handed
+    :quiet => pupil.notes.is_chatty
+    :distance => chart.pupils.any(other => pupil.is_kept_from(other))
+    :front | :hearing | :helper | :desk => false
+  }
 }
 
 fn links_from(room: Room, desk: Desk, desks: [Desk]) -> List<Link> {
@@ -181,26 +195,27 @@ fn Trial.add_cost(self, at: Size, a: Size, b: Size, edit cost: Cost) {
 }
 
 fn Trial.add_protection(self, seat: Seat, index: Size, edit cost: Cost) {
-  (tally, counted_by_others) = @tally(seat, @pupils[index])
+  (tally, counted_by_others) = @tally(seat, index)
   cost.protected += tally.sum() - counted_by_others
   for kind, count in tally { cost.setbacks += max(count - @first_tallies[index][kind], 0) }
 }
 
 // Also returns how many of those needs are put down to another protected pupil, who shares them.
-fn Trial.tally(self, seat: Seat, pupil: Pupil) -> (Tally, Int) {
+fn Trial.tally(self, seat: Seat, index: Size) -> (Tally, Int) {
+  pupil = @pupils[index]
   var tally: Tally = [0; Need.all.size], counted_by_others = 0
   (is_helped, hears_partner) = (@is_helped(seat, pupil), @hears_partner(seat, pupil))
-  for kind, need in Need.all {
-    if need.is_broken_at(pupil.notes, seat.outlook, is_helped) { tally[kind] += 1 }
+  for need in Need.all {
+    if need.is_broken_at(pupil.notes, seat.outlook, is_helped) { tally[Int(need)] += 1 }
   }
 
   for link in seat.links {
     other = @pupils[@occupant(link.seat) else continue]
-    for kind, need in Need.all {
+    for need in @concerns[index] {
       if need.is_broken_by(pupil, other, link.relation, hears_partner) {
-        tally[kind] += 1
+        tally[Int(need)] += 1
       } else if need.is_shared() and need.is_broken_by(other, pupil, link.relation, false) {
-        tally[kind] += 1
+        tally[Int(need)] += 1
         if other.notes.is_protected { counted_by_others += 1 }
       }
     }
