@@ -15,6 +15,11 @@
 .pupil-form .row { --gap: 0.5rem 1.25rem }
 .pupil-form .field { display: grid; gap: 0.35rem }
 
+/* The form can be taller than the window, and Save and its refusal have to stay in sight. */
+dialog:has(.pupil-form) { padding-bottom: 0; scroll-padding-bottom: 8rem }
+.pupil-form > footer { position: sticky; bottom: 0; flex-wrap: wrap; margin-block: 0; padding-bottom: 1rem; background: var(--card) }
+.pupil-form > footer p { flex: 0 0 100%; margin: 0 }
+
 .desks-field header { display: flex; align-items: center; justify-content: space-between; gap: 0.5rem; font-weight: 500 }
 .desks-field small { display: block; font-weight: normal; color: var(--muted-foreground) }
 .desks-field .plan { --plan-height: calc(var(--down) * 0.33px) }

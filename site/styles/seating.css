@@ -95,4 +95,7 @@
   pointer-events: none;
 }
 
+/* At a table, a number would cover the warning on the desk above it. */
+.plan:has(.ruled-out) .forecast { top: calc(2 * var(--unit)) }
+
 .sample-note { margin: 0; padding: 0.35rem 1rem; color: var(--muted-foreground) }

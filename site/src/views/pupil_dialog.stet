@@ -53,13 +53,13 @@ pub view PupilDialog(pupil: Pupil) {
         pupil={pupil}
         ids={edit @notes.helpers}
       />
-      <DesksField room={store.chart.room} marks={edit @notes.suitable_desks}/>
       <label>
         <input type="checkbox" checked={edit @notes.is_protected}/>"Protect their needs"
       </label>
       <label>"Private remark" <textarea value={edit @notes.remark}></textarea></label>
-      if @complaint is some(complaint) { <p class="danger" role="alert">{complaint}</p> }
+      <DesksField room={store.chart.room} marks={edit @notes.suitable_desks}/>
       <footer>
+        if @complaint is some(complaint) { <p class="danger" role="alert">{complaint}</p> }
         <button type="button" on.click={store.show_form(none)}>"Cancel"</button>
         <button class="primary">"Save"</button>
       </footer>

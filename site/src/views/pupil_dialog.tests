@@ -110,3 +110,16 @@ test "a Save is refused if another tab wrote the other note, heard of or not" {
     == ["Bo and Ann can’t both sit together and be kept apart."]
   expect saved_school(tab) == newest
 }
+
+test "on a phone, the largest room's form fits, and a refusal shows without scrolling" {
+  row = "- - - - - - - - - -"
+  rows = List.filled_by(12, i => if i == 0 { "Ann Bo {row}" } else { "- - {row}" })
+  tab = open_with(chart_of(:pairs, rows.map(it => it[..])))
+  tab.resize(375, 700)
+  open_notes(tab, "Bo")
+  tab.type("Name", "Ann")
+  tab.press_in("Name", "enter")
+  refusal = tab.bounding_box(css("dialog .danger"))
+  expect 0.0 < refusal.y < 700.0 - refusal.height
+  expect not tab.overflows_horizontally(role(:dialog))
+}

@@ -42,7 +42,7 @@ pub view SeatingPlan() {
         name={pupil.name}
         aria-hidden="true"
       >
-        <TagIcons notes={pupil.notes}/>
+        if not is_ruled_out(pupil.desk) { <TagIcons notes={pupil.notes}/> }
         if pupil.is_pinned { <span class="pin"><Icon name={icons.pin}/></span> }
       </NameCard>
     }
@@ -69,9 +69,6 @@ view DeskButton(desk: Desk) {
     ""
   }
 
-  forecast = seating.forecast.get(desk)
-  is_ruled_out = forecast?.breaks_protection == true
-
   <Spot frame={@frame} at={floor.center(@room, desk)} size={desk_size}>
     <button
       class="plain desk-button"
@@ -79,19 +76,22 @@ view DeskButton(desk: Desk) {
       class.suitable={not suits.is_empty()}
       class.suggested={store.picked is none and is_suggested(desk)}
       aria-label="{who}, {wording.place(desk)}{pinned}{suits}"
-      aria-description={if is_ruled_out { some(protection_warning) } else { none }}
+      aria-description={if is_ruled_out(desk) { some(protection_warning) } else { none }}
       data-tip={notes_tip(desk)}
       aria-pressed={store.picked == desk}
       on.click={seating.click_desk(desk)}
     ></button>
-    if forecast?.change is some(change) and change != 0 {
+    if seating.forecast.get(desk)?.change is some(change) and change != 0 {
       <span class="forecast" class.better={change < 0}>
         if change < 0 { "−{-change}" } else { "+{change}" }
       </span>
     }
-    if is_ruled_out { <span class="ruled-out">{protection_warning}</span> }
+    if is_ruled_out(desk) { <span class="ruled-out">{protection_warning}</span> }
   </Spot>
 }
+
+// The warning takes the place of the icons on that desk.
+fn is_ruled_out(desk: Desk) -> Bool { seating.forecast.get(desk)?.breaks_protection == true }
 
 fn is_suggested(desk: Desk) -> Bool {
   seating.suggestion is :swap(swap) and (swap.from == desk or swap.to == desk)
