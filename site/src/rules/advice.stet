@@ -27,8 +27,8 @@ pub fn suggest(chart: Chart, past: Partnerships) -> Advice {
 
   proposed = cheapest_swap(chart, past)
   :swap(swap) = proposed else return proposed
-  after = chart.swapped(swap.from, swap.to)
-  is_sound = problems(after).size < problems(chart).size and protection.allows(chart, after)
+  (were, are) = (problems(chart), problems(chart.swapped(swap.from, swap.to)))
+  is_sound = are.size < were.size and protection.allows(chart.pupils, were, are)
   if is_sound { proposed } else { :nothing_helps }
 }
 

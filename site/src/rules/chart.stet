@@ -245,11 +245,30 @@ pub spec fn helpers_are_classmates(chart: Chart) -> Bool {
 
 // Drops each helper who isn't a classmate, or is kept apart from the pupil.
 pub fn Chart.drop_unfit_helpers(edit self) {
+  claim helpers_are_welcome(self) and helpers_are_classmates(self)
+  claim keeps_roll(old self, self) and @room == old @room
+  claim every i, pupil in old @pupils {
+    helpers = @pupils[i].notes.helpers
+    @pupils[i] == Pupil { ..pupil, notes: Notes { ..pupil.notes, helpers } } and every id: Int {
+      helpers.has(id) == (pupil.notes.helpers.has(id) and can_help(id, pupil, old @pupils))
+    }
+  }
+
   classmates = copy @pupils
   for edit pupil in @pupils { pupil.notes.helpers = fit_helpers(pupil, classmates) }
 }
 
+pub spec fn can_help(id: Int, pupil: Pupil, classmates: [Pupil]) -> Bool {
+  id != pupil.id
+    and not pupil.notes.keep_from.has(id)
+    and any other in classmates { other.id == id and not other.notes.keep_from.has(pupil.id) }
+}
+
 fn fit_helpers(pupil: Pupil, classmates: [Pupil]) -> List<Int> {
+  claim every id: Int {
+    result.has(id) == (pupil.notes.helpers.has(id) and can_help(id, pupil, classmates))
+  }
+
   pupil.notes.helpers.filter(id => {
     id != pupil.id and classmates.any(other => other.id == id and not pupil.is_kept_from(other))
   })
@@ -270,6 +289,8 @@ pub fn Chart.remove(edit self, id: Int) {
   claim every pupil in @pupils {
     pupil.id != id and any before in old @pupils { has_forgotten(id, before, pupil) }
   }
+
+  claim if helpers_are_welcome(old self) { helpers_are_welcome(self) }
 
   // Everyone else stays, with their desk, their pin and their notes.
   claim every before in old @pupils {

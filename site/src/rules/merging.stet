@@ -1,5 +1,5 @@
 // Carries on with one tab's work after another tab has saved.
-import ./chart { Chart }
+import ./chart { Chart, helpers_are_welcome }
 import ./pupil { Notes, Pupil }
 import ./roster
 import ./school { School }
@@ -22,6 +22,9 @@ pub fn find_open_class(seen: School, newest: School) -> Size? {
 
 // Saves a form that began with `opened`. Only what was changed in it is written.
 pub fn save_form(edit chart: Chart, opened: Pupil, name: Text, notes: Notes) {
+  claim if fails { identical(chart, old chart) }
+  claim if helpers_are_welcome(old chart) { helpers_are_welcome(chart) }
+
   newest = copy (chart.pupil(opened.id) else return)
   merged = merge_notes(chart, opened.notes, notes, newest.notes)
   roster.revise(edit chart, opened.id, merge(opened.name, name, newest.name), merged)
@@ -29,6 +32,8 @@ pub fn save_form(edit chart: Chart, opened: Pupil, name: Text, notes: Notes) {
 
 // The same for a note that's set in the class list, whose row may be out of date.
 pub fn save_notes(edit chart: Chart, shown: Pupil, notes: Notes) {
+  claim if helpers_are_welcome(old chart) { helpers_are_welcome(chart) }
+
   newest = copy (chart.pupil(shown.id) else return)
   merged = merge_notes(chart, shown.notes, notes, newest.notes)
   chart.describe(shown.id, newest.name, merged)

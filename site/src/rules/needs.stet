@@ -246,6 +246,7 @@ fn problems_at_desk(chart: Chart, pupil: Pupil) -> List<Problem> {
 pub fn problems(chart: Chart) -> List<Problem> {
   // Every broken need is listed once, and nothing else is.
   claim every problem: Problem { result.count_of(problem) == Int(has_problem(chart, problem)) }
+  claim every i in 1..result.size { result[i - 1].is_protected() or not result[i].is_protected() }
 
   var found = List<Problem>()
   for i, pupil in chart.pupils {

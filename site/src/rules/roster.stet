@@ -1,7 +1,7 @@
 // Adding and naming pupils. No two may have the same name, or a printed chart couldn't tell them
 // where to sit.
 import unicode
-import ./chart { Chart, Clash, is_described, keeps_roll, would_clash }
+import ./chart { Chart, Clash, helpers_are_welcome, is_described, keeps_roll, would_clash }
 import ./furnishing { Alteration, altered, extends }
 import ./pupil { Notes, Pupil }
 
@@ -97,6 +97,7 @@ fn is_full(chart: Chart) -> Bool { chart.pupils.size == chart.room.desks().size 
 pub fn revise(edit chart: Chart, id: Int, typed_name: Str, notes: Notes) {
   claim if fails { identical(chart, old chart) }
   claim if names_differ(old chart) { names_differ(chart) }
+  claim if helpers_are_welcome(old chart) { helpers_are_welcome(chart) }
   claim if succeeds { is_described(id, tidy(typed_name), notes, old chart, chart) }
   spec is_free = every other in old chart.pupils {
     other.id == id or differ(other.name, tidy(typed_name))

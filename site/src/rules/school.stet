@@ -6,6 +6,7 @@ import ./chart {
   Chart, avoidance_is_mutual, helpers_are_classmates, helpers_are_welcome, keeps_pins,
 }
 import ./history { EarlierChart, Partnerships }
+import ./protection { spares_protected }
 import ./room { Room }
 import ./shuffle { shuffled }
 
@@ -17,6 +18,7 @@ pub fn Class.new(name: Str) -> Class {
 
 pub fn Class.shuffle(edit self, seed: Int) {
   claim keeps_pins(old @chart, @chart)
+  claim spares_protected(old @chart, @chart)
   claim self == Class { ..old self, chart: shuffled(old @chart, Partnerships(@earlier), seed) }
 
   @chart = shuffled(@chart, Partnerships(@earlier), seed)
@@ -25,6 +27,7 @@ pub fn Class.shuffle(edit self, seed: Int) {
 // Remembers the present chart, and seats everyone for the next one.
 pub fn Class.start_next_chart(edit self, title: Str, today: time.Date, seed: Int) {
   claim keeps_pins(old @chart, @chart) and @name == old @name
+  claim spares_protected(old @chart, @chart)
   claim @earlier == old @earlier + [history.remember(old @chart, title, today)]
 
   // The chart that has just ended counts too.

@@ -64,7 +64,7 @@ fn is_no_worse(before: Chart, after: Chart) -> Bool {
   are.size <= were.size
     and are.count(problem => problem.is_protected())
       <= were.count(problem => problem.is_protected())
-    and protection.allows(before, after)
+    and protection.allows(before.pupils, were, are)
 }
 
 fn seated_as(chart: Chart, found: Trial) -> Chart {
