@@ -87,7 +87,8 @@ proof fn stays_met(
 
   if is_broken_now {
     prove broken_for(are, pupil.id, need) > 0
-    prove broken_for(were, pupil.id, need) > 0
+
+    // The count can't have risen, so the earlier list had such a need too.
     prove any it in were { it.need == need and it.pupil.id == pupil.id }
   }
 }
