@@ -38,6 +38,14 @@ test "two tabs can each mark and unmark desks for one pupil" {
   expect chart.pupils[0].notes.suitable_desks == [d, c]
 }
 
+test "a form doesn't bring back a helper who left while it was open" {
+  var chart = chart_of(:rows, ["Ann Bo Cy"])
+  opened = copy chart.pupils[0]
+  chart.remove(2)
+  save_form(edit chart, opened, "Ann", Notes { helpers: [2, 3] })
+  expect chart.pupils[0].notes.helpers == [3]
+}
+
 test "a deleted class isn't mistaken for another with its name" {
   (first, second) = (Class("Otters"), Class { name: "Otters", chart: with_notes(Notes {}) })
   newest = School { classes: [second] }
