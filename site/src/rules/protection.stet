@@ -60,8 +60,10 @@ pub proof fn support_is_never_lost(before: Chart, after: Chart, pupil: Pupil, de
   }
 
   (were, are) = (problems(before), problems(after))
-  stays_met(before, were, are, pupil, desk, :desk)
-  stays_met(before, were, are, pupil, desk, :helper)
+  if adds_none_for(before.pupils, were, are) and every it in were { has_problem(before, it) } {
+    stays_met(before, were, are, pupil, desk, :desk)
+    stays_met(before, were, are, pupil, desk, :helper)
+  }
 }
 
 pub spec fn has_helper_at(chart: Chart, pupil: Pupil, desk: Desk) -> Bool {
@@ -80,10 +82,11 @@ proof fn stays_met(
 ) {
   require before.pupils.has(pupil) and pupil.notes.is_protected and need is :desk | :helper
 
-  spec is_broken_now = adds_none_for(before.pupils, were, are)
-    and are.has(Problem { need, pupil: Pupil { ..pupil, desk } })
-    and every problem in were { has_problem(before, problem) }
-  claim if is_broken_now { has_problem(before, Problem { need, pupil }) }
+  require adds_none_for(before.pupils, were, are)
+  require every problem in were { has_problem(before, problem) }
+
+  spec is_broken_now = are.has(Problem { need, pupil: Pupil { ..pupil, desk } })
+  claim if is_broken_now { were.has(Problem { need, pupil }) }
 
   if is_broken_now {
     prove broken_for(are, pupil.id, need) > 0
