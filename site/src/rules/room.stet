@@ -80,6 +80,42 @@ pub fn Room.has_aisle_after(self, column: Int) -> Bool {
   if @style == :rows { @aisles.has(column) } else { column % 2 == 1 }
 }
 
+// The two rooms have the same desks in the same places, whatever else they have.
+pub spec fn stand_alike(a: Room, b: Room) -> Bool {
+  (a.style, a.rows, a.columns) == (b.style, b.rows, b.columns)
+    and every desk: Desk { a.has(desk) == b.has(desk) }
+    and every column in 0..a.columns - 1 { a.has_aisle_after(column) == b.has_aisle_after(column) }
+}
+
+// This room, with its desks standing as they do in `model`. It keeps its own door, and its own
+// gaps and aisles wherever the model has none to show.
+pub fn Room.arranged_as(self, model: Room) -> Room {
+  claim stand_alike(result, model) and result.door == @door
+  claim if stand_alike(self, model) { result == self }
+  claim every desk: Desk {
+    model.spans(desk) or result.gaps.has(desk) == @gaps.has(desk)
+  }
+
+  claim every column: Int {
+    model.can_open_aisle(column) or result.aisles.has(column) == @aisles.has(column)
+  }
+
+  gaps = overlaid(@gaps, model.gaps, desk => model.spans(desk))
+  aisles = overlaid(@aisles, model.aisles, column => model.can_open_aisle(column))
+  Room { ..model, gaps, aisles, door: @door }
+}
+
+fn Room.spans(self, desk: Desk) -> Bool { desk.row < @rows and desk.column < @columns }
+
+fn Room.can_open_aisle(self, column: Int) -> Bool { @style == :rows and 0 <= column < @columns - 1 }
+
+// `top` decides on the items that it covers. The order is kept, so that a list which needs no
+// change leaves nothing to undo.
+fn overlaid<T: Equal + Copy + Owned>(items: [T], top: [T], covers: fn(T) -> Bool) -> List<T> {
+  kept = items.filter(item => not covers(item) or top.has(item))
+  kept + top.filter(item => covers(item) and not items.has(item))
+}
+
 // Which row of desks or of tables a desk belongs to, counting from 0 at the board.
 pub fn Room.tier(self, desk: Desk) -> Int {
   match @style {

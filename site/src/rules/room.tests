@@ -1,3 +1,5 @@
+import ./helpers { desk_at }
+
 // Draws the room as seen from one desk, which is *. L and R are its elbows, T is the rest of its
 // table, and I is in line with it.
 fn contacts_of(room: Room, row: Position, column: Position) -> List<Text> {
@@ -47,4 +49,27 @@ test "a long table is one table until its middle is taken away" {
   room.gaps.push(Desk { row: 1, column: 1 })
   expect contacts_of(room, 0, 0) == ["*T", "..", ".."]
   expect room.desks().size == 4
+}
+
+test "a room that's arranged as another keeps its door, and what the other doesn't show" {
+  (pillar, corner, hidden) = (desk_at(4, 0), desk_at(0, 0), desk_at(5, 5))
+  room = Room { style: :rows, columns: 6, rows: 5, aisles: [0, 4], gaps: [corner, pillar] }
+  model = Room {
+    style: :rows,
+    columns: 4,
+    rows: 2,
+    aisles: [1, 3],
+    gaps: [hidden, desk_at(1, 3)],
+    door: :back_left,
+  }
+
+  expected = Room { ..model, aisles: [4, 1], gaps: [pillar, desk_at(1, 3)], door: room.door }
+  expect room.arranged_as(model) == expected
+  expect room.arranged_as(Room { ..model, style: :pairs }).aisles == [0, 4]
+}
+
+test "a room whose desks already stand that way doesn't change at all" {
+  gaps = [desk_at(0, 0), desk_at(1, 1)]
+  room = Room { style: :rows, columns: 4, rows: 2, aisles: [0, 2], gaps }
+  expect room.arranged_as(Room { ..room, aisles: [2, 0, 7], gaps: gaps.reversed() }) == room
 }
