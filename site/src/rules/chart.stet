@@ -1,8 +1,9 @@
 // A seating chart. Pupils can only be moved by the functions here, so their claims cover every way
 // that the page has of moving someone.
 import json { Json }
+import ./history { EarlierChart }
 import ./pupil { Notes, Pupil }
-import ./room { Desk, Room }
+import ./room { Desk, Room, stand_alike }
 
 pub type Chart { pub readonly room: Room, pub readonly pupils: List<Pupil>, next_id: Int }
   // Every pupil has a desk that's really there, and has it to themselves.
@@ -21,6 +22,9 @@ pub type Chart { pub readonly room: Room, pub readonly pupils: List<Pupil>, next
 pub Chart is Json
 
 pub type Refusal = too_few_desks | pinned(name: Text)
+
+// Why an earlier chart can't be brought back.
+pub type Obstacle = too_few_desks | pinned(names: List<Text>)
 
 // The names of two pupils who would have to sit together, and also be kept apart.
 pub data Clash { name: Text, other: Text }
@@ -329,6 +333,72 @@ pub fn Chart.refurnish(edit self, room: Room) {
 
 fn steps(from: Desk, to: Desk) -> Int {
   (from.row - to.row).abs() + (from.column - to.column).abs()
+}
+
+// Everyone who was in the earlier chart has the desk that they had. Any desk that comes before a
+// newcomer's has gone to one of those, to a pinned pupil or to a newcomer who joined sooner.
+pub spec fn is_seated_as(earlier: EarlierChart, chart: Chart) -> Bool {
+  every i, pupil in chart.pupils {
+    if earlier.desk_of(pupil) is some(desk) {
+      pupil.desk == desk
+    } else {
+      pupil.is_pinned or every desk: Desk {
+        if chart.room.has(desk) and (desk.row, desk.column) < (pupil.desk.row, pupil.desk.column) {
+          any j, other in chart.pupils {
+            other.desk == desk and (j < i or other.is_pinned or earlier.desk_of(other) is not none)
+          }
+        }
+      }
+    }
+  }
+}
+
+// The earlier chart has this pupil at their present desk, or wasn't theirs and has that desk free.
+pub spec fn can_stay(pupil: Pupil, earlier: EarlierChart, chart: Chart) -> Bool {
+  if earlier.desk_of(pupil) is some(desk) { return desk == pupil.desk }
+  earlier.room.has(pupil.desk)
+    and every other in chart.pupils { earlier.desk_of(other) != pupil.desk }
+}
+
+// Puts the desks and the pupils back as they were in an earlier chart, whatever needs that breaks.
+pub fn Chart.bring_back(edit self, earlier: EarlierChart) {
+  claim keeps_pins(old self, self) and @room.door == old @room.door
+  claim if fails {
+    identical(self, old self)
+  } else {
+    stand_alike(@room, earlier.room) and is_seated_as(earlier, self)
+  }
+
+  spec spares_pins = every pupil in old @pupils {
+    not pupil.is_pinned or can_stay(pupil, earlier, old self)
+  }
+
+  claim succeeds == (spares_pins and @pupils.size <= earlier.room.desks().size)
+
+  desks = earlier.room.desks()
+  if @pupils.size > desks.size { fail Obstacle.too_few_desks }
+
+  returning = @pupils.filter_map(pupil => earlier.desk_of(pupil))
+  stuck = @pupils.filter(pupil => {
+    is_free = desks.has(pupil.desk) and not returning.has(pupil.desk)
+    pupil.is_pinned
+      and if earlier.desk_of(pupil) is some(desk) { desk != pupil.desk } else { not is_free }
+  })
+
+  if not stuck.is_empty() { fail Obstacle.pinned(stuck.map(pupil => pupil.name)) }
+
+  var free = desks.filter(desk => not returning.has(desk) and not @is_pinned(desk))
+  var seated = @pupils
+  for edit pupil in seated {
+    if earlier.desk_of(pupil) is some(desk) {
+      pupil.desk = desk
+    } else if not pupil.is_pinned {
+      pupil.desk = free.remove(0)
+    }
+  }
+
+  @room = @room.arranged_as(earlier.room)
+  @pupils = seated
 }
 
 pub proof fn everyone_fits(chart: Chart) {

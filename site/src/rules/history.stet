@@ -23,6 +23,13 @@ pub type EarlierChart {
 
 pub EarlierChart is Json
 
+// It's none for a pupil who wasn't in this chart.
+pub fn EarlierChart.desk_of(self, pupil: Pupil) -> Desk? {
+  claim every desk: Desk { (result == desk) == @seats.has(Seat { pupil_id: pupil.id, desk }) }
+
+  @seats.first_where(seat => seat.pupil_id == pupil.id)?.desk
+}
+
 // Whether the pupils with these two ids were partners, by the desks as they stood then.
 pub spec fn EarlierChart.had_as_partners(self, a: Int, b: Int) -> Bool {
   any first in @seats {

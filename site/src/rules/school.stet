@@ -37,6 +37,14 @@ pub fn Class.start_next_chart(edit self, title: Str, today: time.Date, seed: Int
   @shuffle(seed)
 }
 
+// The present chart isn't filed, and the earlier one still counts.
+pub fn Class.bring_back(edit self, earlier: EarlierChart) {
+  claim @earlier == old @earlier and @name == old @name
+  claim keeps_pins(old @chart, @chart)
+
+  @chart.bring_back(earlier)
+}
+
 pub data School { classes: List<Class>, open: Size = 0 } where open < classes.size
 pub School is Json
 
