@@ -72,11 +72,16 @@ pub fn change<E>(make_change: pure fn(edit Class) fails E) fails E {
   })
 }
 
-pub fn try_style(style: Style) {
-  // Another tab's save ends the run, even one that hasn't been heard of yet.
+// Takes in another tab's save that hasn't been heard of yet. It's false if that deleted the class.
+pub fn catch_up() -> Bool {
   seen = copy @school
   @saved.read_again()
-  if find_open_class(seen, @school) is none { return }
+  find_open_class(seen, @school) is not none
+}
+
+pub fn try_style(style: Style) {
+  // Another tab's save ends the run, even one that hasn't been heard of yet.
+  if not catch_up() { return }
 
   first = copy (@room_before_styles else @chart.room)
   change(class => furnishing.alter(edit class.chart, :restyle(style, first)))

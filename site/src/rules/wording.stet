@@ -1,7 +1,7 @@
 // Puts problems, swaps and refusals into a teacher's words.
 import ./advice { Swap }
-import ./chart { Chart, Refusal }
-import ./history { Pair }
+import ./chart { Chart, Obstacle, Refusal }
+import ./history { EarlierChart, Pair }
 import ./needs { Problem }
 import ./pupil { Pupil }
 import ./room { Desk, Room }
@@ -27,9 +27,12 @@ pub fn explain(chart: Chart, problem: Problem) -> Text {
 }
 
 pub fn one_of(pupils: [Pupil]) -> Text {
-  var names = pupils.map(pupil => pupil.name)
-  last = names.pop() else return "a helper"
-  if names.is_empty() { last } else { "{names.join(", ")} or {last}" }
+  if pupils.is_empty() { "a helper" } else { listed(pupils.map(pupil => pupil.name), "or") }
+}
+
+fn listed(names: [Text], conjunction: Str) -> Text {
+  if names.size < 2 { return names.join("") }
+  "{names[..names.size - 1].join(", ")} {conjunction} {names[names.size - 1]}"
 }
 
 pub fn broken_needs(count: Int) -> Text { count.with_noun("broken need", "broken needs") }
@@ -54,6 +57,23 @@ pub fn explain_refusal(refusal: Refusal) -> Text {
   match refusal {
     :too_few_desks => "There wouldn’t be a desk for everyone. Add some elsewhere first."
     :pinned(name) => "{name} is pinned to a desk that would go. Unpin them first."
+  }
+}
+
+pub fn describe_return(earlier: EarlierChart, chart: Chart) -> Text {
+  names = chart.pupils.filter(pupil => earlier.desk_of(pupil) is none).map(pupil => pupil.name)
+  if names.is_empty() { return "{earlier.title} is back." }
+  verb = if names.size == 1 { "wasn’t" } else { "weren’t" }
+  "{earlier.title} is back. {listed(names, "and")} {verb} in it."
+}
+
+pub fn explain_obstacle(title: Str, obstacle: Obstacle) -> Text {
+  match obstacle {
+    :too_few_desks => "{title} has too few desks for this class."
+    :pinned(names) => {
+      verb = if names.size == 1 { "is" } else { "are" }
+      "{title} would move {listed(names, "and")}, who {verb} pinned. Unpin them first."
+    }
   }
 }
 

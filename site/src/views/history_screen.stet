@@ -7,6 +7,8 @@ import widgets/toasts
 import ../rules/frame { Frame }
 import ../rules/history { EarlierChart }
 import ../rules/pupil { Pupil }
+import ../rules/wording
+import ../screens
 import ../seating
 import ../store
 import ./plan { NameCard, Plan }
@@ -83,15 +85,31 @@ fn forget(position: Int) {
   toasts.show("That chart no longer counts. Undo brings it back.")
 }
 
+fn bring_back(earlier: EarlierChart) {
+  // Another tab may just have forgotten the chart, or deleted its class.
+  if not store.catch_up() or not store.class.earlier.has(earlier) { return }
+  store.change(class => class.bring_back(earlier)) catch obstacle {
+    return toasts.show(wording.explain_obstacle(earlier.title, obstacle))
+  }
+
+  screens.show(:seating)
+  toasts.show(wording.describe_return(earlier, store.chart))
+}
+
 view EarlierCard(chart: EarlierChart, position: Int) {
   frame = Frame(chart.room)
 
   <section class="panel">
     <header>
       <hgroup><h3>{chart.title}</h3><p>"Until {locale.date(chart.ended)}"</p></hgroup>
-      <button class="ghost small" aria-label="Forget {chart.title}" on.click={forget(position)}>
-        <Icon name={icons.trash_2}/>"Forget"
-      </button>
+      <div class="chart-buttons">
+        <button class="small" aria-label="Bring back {chart.title}" on.click={bring_back(chart)}>
+          <Icon name={icons.rotate_ccw}/>"Bring back"
+        </button>
+        <button class="ghost small" aria-label="Forget {chart.title}" on.click={forget(position)}>
+          <Icon name={icons.trash_2}/>"Forget"
+        </button>
+      </div>
     </header>
     <Plan room={chart.room} frame={frame}>
       for seat in chart.seats key seat {

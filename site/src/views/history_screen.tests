@@ -1,5 +1,5 @@
-import test_tabs { css }
-import ../driver { as_drawn, open_with }
+import test_tabs { BrowserTab, css, role }
+import ../driver { as_drawn, choose, desk_in, desk_of, open_notes, open_with, saved_school, seated }
 import ../rules/helpers { chart_of, desk_at }
 
 with test_tabs
@@ -43,4 +43,147 @@ test "an earlier chart is drawn as it was, with its date" {
   tab.click("History")
   expect as_drawn(tab, css(".history .spot")) == "Di Bo Cy Ann"
   expect tab.is_visible("Until Sep 1, 2026")
+}
+
+const empty_row = "- - - - - -"
+const first_seats: List<Str> = ["Ann Bo Cy Dev - -", empty_row, empty_row, empty_row]
+
+fn file_as(tab: BrowserTab, title: Str) {
+  tab.click("Start the next chart")
+  tab.type("Remember the present chart as", title)
+  tab.click("Remember and shuffle")
+}
+
+// The class sat in these rows in Chart 1, and has been shuffled since.
+fn after_chart_1(rows: [Str] = first_seats) -> BrowserTab {
+  tab = open_with(chart_of(:pairs, rows, aisles: [2]))
+  file_as(tab, "Chart 1")
+  tab
+}
+
+fn ask_for(tab: BrowserTab, title: Str) {
+  for control in ["History", "Bring back {title}"] { tab.click(control) }
+}
+
+fn move(tab: BrowserTab, name: Str, row: Int, seat: Int) {
+  for control in [desk_of(name), desk_in(row, seat)] { tab.click(control) }
+}
+
+fn add_pupil(tab: BrowserTab, name: Str) {
+  tab.click("Pupils")
+  tab.type("Names, one on each line", name)
+  tab.click("Add pupil")
+}
+
+fn titles(tab: BrowserTab) -> List<Text> {
+  tab.click("History")
+  tab.texts(css(".history h3"))
+}
+
+test "a chart that's brought back still counts, and is undone, redone and saved" {
+  tab = after_chart_1()
+  move(tab, "Ann", 4, 6)
+  (seats, before) = (seated(tab), saved_school(tab))
+  ask_for(tab, "Chart 1")
+  expect seated(tab) == first_seats.join(" ") and tab.is_visible("Chart 1 is back.")
+  expect tab.texts(css(".partners li")) == [
+    "Ann and Bo sat together in 1 earlier chart.",
+    "Cy and Dev sat together in 1 earlier chart.",
+  ]
+  expect titles(tab) == ["Chart 1"]
+  for control in ["Seating", "Undo"] { tab.click(control) }
+  expect seated(tab) == seats and seats.ends_with("Ann") and saved_school(tab) == before
+  tab.click("Redo")
+  tab.reload()
+  expect seated(tab) == first_seats.join(" ")
+}
+
+test "the desks come back and are printed, but the door stays where it is" {
+  tab = after_chart_1()
+  for control in ["Room", role(:button, "Rows"), "Take away row 4, seat 6"] { tab.click(control) }
+  tab.type("Where the door is", "Back wall, on the left")
+  before = saved_school(tab)
+  ask_for(tab, "Chart 1")
+  expect seated(tab) == first_seats.join(" ")
+  tab.click("Room")
+  expect tab.is_visible("24 desks for 4 pupils") and tab.is_visible("Pairs across")
+  expect tab.texts(css("output")) == ["3", "4"]
+  expect saved_school(tab).open_class().chart.room.door == :back_left
+
+  tab.set_printing(true)
+  expect as_drawn(tab, css(".paper [data-from=teacher] .spot")) == "Dev Cy Bo Ann"
+  expect as_drawn(tab, css(".paper [data-from=door] .spot")) == "Ann Bo Cy Dev"
+  expect not tab.is_visible("Chart 1 is back.")
+  tab.set_printing(false)
+  tab.click("Undo")
+  expect saved_school(tab) == before
+}
+
+test "those who have left stay gone, and newcomers are seated and named in the order they joined" {
+  tab = after_chart_1()
+  for control in ["Pupils", "Remove Bo"] { tab.click(control) }
+  for name in ["Fay", "Eli"] { add_pupil(tab, name) }
+  ask_for(tab, "Chart 1")
+  expect seated(tab).starts_with("Ann Fay Cy Dev Eli -")
+  expect tab.is_visible("Chart 1 is back. Fay and Eli weren’t in it.")
+  add_pupil(tab, "Gus")
+  ask_for(tab, "Chart 1")
+  expect tab.is_visible("Chart 1 is back. Fay, Eli and Gus weren’t in it.")
+}
+
+test "a chart with too few desks is refused until the class fits it" {
+  tab = after_chart_1(rows: ["Ann Bo Cy Dev"])
+  add_pupil(tab, "Eli")
+  before = saved_school(tab)
+  ask_for(tab, "Chart 1")
+  expect tab.is_visible("Chart 1 has too few desks for this class.")
+  expect tab.is_visible("Bring back Chart 1") and saved_school(tab) == before
+  for control in ["Pupils", "Remove Dev"] { tab.click(control) }
+  ask_for(tab, "Chart 1")
+  expect seated(tab) == "Ann Bo Cy Eli" and tab.is_visible("Chart 1 is back. Eli wasn’t in it.")
+}
+
+test "a chart comes back with today's names and notes, even if it breaks a protected need" {
+  tab = after_chart_1()
+  open_notes(tab, "Bo")
+  tab.type("Name", "Bob")
+  tab.click("Save")
+  open_notes(tab, "Ann")
+  choose(tab, "Keep apart from", "Bob")
+  for control in ["Protect their needs", "Save", "Shuffle"] { tab.click(control) }
+  expect tab.is_visible("Every need is met")
+  ask_for(tab, "Chart 1")
+  expect seated(tab).starts_with("Ann Bob Cy Dev") and tab.is_visible("1 broken need")
+  expect tab.texts(css(".needs li")) == ["Ann and Bob should be kept apart. Protected"]
+}
+
+test "bringing back the chart that's already there adds nothing to undo" {
+  tab = after_chart_1()
+  for i, name in ["Dev", "Cy", "Bo", "Ann"] { move(tab, name, 2, i + 1) }
+  file_as(tab, "Spring")
+  for title in ["Chart 1", "Spring", "Spring"] {
+    ask_for(tab, title)
+    expect tab.is_visible("{title} is back.") and tab.is_visible("Shuffle")
+    expect titles(tab) == ["Spring", "Chart 1"]
+  }
+
+  tab.click("Seating")
+  expect seated(tab) == [empty_row, "Dev Cy Bo Ann - -", empty_row, empty_row].join(" ")
+  tab.click("Undo")
+  expect seated(tab) == first_seats.join(" ") and titles(tab) == ["Spring", "Chart 1"]
+}
+
+test "a chart that would move pinned pupils is refused until they're unpinned" {
+  chart = chart_of(:pairs, ["Ann:pinned Bo:pinned Cy:pinned -"])
+  unpinned = chart_of(:pairs, ["Ann Bo Cy -"])
+  tab = open_with(chart, [unpinned.swapped(desk_at(0, 0), desk_at(0, 1))])
+  for (name, words) in [("Ann", "Ann and Bo, who are"), ("Bo", "Bo, who is")] {
+    ask_for(tab, "Chart 1")
+    expect tab.is_visible("Chart 1 would move {words} pinned. Unpin them first.")
+    for control in ["Seating", desk_of(name), "Unpin"] { tab.click(control) }
+    expect seated(tab) == "Ann Bo Cy -"
+  }
+
+  ask_for(tab, "Chart 1")
+  expect seated(tab) == "Bo Ann Cy -" and tab.name_of(desk_of("Cy")).ends_with("pinned")
 }
