@@ -93,6 +93,7 @@ fn bring_back(earlier: EarlierChart) {
   }
 
   screens.show(:seating)
+  Window.scroll("html", 0, 0)  // The button may have been far down the page.
   toasts.show(wording.describe_return(earlier, store.chart))
 }
 

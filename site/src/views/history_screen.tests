@@ -187,3 +187,15 @@ test "a chart that would move pinned pupils is refused until they're unpinned" {
   ask_for(tab, "Chart 1")
   expect seated(tab) == "Bo Ann Cy -" and tab.name_of(desk_of("Cy")).ends_with("pinned")
 }
+
+test "on a phone, a double click far down History shows the plan, and is one step to undo" {
+  chart = chart_of(:pairs, first_seats)
+  tab = open_with(chart.swapped(desk_at(0, 0), desk_at(3, 5)), [chart, chart, chart])
+  tab.resize(375, 500)
+  tab.click("History")
+  tab.double_click("Bring back Chart 1")
+  expect seated(tab) == first_seats.join(" ") and tab.bounding_box(css(".top-bar")).y == 0.0
+  expect tab.is_visible("Click two desks to swap their pupils.")
+  tab.press("ctrl+z")
+  expect seated(tab).ends_with("Ann") and tab.is_disabled("Undo")
+}
