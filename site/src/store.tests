@@ -1,7 +1,7 @@
 import json
 import test_tabs { BrowserTab, open_tab, role }
-import ./driver { desk_of, open_school, saved_school }
-import ./rules/helpers { chart_of }
+import ./driver { desk_of, open_school, saved_school, seated }
+import ./rules/helpers { as_earlier, chart_of, reseated }
 import ./rules/history
 import ./rules/pupil { Notes }
 
@@ -141,4 +141,50 @@ test "work goes on while the storage is full, and is saved once there's room" {
   for control in [desk_of("Bo"), "Unpin"] { tab.click(control) }
   expect saved_school(tab).open_class()
     == Class { name: "Owls", chart: chart_of(:rows, ["Ann Bo Cy:pinned"]) }
+}
+
+// Opens History for the Otters, whose Chart 2 has them as "Cy Ann Bo". Another tab then makes a
+// change that this one hasn't heard of, and Chart 2 is asked for. It returns what that tab saved.
+fn bring_back_after(make_change: fn(edit School)) -> (BrowserTab, School) {
+  present = chart_of(:rows, ["Ann Bo Cy -"])
+  earlier = as_earlier(["BAC", "CAB", "CBA"].map(order => reseated(present, order)))
+  otters = Class { name: "Otters", chart: present, earlier }
+  var theirs = School { classes: [otters, Class { ..otters, name: "Otters (restored)" }] }
+  tab = open_school(theirs)
+  tab.click("History")
+  make_change(edit theirs)
+  tab.store(:unsent, "seat-shuffle", json.encode(theirs), is_heard: false)
+  tab.click("Bring back Chart 2")
+  (tab, theirs)
+}
+
+test "the chart that was clicked comes back, for the class as another tab has just left it" {
+  (tab, _) = bring_back_after(edited => {
+    _ = edited.classes[0].earlier.remove(0)
+    _ = edited.classes[0].chart.add("Di")
+  })
+
+  expect seated(tab) == "Cy Ann Bo Di" and tab.is_visible("Chart 2 is back. Di wasn’t in it.")
+  tab.click("Undo")
+  expect seated(tab) == "Ann Bo Cy Di" and tab.is_disabled("Undo")
+}
+
+test "a chart isn't brought back past a pin that another tab has just set" {
+  (tab, theirs) = bring_back_after(edited => edited.classes[0].chart.set_pinned(2, true))
+  expect tab.is_visible("Chart 2 would move Bo, who is pinned. Unpin them first.")
+  expect saved_school(tab) == theirs
+}
+
+test "nothing comes back if another tab has just forgotten the chart, or deleted its class" {
+  is_deleted = each(true, false)
+  (tab, theirs) = bring_back_after(edited => {
+    if is_deleted {
+      edited.remove(copy edited.classes[0])
+    } else {
+      _ = edited.classes[0].earlier.remove(1)
+    }
+  })
+
+  expect saved_school(tab) == theirs and tab.is_visible("Bring back Chart 1")
+  expect not tab.is_visible("Chart 2 is back.")
 }
