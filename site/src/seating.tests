@@ -1,6 +1,9 @@
-import test_tabs { BrowserTab, css }
+import test_tabs { BrowserTab, css, role }
 import ./driver { as_drawn, desk_in, desk_of, open_notes, open_with, seated }
+import ./rules/chart { Chart }
 import ./rules/helpers { chart_of, desk_at, reseated }
+import ./rules/pupil { Notes }
+import ./rules/room { Style }
 
 with test_tabs
 
@@ -219,6 +222,14 @@ fn protect(tab: BrowserTab, name: Str) {
   for control in ["Protect their needs", "Save"] { tab.click(control) }
 }
 
+fn marks() -> Text { role(:img, "Breaks a protected need") }
+
+// The pupil's desk has the mark, and says so to a screen reader.
+fn is_marked(tab: BrowserTab, name: Str) -> Bool {
+  tab.count(css("[aria-label^='{name},'] ~ .ruled-out")) == 1
+    and tab.attribute(desk_of(name), "aria-description") == "Breaks a protected need"
+}
+
 test "a swap that breaks a protected need isn't suggested, but can be made by hand" {
   tab = open_with(chart_of(:rows, ["Ann:front", "Bo:short:front"]))
   expect tab.is_visible("2 broken needs") and tab.is_visible("That leaves 1 broken need.")
@@ -231,7 +242,7 @@ test "a swap that breaks a protected need isn't suggested, but can be made by ha
   expect seated(tab) == "Ann Bo"
 
   tab.click(desk_of("Ann"))
-  expect tab.texts(css("[aria-label^=Bo] ~ span")) == ["−1", "Breaks a protected need"]
+  expect tab.texts(css("[aria-label^=Bo] + .forecast")) == ["−1"] and is_marked(tab, "Bo")
   tab.click(desk_of("Bo"))
   expect seated(tab) == "Bo Ann"
   expect tab.texts(css(".needs li")) == ["Ann needs to be at the front. Protected"]
@@ -243,8 +254,8 @@ test "a swap that breaks a protected need isn't suggested, but can be made by ha
 test "a desk warns even where the total wouldn't change, and only where it must" {
   tab = open_with(chart_of(:pairs, ["Ann:front:protected Bo", "Cy:front -"]))
   tab.click(desk_of("Cy"))
-  expect tab.texts(css("[aria-label^=Ann] ~ span")) == ["Breaks a protected need"]
-  expect tab.texts(css("[aria-label^=Bo] ~ span")) == ["−1"] and tab.count(css(".ruled-out")) == 1
+  expect is_marked(tab, "Ann") and tab.count(css("[aria-label^=Ann] + .forecast")) == 0
+  expect tab.texts(css("[aria-label^=Bo] ~ span")) == ["−1"] and tab.count(marks()) == 1
 }
 
 test "a protected need is listed first, and mended first" {
@@ -268,4 +279,57 @@ test "a protected pupil is no worse off for having someone else in their way" {
   tab.click("Do it")
   expect tab.texts(css(".needs li"))
     == ["Bo needs to be at the front. Protected", "Bo can’t see past Cy. Protected"]
+}
+
+// Ann is protected, and only her own desk suits her.
+fn with_one_suitable_desk(style: Style) -> Chart {
+  empty = "- - - - - -"
+  var chart = chart_of(style, ["Ann Bo:chatty Cy Dev - -", empty, empty, empty])
+  chart.describe(1, "Ann", Notes { is_protected: true, suitable_desks: [desk_at(0, 0)] })
+  chart
+}
+
+test "desks that would break a protected need are marked, and that's explained while any is" {
+  tab = open_with(with_one_suitable_desk(:pairs))
+  key = css(".warning-key")
+  tab.click(desk_of("Ann"))
+  expect tab.count(marks()) == 23 and not is_marked(tab, "Ann")
+  expect tab.texts(css(".forecast")) == List.filled(23, Text("+1"))
+  expect tab.texts(key) == ["Breaks a protected need if you swap there."]
+  expect tab.count(css(".tag-icons svg")) == 3
+  for desk in [desk_of("Bo"), desk_in(4, 6)] {
+    for control in ["Let go", desk] { tab.click(control) }
+    expect tab.count(marks()) == 1 and is_marked(tab, "Ann") and tab.count(key) == 1
+  }
+
+  tab.click("Let go")
+  expect tab.count(marks()) == 0 and tab.count(key) == 0
+  for control in [desk_of("Ann"), "Pin", desk_of("Bo")] { tab.click(control) }
+  expect tab.count(marks()) == 0 and tab.count(key) == 0
+}
+
+test "no mark or number covers a name, and the key fits above the plan without moving it" {
+  set_time_limit(120s)
+  var chart = with_one_suitable_desk(each(Style.pairs, Style.fours))
+  for name in ["Mary Jane Watson", "Jean Luc", "Christopher Robin", "Al", "Wilhelmina Mae"] {
+    _ = chart.add(name)
+  }
+
+  tab = open_with(chart)
+  tab.resize(each(375, 1280), 720)
+  plan = tab.bounding_box(css(".stage .plan"))
+  tab.click(desk_of("Ann"))
+  (key, prompt) =
+    (tab.bounding_box(css(".warning-key")), tab.bounding_box(css(".pick-bar [role=status]")))
+  expect tab.bounding_box(css(".stage .plan")) == plan and tab.is_visible(css(".warning-key"))
+  expect prompt.y + prompt.height <= key.y and key.y + key.height <= plan.y
+
+  signs = tab.bounding_boxes(css(".plan :is(.ruled-out, .forecast)"))
+  expect signs.size == 46
+  for name in tab.bounding_boxes(css(".stage .name")) {
+    for sign in signs {
+      is_beside = sign.x + sign.width <= name.x or name.x + name.width <= sign.x
+      expect is_beside or sign.y + sign.height <= name.y or name.y + name.height <= sign.y
+    }
+  }
 }

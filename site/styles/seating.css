@@ -1,5 +1,14 @@
 /* Its height is fixed, so that the desks don't move between the two clicks of a swap. */
-.pick-bar { display: flex; align-items: center; justify-content: center; gap: 0.4rem; height: 3.25rem }
+.pick-bar {
+  position: relative;
+  display: flex;
+  align-items: center;
+  justify-content: center;
+  gap: 0.4rem;
+  height: 3.25rem;
+  margin-block: -0.5rem 1rem;
+}
+
 .pick-bar p { margin: 0 0.4rem 0 0; color: var(--muted-foreground); line-height: 1.15 }
 .pick-bar strong { color: var(--foreground) }
 .pick-bar small { display: block }
@@ -81,21 +90,30 @@
 
 .forecast.better { background: #17754f; color: white }
 
-.ruled-out {
+.ruled-out { display: grid; padding: 0.2em; border-radius: 0.3em; background: #c4281a; color: white }
+
+/* A pinned pupil can't swap, so the pin's corner is free. */
+.spot > .ruled-out {
   position: absolute;
-  z-index: 1;
-  inset: auto calc(6 * var(--unit)) 0;
-  border-radius: calc(4 * var(--unit));
-  background: #9c1f14;
-  color: white;
-  font-size: calc(10.5 * var(--unit));
-  font-weight: 600;
-  line-height: 1.05;
-  text-align: center;
+  top: calc(-6 * var(--unit));
+  left: calc(11 * var(--unit));
+  font-size: calc(14 * var(--unit));
   pointer-events: none;
 }
 
-/* At a table, a number would cover the warning on the desk above it. */
-.plan:has(.ruled-out) .forecast { top: calc(2 * var(--unit)) }
+/* It hangs in the bar's margin, so the plan stays still as it comes and goes. */
+.pick-bar .warning-key {
+  position: absolute;
+  inset: 100% 0 auto;
+  display: flex;
+  align-items: center;
+  justify-content: center;
+  gap: 0.35rem;
+  margin: -0.2rem 0 0;
+  font-size: 0.8rem;
+}
+
+.warning-key .ruled-out { font-size: 0.7rem }
+.warning-key svg { width: 1em; height: 1em }
 
 .sample-note { margin: 0; padding: 0.35rem 1rem; color: var(--muted-foreground) }

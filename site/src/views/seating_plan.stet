@@ -42,7 +42,7 @@ pub view SeatingPlan() {
         name={pupil.name}
         aria-hidden="true"
       >
-        if not is_ruled_out(pupil.desk) { <TagIcons notes={pupil.notes}/> }
+        <TagIcons notes={pupil.notes}/>
         if pupil.is_pinned { <span class="pin"><Icon name={icons.pin}/></span> }
       </NameCard>
     }
@@ -86,11 +86,21 @@ view DeskButton(desk: Desk) {
         if change < 0 { "−{-change}" } else { "+{change}" }
       </span>
     }
-    if is_ruled_out(desk) { <span class="ruled-out">{protection_warning}</span> }
+    if is_ruled_out(desk) { <WarningMark role="img" aria-label={protection_warning}/> }
   </Spot>
 }
 
-// The warning takes the place of the icons on that desk.
+view WarningMark(...span) {
+  <span class="ruled-out" ...><Icon name={icons.shield_alert}/></span>
+}
+
+// Explains the mark, while any desk has it.
+pub view WarningKey() {
+  if @room.desks().any(desk => is_ruled_out(desk)) {
+    <p class="warning-key"><WarningMark/>"{protection_warning} if you swap there."</p>
+  }
+}
+
 fn is_ruled_out(desk: Desk) -> Bool { seating.forecast.get(desk)?.breaks_protection == true }
 
 fn is_suggested(desk: Desk) -> Bool {

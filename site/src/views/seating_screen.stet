@@ -7,7 +7,7 @@ import ../store
 import ./class_menu { ask_for_new_class }
 import ./needs_panel { NeedsPanel }
 import ./partners_panel { PartnersPanel }
-import ./seating_plan { SeatingPlan }
+import ./seating_plan { SeatingPlan, WarningKey }
 
 pub view SeatingScreen() {
   <div class="workspace">
@@ -64,6 +64,7 @@ view PickBar() {
       if store.chart.pupil_at(desk) is some(pupil) { <PupilButtons pupil={pupil}/> }
       <button class="small ghost" on.click={store.pick(none)}>"Let go"</button>
     }
+    <WarningKey/>
   </div>
 }
 
