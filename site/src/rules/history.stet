@@ -25,7 +25,9 @@ pub EarlierChart is Json
 
 // It's none for a pupil who wasn't in this chart.
 pub fn EarlierChart.desk_of(self, pupil: Pupil) -> Desk? {
-  claim every desk: Desk { (result == desk) == @seats.has(Seat { pupil_id: pupil.id, desk }) }
+  claim every desk: Desk {
+    (result == desk) == @seats.has(Seat { pupil_id: pupil.id, desk })
+  }
 
   @seats.first_where(seat => seat.pupil_id == pupil.id)?.desk
 }

@@ -3,11 +3,12 @@ import json { Json }
 import time
 import unicode
 import ./chart {
-  Chart, avoidance_is_mutual, helpers_are_classmates, helpers_are_welcome, keeps_pins,
+  Chart, are_seated_as, avoidance_is_mutual, helpers_are_classmates, helpers_are_welcome,
+  keeps_pins,
 }
 import ./history { EarlierChart, Partnerships }
 import ./protection { spares_protected }
-import ./room { Room }
+import ./room { Room, stand_alike }
 import ./shuffle { shuffled }
 
 pub data Class { name: Text, chart: Chart, earlier: List<EarlierChart> = [] }
@@ -41,6 +42,11 @@ pub fn Class.start_next_chart(edit self, title: Str, today: time.Date, seed: Int
 pub fn Class.bring_back(edit self, earlier: EarlierChart) {
   claim @earlier == old @earlier and @name == old @name
   claim keeps_pins(old @chart, @chart)
+  claim if fails {
+    identical(self, old self)
+  } else {
+    stand_alike(@chart.room, earlier.room) and are_seated_as(earlier, @chart.pupils)
+  }
 
   @chart.bring_back(earlier)
 }

@@ -90,9 +90,7 @@ view DeskButton(desk: Desk) {
   </Spot>
 }
 
-view WarningMark(...span) {
-  <span class="ruled-out" ...><Icon name={icons.shield_alert}/></span>
-}
+view WarningMark(...span) {<span class="ruled-out" ...><Icon name={icons.shield_alert}/></span>}
 
 // Explains the mark, while any desk has it.
 pub view WarningKey() {
