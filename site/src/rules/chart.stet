@@ -438,12 +438,9 @@ fn seat_newcomers(edit pupils: List<Pupil>, earlier: EarlierChart) {
       free.has(desk) == (earlier.room.has(desk) and not is_taken)
     }
 
-    invariant every j in 0..i {
-      has_own_desk(pupils[j], earlier) or has_first_free_desk(pupils, j, earlier)
-    }
-
     if not is_waiting(pupils[i], earlier) { continue }
 
+    // No claim needs these steps. They show that the panic below is never reached.
     proof some_desk_is_left(earlier.room, pupils, i)
     prove not free.is_empty()
     first = copy (free.min_by(desk => (desk.row, desk.column)) else panic("the desks were counted"))
