@@ -1,6 +1,9 @@
 import test_tabs { BrowserTab, css, role }
 import ../driver { as_drawn, choose, desk_in, desk_of, open_notes, open_with, saved_school, seated }
+import ../rules/chart { Chart }
 import ../rules/helpers { chart_of, desk_at }
+import ../rules/room { Room }
+import ../rules/roster { enroll }
 
 with test_tabs
 
@@ -198,4 +201,17 @@ test "on a phone, a double click far down History shows the plan, and is one ste
   expect tab.is_visible("Click two desks to swap their pupils.")
   tab.press("ctrl+z")
   expect seated(tab).ends_with("Ann") and tab.is_disabled("Undo")
+}
+
+test "the largest room comes back, with half of its pupils new" {
+  set_time_limit(120s)
+  var chart = Chart(Room { style: :sixes, columns: 12, rows: 12 })
+  enroll(edit chart, List.filled_by(144, n => "P{n}"))
+  earlier = copy chart
+  for id in 1..=144 by 2 { chart.remove(id) }
+  chart.refurnish(Room { ..chart.room, style: :rows, rows: 6 })
+  enroll(edit chart, List.filled_by(72, n => "N{n}"))
+  tab = open_with(chart, [earlier])
+  ask_for(tab, "Chart 1")
+  expect seated(tab) == List.filled_by(72, n => "N{n} P{2 * n + 1}").join(" ")
 }
