@@ -38,3 +38,35 @@ README.md names the first four. The rest are cases that it leaves open.
 - Names with markup, tabs, accents, emoji and other scripts. Backups that were empty, cut short, doubled, restored twice or inside another's class name. A time zone that's a day ahead.
 - A tab that was frozen, or left and returned to with Back, while another saved. Full storage, two classes with one name, shortcuts in an open form, and double clicks on "Remove" and "Save".
 - 144 pupils with 40 earlier charts, one run each: a shuffle took 2 s, opening History 4 s, and "Bring back" 1 s.
+
+## 2027-01-08, a second look, of 6f0549d
+
+The code hasn't changed, so the three bugs above are still open. This review used the release build in Chromium too, and looked where that one didn't.
+
+### One more bug
+
+1. **Save throws away a classmate's name that was typed but not picked from the list, and says nothing.**
+   - Input: in a new class, add Ann, Bo, Cy and Dev. Open Ann's notes, and type "Bo" in "Keep apart from". Click in "Private remark", tick "Protect their needs", and Save. The field reads "Bo" until the form closes.
+   - Right answer: Ann and Bo are kept apart, or the form stays open and says that Bo hasn't been chosen. The teacher saved a form that showed a classmate's exact name, and every other field is saved as it shows.
+   - What it did: the form closed with no message, and saved "Protected" without the note. Seating has Ann beside Bo, and says "Every need is met". "Sit with one of" loses "Dev" in the same way. So does leaving the field by Tab, or going straight to Save. With a misspelling, such as "Boo", Enter in the field closes the form without the note too.
+
+### For the owner to decide
+
+- **A whole name and Enter can choose another pupil.** Add Hannah, Cy, Ann and Bo, in that order. In Bo's "Keep apart from", type "Ann" and press Enter. Hannah is first in the list, so she's chosen, and a second Enter saves "Apart from Hannah". The chip does show her name.
+- **Sitting alone doesn't go by turns.** With 23 pupils in pairs and no notes, each of three runs of ten charts left somebody without a partner twice, once in two charts running, while most never had a turn. Neither Seating nor History counts it.
+- **Opening a class is a step to undo.** Remove a pupil, look at another class and come back, and Undo opens that other class, with the pupil still gone. After an Undo, the same look ends the chance to Redo.
+- **A reload opens the class of whichever tab saved last,** though README.md says that each tab has its own. With Otters in one tab, open Period 3 in another, and reload the first. It shows Period 3.
+- **A double click on a desk under Room moves its pupil, and leaves the room as it was.** Give the sample class a fifth row, and double-click row 1, seat 1. Amara, who needs the front, ends up in row 5.
+- **Some names print very small.** With 30 pupils in pairs, on an upright page, "Jean-Baptiste" is about 5 points on the door's sheet, where "Emma Brown" is about 9. At tables of 6, the longest names are about 4 points on the teacher's.
+- **Some names that a teacher would call the same are both accepted:** "O'Brien" and "O’Brien", and the Turkish "IŞIK" and "Işık", which differ only in case.
+- **On a phone, a long name runs into the explanation of the protection mark.** At 375 by 700, pick a protected "Christopher Thompson" who has one suitable desk, and the two lines overlap by 9 pixels.
+
+### Tried, with nothing wrong
+
+- Killing the browser just after a change, a browser that refuses storage, and a backup with a byte order mark and Windows line ends.
+- A tab of the version before support plans, left open beside the new one. It couldn't save over a plan, and said that it hadn't saved.
+- The keyboard: Undo after the focused button has gone, in the class list and under a question, Enter held on "Forget" and "Remove", "p" in the class menu, and Escape in a list of classmates.
+- Double taps on "Remove", and double clicks on it at the end of a scrolled list, on "Remember and shuffle", on "Bring back" and on a classmate in the list.
+- Printing with a tooltip or a list of classmates open, and in dark mode. Thirty names of up to six words stayed on their desks on both sheets. The protection marks and numbers covered no name of three lines.
+- 18 full classes of 30 or 36, built from a chart that met every need and then scrambled, in pairs and at both kinds of table. They had chatty pupils, keeping apart, the front and support plans. One shuffle met every need each time.
+- Every pupil protected, with many notes each, one run apiece: a shuffle took 7 s for 36 pupils, and up to 17 s for 144. A swap took up to 2 s.
