@@ -1,6 +1,7 @@
 import json
-import test_tabs { css, role }
+import test_tabs { BrowserTab, css, role }
 import ../driver { choose, desk_of, open_notes, open_with, saved_school, seated }
+import ../rules/chart { Chart }
 import ../rules/helpers { chart_of }
 
 with test_tabs
@@ -122,4 +123,73 @@ test "on a phone, the largest room's form fits, and a refusal shows without scro
   refusal = tab.bounding_box(css("dialog .danger"))
   expect 0.0 < refusal.y < 700.0 - refusal.height
   expect not tab.overflows_horizontally(role(:dialog))
+}
+
+fn otters(front_row: Str = "Ann Bo Cy Dev - -") -> Chart {
+  chart_of(:pairs, [front_row, empty, empty, empty], aisles: [2])
+}
+
+fn notes_on(name: Str, chart: Chart) -> BrowserTab {
+  tab = open_with(chart)
+  tab.resize(1366, 768)
+  open_notes(tab, name)
+  tab
+}
+
+fn refusals(tab: BrowserTab) -> List<Text> { tab.texts(css("dialog .danger")) }
+
+fn nobody_called(text: Str) -> Text {
+  "Nobody else in this class is called “{text}”. Pick from the list, or clear the field."
+}
+
+type Leaving = by_click | by_tab | by_saving
+
+test "a whole name that's typed and not picked is saved, as one step to undo" {
+  leaving = each(Leaving.all)
+  tab = notes_on("Ann", otters())
+  if leaving == :by_saving { tab.click("Protect their needs") }
+  for (list, text) in [("Keep apart from", "Bo"), ("Sit with one of", " dev ")] {
+    tab.type(list, text)
+    if leaving == :by_tab { tab.press("tab") }
+    if leaving == :by_click { tab.click("Name") }
+  }
+
+  if leaving != :by_saving { tab.click("Protect their needs") }
+  tab.click("Save")
+  expect not tab.is_visible(role(:dialog))
+  expect tab.texts(css(".needs li"))
+    == ["Ann needs to sit with Dev. Protected", "Ann and Bo should be kept apart. Protected"]
+  tab.click("Undo")
+  expect saved_school(tab).open_class().chart == otters() and tab.is_disabled("Undo")
+}
+
+test "text that's no classmate's whole name stops the Save, unless it's blank" {
+  tab = notes_on("Ann", otters())
+  tab.click("Chatty")
+  tab.type("Keep apart from", "Boo")
+  tab.press("enter")
+  expect refusals(tab) == [nobody_called("Boo")]
+  for text in ["De", "Ann", "Boo"] {
+    tab.type("Keep apart from", text)
+    expect refusals(tab).is_empty()
+    tab.click("Save")
+    expect refusals(tab) == [nobody_called(text)] and tab.value("Keep apart from") == text
+    expect tab.is_checked("Chatty") and saved_school(tab).open_class().chart == otters()
+  }
+
+  tab.type("Keep apart from", " ")
+  tab.click("Save")
+  expect saved_school(tab).open_class().chart == otters(front_row: "Ann:chatty Bo Cy Dev - -")
+}
+
+test "one name typed in both lists is refused, and is gone after Cancel" {
+  tab = notes_on("Ann", otters())
+  for list in ["Sit with one of", "Keep apart from"] { tab.type(list, "Bo") }
+  tab.click("Save")
+  expect refusals(tab) == ["Ann and Bo can’t both sit together and be kept apart."]
+  for control in ["Cancel", "Notes"] { tab.click(control) }
+  expect tab.value("Keep apart from") == "" and tab.value("Sit with one of") == ""
+  tab.click("Save")
+  expect not tab.is_visible(role(:dialog)) and tab.is_disabled("Undo")
+  expect saved_school(tab).open_class().chart == otters()
 }
