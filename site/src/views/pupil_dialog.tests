@@ -193,3 +193,83 @@ test "one name typed in both lists is refused, and is gone after Cancel" {
   expect not tab.is_visible(role(:dialog)) and tab.is_disabled("Undo")
   expect saved_school(tab).open_class().chart == otters()
 }
+
+table Roll | label: Str        | id: Str {
+  apart    | "Keep apart from" | "keep-from"
+  together | "Sit with one of" | "helpers"
+}
+
+type Classmate = bo | cy | dev
+
+// What may be left in one of Ann's lists, and whose whole name that is.
+table Entry | text: Str     | means: Classmate? {
+  exact     | "Bo"          | :bo
+  padded    | " cy "        | :cy
+  invisible | "D\u{200e}EV" | :dev
+  part      | "De"          | none
+  stranger  | "Boo"         | none
+  herself   | "Ann"         | none
+  blank     | " "           | none
+}
+
+type Step = write(Roll, Entry) | pick(Roll, Classmate) | unpick(Roll, Classmate)
+type Steps = List<Step> where it.size <= 6
+
+fn Classmate.label(self) -> Text { otters().pupils[Int(self) + 1].name }
+
+test "Save keeps all that the form shows, or else stays open and says why" (
+  steps: Steps,
+  by_enter: Bool,
+) {
+  set_time_limit(240s)
+  tab = notes_on("Ann", otters())
+  tab.type("Private remark", "Has asthma.")
+  var chosen = Set<(Roll, Classmate)>(), left = [Entry.blank, :blank]
+  for step in steps {
+    match step {
+      :write(roll, entry) => {
+        tab.type(roll.label, entry.text)
+        left[Int(roll)] = entry
+      }
+      :pick(roll, who) => if not chosen.has((roll, who)) {
+        choose(tab, roll.label, who.label())
+        chosen.add((roll, who))
+        left[Int(roll)] = :blank
+      }
+      :unpick(roll, who) => if chosen.has((roll, who)) {
+        tab.focus("Name")
+        tab.click(css(".field:has(#{roll.id}) [aria-label='Remove: {who.label()}']"))
+        _ = chosen.swap_remove((roll, who))
+      }
+    }
+  }
+
+  shown = Roll.all.map(roll => tab.value(roll.label))
+  tab.focus("Name")
+  if by_enter { tab.press("enter") } else { tab.click("Save") }
+
+  for roll in Roll.all {
+    if left[Int(roll)].means is some(who) { chosen.add((roll, who)) }
+  }
+
+  wrong = left.first_where(entry => entry != :blank and entry.means is none)
+  clash = Classmate.all.first_where(who => Roll.all.all(roll => chosen.has((roll, who))))
+  saved = saved_school(tab).open_class().chart
+  if wrong is some(entry) {
+    expect refusals(tab) == [nobody_called(entry.text)]
+  } else if clash is some(who) {
+    expect refusals(tab) == ["Ann and {who.label()} can’t both sit together and be kept apart."]
+  } else {
+    notes = saved.pupils[0].notes
+    expect not tab.is_visible(role(:dialog)) and notes.remark == "Has asthma."
+    for (roll, ids) in [(Roll.apart, notes.keep_from), (Roll.together, notes.helpers)] {
+      expect ids.sorted()
+        == Classmate.all.filter(who => chosen.has((roll, who))).map(who => Int(who) + 2)
+    }
+
+    return
+  }
+
+  expect saved == otters() and Roll.all.map(roll => tab.value(roll.label)) == shown
+  expect tab.value("Private remark") == "Has asthma."
+}
