@@ -18,7 +18,7 @@
 /* The form can be taller than the window, and Save and its refusal have to stay in sight. */
 dialog:has(.pupil-form) { padding-bottom: 0; scroll-padding-bottom: 8rem }
 .pupil-form > footer { position: sticky; bottom: 0; flex-wrap: wrap; margin-block: 0; padding-bottom: 1rem; background: var(--card) }
-.pupil-form > footer p { flex: 0 0 100%; margin: 0 }
+.pupil-form > footer p { flex: 0 0 100%; margin: 0; overflow-wrap: anywhere }
 
 .desks-field header { display: flex; align-items: center; justify-content: space-between; gap: 0.5rem; font-weight: 500 }
 .desks-field small { display: block; font-weight: normal; color: var(--muted-foreground) }

@@ -25,7 +25,7 @@ test "a change to any note is kept, whichever tab made it" (first: Notes, second
   (before, after) = (with_notes(first), with_notes(second))
   for (typed, newest) in [(after, before), (before, after)] {
     var chart = copy newest
-    save_form(edit chart, before.pupils[0], "Ann", typed.pupils[0].notes)
+    save_form(edit chart, before.pupils[0], "Ann", typed.pupils[0].notes, Unpicked {})
     expect with_marks_as_set(chart) == with_marks_as_set(after)
   }
 }
@@ -34,7 +34,7 @@ test "two tabs can each mark and unmark desks for one pupil" {
   (a, b, c, d) = (desk_at(0, 0), desk_at(0, 1), desk_at(0, 2), desk_at(5, 5))
   opened = copy with_notes(Notes { suitable_desks: [a, a, b] }).pupils[0]
   var chart = with_notes(Notes { suitable_desks: [a, a, d] })
-  save_form(edit chart, opened, "Ann", Notes { suitable_desks: [b, c] })
+  save_form(edit chart, opened, "Ann", Notes { suitable_desks: [b, c] }, Unpicked {})
   expect chart.pupils[0].notes.suitable_desks == [d, c]
 }
 
@@ -42,8 +42,19 @@ test "a form doesn't bring back a helper who left while it was open" {
   var chart = chart_of(:rows, ["Ann Bo Cy"])
   opened = copy chart.pupils[0]
   chart.remove(2)
-  save_form(edit chart, opened, "Ann", Notes { helpers: [2, 3] })
+  save_form(edit chart, opened, "Ann", Notes { helpers: [2, 3] }, Unpicked {})
   expect chart.pupils[0].notes.helpers == [3]
+}
+
+test "a typed name is matched against the class as another tab has left it" {
+  opened = copy chart_of(:rows, ["Ann:2 Bo Cy"]).pupils[0]
+  var chart = chart_of(:rows, ["Ann Bo Cyrus"])
+  expect save_form(edit chart, opened, "Ann", opened.notes, Unpicked {
+    helpers: "Cy",
+  }) fails Mistake.nobody_called("Cy")
+
+  save_form(edit chart, opened, "Ann", opened.notes, Unpicked { keep_from: "Bo", helpers: "Cyrus" })
+  expect chart == chart_of(:rows, ["Ann:with3 Bo:1 Cyrus"])
 }
 
 test "a deleted class isn't mistaken for another with its name" {

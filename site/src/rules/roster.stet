@@ -5,7 +5,7 @@ import ./chart { Chart, Clash, helpers_are_welcome, is_described, keeps_roll, wo
 import ./furnishing { Alteration, altered, extends }
 import ./pupil { Notes, Pupil }
 
-pub type Mistake = no_name | name_taken(Text) | room_full | clash(Clash)
+pub type Mistake = no_name | name_taken(Text) | room_full | clash(Clash) | nobody_called(Text)
 
 // Invisible characters stay within a word, since some scripts need them to join its letters.
 pub fn tidy(name: Str) -> Text {
@@ -72,7 +72,7 @@ pub fn enroll(edit chart: Chart, names: [Text]) {
     invariant have_joined(names[..at], chart, grown) and extends(chart.room, grown.room)
     invariant if has_space { grown.room == chart.room }
 
-    if has_namesake(grown, name) { fail Mistake.name_taken(name) }
+    if namesake(grown, name) is not none { fail Mistake.name_taken(name) }
     seat(edit grown, name) catch _ { fail Mistake.room_full }
   }
 
@@ -108,11 +108,12 @@ pub fn revise(edit chart: Chart, id: Int, typed_name: Str, notes: Notes) {
 
   name = tidy(typed_name)
   if name.is_empty() { fail Mistake.no_name }
-  if has_namesake(chart, name, except: id) { fail Mistake.name_taken(name) }
+  if namesake(chart, name, except: id) is not none { fail Mistake.name_taken(name) }
   chart.describe(id, name, notes) catch clash { fail Mistake.clash(clash) }
 }
 
-fn has_namesake(chart: Chart, name: Str, except: Int? = none) -> Bool {
+// The pupil whose whole name this is.
+pub fn namesake(chart: Chart, name: Str, except: Int? = none) -> read Pupil? {
   wanted = key_of(name)
-  chart.pupils.any(pupil => except != pupil.id and key_of(pupil.name) == wanted)
+  chart.pupils.first_where(pupil => except != pupil.id and key_of(pupil.name) == wanted)
 }

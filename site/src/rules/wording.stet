@@ -83,6 +83,8 @@ pub fn explain_mistake(mistake: Mistake) -> Text {
     :name_taken(name) => "Two pupils would be called {name}. Add an initial to tell them apart."
     :room_full => "The room can’t hold that many desks."
     :clash(pair) => "{pair.name} and {pair.other} can’t both sit together and be kept apart."
+    :nobody_called(text) =>
+      "Nobody else in this class is called “{text}”. Pick from the list, or clear the field."
   }
 }
 

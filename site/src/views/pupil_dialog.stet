@@ -3,7 +3,7 @@ import text_search
 import widgets/combobox { Option }
 import widgets/dialog
 import ../rules/floor { Side }
-import ../rules/merging { save_form }
+import ../rules/merging { Unpicked, save_form }
 import ../rules/pupil { Height, Pupil }
 import ../rules/wording
 import ../store
@@ -13,17 +13,20 @@ pub view PupilDialog(pupil: Pupil) {
   var opened = copy pupil
   var name = copy pupil.name
   var notes = copy pupil.notes
+  var unpicked = Unpicked {}
   var complaint: Text? = none
 
   task withdraw_complaint {
-    restart on @name, @notes.keep_from, @notes.helpers
+    restart on @name, @notes.keep_from, @notes.helpers, @unpicked
 
     @complaint = none
   }
 
   fn save() {
-    (before, new_name, new_notes) = (copy @opened, copy @name, copy @notes)
-    store.change(class => save_form(edit class.chart, before, new_name, new_notes)) catch mistake {
+    (before, new_name, new_notes, typed) = (copy @opened, copy @name, copy @notes, copy @unpicked)
+    store.change(class => {
+      save_form(edit class.chart, before, new_name, new_notes, typed)
+    }) catch mistake {
       @complaint = wording.explain_mistake(mistake)
     }
   }
@@ -46,12 +49,14 @@ pub view PupilDialog(pupil: Pupil) {
         label="Keep apart from"
         pupil={pupil}
         ids={edit @notes.keep_from}
+        search={edit @unpicked.keep_from}
       />
       <ClassmatesField
         id="helpers"
         label="Sit with one of"
         pupil={pupil}
         ids={edit @notes.helpers}
+        search={edit @unpicked.helpers}
       />
       <label>
         <input type="checkbox" checked={edit @notes.is_protected}/>"Protect their needs"
@@ -76,8 +81,13 @@ pub view EarOptions() {
   for side in Side.all { <option value={side.name}>"On the {side.name}"</option> }
 }
 
-view ClassmatesField(id: HtmlName, label: Str, pupil: Pupil, edit ids: List<Int>) {
-  var search = ""
+view ClassmatesField(
+  id: HtmlName,
+  label: Str,
+  pupil: Pupil,
+  edit ids: List<Int>,
+  edit search: Text,
+) {
   live others = store.chart.pupils.filter(other => other.id != pupil.id)
 
   <div class="field">

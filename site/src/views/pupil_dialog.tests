@@ -194,6 +194,24 @@ test "one name typed in both lists is refused, and is gone after Cancel" {
   expect saved_school(tab).open_class().chart == otters()
 }
 
+test "the upper list's text is quoted first, and a name that's chosen already adds nothing" {
+  chart = otters(front_row: "Ann:with4 Bo:1 Cy Dev - -")
+  tab = notes_on("Ann", chart)
+  for (list, text) in [("Sit with one of", "Deb"), ("Keep apart from", " Boo ")] {
+    tab.type(list, text)
+  }
+
+  tab.click("Save")
+  expect refusals(tab) == [nobody_called("Boo")]
+  tab.type("Keep apart from", "bo")
+  tab.press("enter")
+  expect refusals(tab) == [nobody_called("Deb")]
+  tab.type("Sit with one of", "Dev")
+  tab.press("enter")
+  expect not tab.is_visible(role(:dialog)) and tab.is_disabled("Undo")
+  expect saved_school(tab).open_class().chart == chart
+}
+
 table Roll | label: Str        | id: Str {
   apart    | "Keep apart from" | "keep-from"
   together | "Sit with one of" | "helpers"
