@@ -1,4 +1,4 @@
-import test_tabs { BrowserTab, css, role }
+import test_tabs { BrowserTab, css, open_tab, role, wait }
 import ../driver { as_drawn, choose, desk_in, desk_of, open_notes, open_with, saved_school, seated }
 import ../rules/chart { Chart }
 import ../rules/helpers { chart_of, desk_at }
@@ -214,4 +214,36 @@ test "the largest room comes back, with half of its pupils new" {
   tab = open_with(chart, [earlier])
   ask_for(tab, "Chart 1")
   expect seated(tab) == List.filled_by(72, n => "N{n} P{2 * n + 1}").join(" ")
+}
+
+fn scroll_history(tab: BrowserTab, pixels: F64) {
+  tab.click("History")
+  tab.scroll_by(css(".top-bar h1"), 0.0, pixels)
+}
+
+fn messages(tab: BrowserTab) -> List<Text> { tab.texts(css(".toast")) }
+
+fn no_longer_counts(title: Str) -> Text { "{title} no longer counts. Undo brings it back." }
+
+test "a double click at the bottom of History forgets one chart, and names it" {
+  tab = after_chart_1()
+  for n in 2..=4 { file_as(tab, "Chart {n}") }
+  tab.resize(1366, 768)
+  scroll_history(tab, 9000.0)
+  tab.double_click("Forget Chart 1")
+  expect tab.texts(css(".history h3")) == ["Chart 4", "Chart 3", "Chart 2"]
+  expect messages(tab) == [no_longer_counts("Chart 1")]
+  tab.click("Undo")
+  expect titles(tab) == ["Chart 4", "Chart 3", "Chart 2", "Chart 1"]
+}
+
+test "on a phone, a double click forgets one chart, and a later click forgets the next" {
+  tab = open_tab("/")
+  tab.resize(375, 700)
+  scroll_history(tab, 9000.0)
+  tab.double_click("Forget Start of term")
+  expect tab.texts(css(".history h3")) == ["After half term"]
+  wait(2s)
+  tab.click("Forget After half term")
+  expect tab.is_visible("No earlier charts yet")
 }
