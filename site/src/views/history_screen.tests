@@ -1,9 +1,13 @@
+import json
 import test_tabs { BrowserTab, css, open_tab, role, wait }
-import ../driver { as_drawn, choose, desk_in, desk_of, open_notes, open_with, saved_school, seated }
+import ../driver {
+  as_drawn, choose, desk_in, desk_of, open_notes, open_school, open_with, saved_school, seated,
+}
 import ../rules/chart { Chart }
-import ../rules/helpers { chart_of, desk_at }
+import ../rules/helpers { as_earlier, chart_of, desk_at }
 import ../rules/room { Room }
 import ../rules/roster { enroll }
+import ../rules/school { Class, School }
 
 with test_tabs
 
@@ -221,7 +225,9 @@ fn scroll_history(tab: BrowserTab, pixels: F64) {
   tab.scroll_by(css(".top-bar h1"), 0.0, pixels)
 }
 
-fn messages(tab: BrowserTab) -> List<Text> { tab.texts(css(".toast")) }
+fn messages(tab: BrowserTab) -> List<Text> {
+  tab.texts(css(".toast")).map(text => text.replace(" ×", ""))
+}
 
 fn no_longer_counts(title: Str) -> Text { "{title} no longer counts. Undo brings it back." }
 
@@ -246,4 +252,67 @@ test "on a phone, a double click forgets one chart, and a later click forgets th
   wait(2s)
   tab.click("Forget After half term")
   expect tab.is_visible("No earlier charts yet")
+}
+
+// Two of these charts are alike in everything, and a third has their title.
+fn with_lookalikes() -> School {
+  chart = chart_of(:pairs, first_seats)
+  [first, second] = as_earlier([chart, chart]) else panic("there are two")
+  namesake = copy as_earlier([chart.swapped(desk_at(0, 0), desk_at(3, 5))])[0]
+  earlier: List<EarlierChart> = [first, first, second, namesake]
+  School { classes: [Class { name: "Otters", chart, earlier }] }
+}
+
+fn forget_button(position: Int) -> Text {
+  css(".history aside > :nth-last-child({position + 1}) [aria-label^=Forget]")
+}
+
+type Press = click | double_click | double_tap
+
+fn press(tab: BrowserTab, button: Str, how: Press) {
+  match how {
+    :click => tab.click(button)
+    :double_click => tab.double_click(button)
+    :double_tap => {
+      tab.hover(button)
+      aim = tab.bounding_box(button)
+      for _ in 0..2 {
+        page = tab.bounding_box(css("html"))
+        tab.finger_down(css("html"), aim.x + 9.0 - page.x, aim.y + 9.0 - page.y)
+        tab.finger_up()
+        wait(100ms)
+      }
+    }
+  }
+}
+
+test "any press on Forget takes just that chart, wherever it is on the screen" {
+  (how, position) = (each(Press.all), each(0..4))
+  (width, height) = each((1366, 768), (375, 700))
+  var school = with_lookalikes()
+  tab = open_school(school)
+  tab.resize(width, height)
+  scroll_history(tab, 9000.0)
+  press(tab, forget_button(position), how)
+
+  aimed_at = school.classes[0].earlier.remove(position)
+  expect saved_school(tab) == school and messages(tab) == [no_longer_counts(aimed_at.title)]
+  expect tab.count(css(".history h3")) == 3
+}
+
+test "Forget takes the chart that was shown, whichever one another tab has just forgotten" {
+  (position, theirs) = (each(0..3), each(0..3))
+  var school = with_lookalikes()
+  _ = school.classes[0].earlier.remove(0)
+  tab = open_school(school)
+  tab.click("History")
+  var newest = copy school
+  _ = newest.classes[0].earlier.remove(theirs)
+  tab.store(:unsent, "seat-shuffle", json.encode(newest), is_heard: false)
+  tab.click(forget_button(position))
+
+  earlier = school.classes[0].earlier
+  expect saved_school(tab).classes[0].earlier
+    == [0, 1, 2].filter(i => i != position and i != theirs).map(i => earlier[i])
+  expect messages(tab).size == Int(position != theirs)
 }
