@@ -11,7 +11,7 @@ import ./seating
 import ./store
 import ./views/class_menu { ClassDialogs, ClassMenu }
 import ./views/help_dialog { HelpDialog }
-import ./views/history_screen { HistoryScreen }
+import ./views/history_screen { HistoryScreen, hear_press }
 import ./views/print_screen { PrintScreen, Sheets }
 import ./views/pupil_dialog { PupilDialog }
 import ./views/pupils_screen { PupilsScreen }
@@ -46,7 +46,10 @@ fn run(shortcut: Shortcut) {
 view Page() {
   var listener = shortcuts.Listener()
 
-  <div on.keydown={if @listener.press(event, commands) is some(shortcut) { run(shortcut) }}>
+  <div
+    on.keydown={if @listener.press(event, commands) is some(shortcut) { run(shortcut) }}
+    on.mousedown={hear_press(event)}
+  >
     <div class="app">
       <TopBar/>
       <main>

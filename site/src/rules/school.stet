@@ -51,6 +51,29 @@ pub fn Class.bring_back(edit self, earlier: EarlierChart) {
   @chart.bring_back(earlier)
 }
 
+// `shown_at` is where the chart was listed. That tells it from an exact copy, but another tab may
+// have moved it since.
+pub fn Class.forget(edit self, chart: EarlierChart, shown_at: Int) {
+  claim @chart == old @chart and @name == old @name
+  claim if old @earlier.has(chart) {
+    any i, aimed_at in old @earlier {
+      aimed_at == chart
+        and @earlier == old @earlier[..i] + old @earlier[i + 1..]
+        and (i == shown_at or old @earlier.get(shown_at) != chart)
+    }
+  } else {
+    identical(self, old self)
+  }
+
+  position = if @earlier.get(shown_at) == chart {
+    shown_at
+  } else {
+    @earlier.find(chart) else return
+  }
+
+  _ = @earlier.remove(position)
+}
+
 pub data School { classes: List<Class>, open: Size = 0 } where open < classes.size
 pub School is Json
 

@@ -80,14 +80,28 @@ view Progress(met: Int, classmates: Int) {
   </span>
 }
 
-fn forget(position: Int) {
-  store.change(class => if position < class.earlier.size { _ = class.earlier.remove(position) })
-  toasts.show("That chart no longer counts. Undo brings it back.")
+// Another tab may just have forgotten the chart, or deleted its class.
+fn is_still_there(earlier: EarlierChart) -> Bool {
+  store.catch_up() and store.class.earlier.has(earlier)
+}
+
+var was_forget_pressed = false
+
+// The rest of a double click on Forget would select whatever word has come under the pointer.
+pub fn hear_press(press: PointerEvent) {
+  if press.click_count == 1 { @was_forget_pressed = false }
+  if @was_forget_pressed { press.prevent_default() }
+}
+
+fn forget(earlier: EarlierChart, position: Int) {
+  @was_forget_pressed = true
+  if not is_still_there(earlier) { return }
+  store.change(class => class.forget(earlier, position))
+  toasts.show("{earlier.title} no longer counts. Undo brings it back.")
 }
 
 fn bring_back(earlier: EarlierChart) {
-  // Another tab may just have forgotten the chart, or deleted its class.
-  if not store.catch_up() or not store.class.earlier.has(earlier) { return }
+  if not is_still_there(earlier) { return }
   store.change(class => class.bring_back(earlier)) catch obstacle {
     return toasts.show(wording.explain_obstacle(earlier.title, obstacle))
   }
@@ -107,7 +121,14 @@ view EarlierCard(chart: EarlierChart, position: Int) {
         <button class="small" aria-label="Bring back {chart.title}" on.click={bring_back(chart)}>
           <Icon name={icons.rotate_ccw}/>"Bring back"
         </button>
-        <button class="ghost small" aria-label="Forget {chart.title}" on.click={forget(position)}>
+        // Charts have no ids, so this card goes on to show the next one. The key gives it a new
+        // button then, and the page drops the rest of a double click that lands on a new control.
+        <button
+          key={store.class.earlier.size}
+          class="ghost small"
+          aria-label="Forget {chart.title}"
+          on.click={forget(chart, position)}
+        >
           <Icon name={icons.trash_2}/>"Forget"
         </button>
       </div>
