@@ -212,6 +212,24 @@ test "the upper list's text is quoted first, and a name that's chosen already ad
   expect saved_school(tab).open_class().chart == chart
 }
 
+fn offered(tab: BrowserTab) -> List<Text> { tab.texts(css("[role=option]")) }
+
+test "a whole name comes first in the list, and part of one keeps the class's order" {
+  tab = notes_on("Bo", otters(front_row: "Hannah Cy Ann Bo - -"))
+  tab.type("Keep apart from", "ann")
+  expect offered(tab) == ["Ann", "Hannah"]
+  tab.press("enter")
+  tab.click("Save")
+  expect saved_school(tab).open_class().chart == otters(front_row: "Hannah Cy Ann Bo:3 - -")
+
+  open_notes(tab, "Cy")
+  tab.type("Sit with one of", "an")
+  expect offered(tab) == ["Hannah", "Ann"]
+  for control in [role(:option, "Hannah"), "Save"] { tab.click(control) }
+  expect not tab.is_visible(role(:dialog))
+  expect saved_school(tab).open_class().chart == otters(front_row: "Hannah Cy:with1 Ann Bo:3 - -")
+}
+
 table Roll | label: Str        | id: Str {
   apart    | "Keep apart from" | "keep-from"
   together | "Sit with one of" | "helpers"
