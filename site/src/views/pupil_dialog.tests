@@ -3,6 +3,7 @@ import test_tabs { BrowserTab, css, role }
 import ../driver { choose, desk_of, open_notes, open_with, saved_school, seated }
 import ../rules/chart { Chart }
 import ../rules/helpers { chart_of }
+import ../rules/roster { enroll }
 
 with test_tabs
 
@@ -233,6 +234,24 @@ test "a whole name comes first in the list, and part of one keeps the class's or
 table Roll | label: Str        | id: Str {
   apart    | "Keep apart from" | "keep-from"
   together | "Sit with one of" | "helpers"
+}
+
+test "a whole name and Enter choose that classmate and no other, even one who's chosen already" {
+  set_time_limit(120s)
+  (roll, is_chosen) = (each(Roll.all), each(false, true))
+  var chart = otters(front_row: "Bo Hannah Zoë - - -")
+  enroll(edit chart, ["Mary Anne", "Mary Ann", "Ann", "Zoe"])
+  tab = open_with(chart)
+  for (text, id) in [("ANN", 6), ("zoe", 7), ("zoë", 3), (" mary  ann", 5), ("A\u{200e}nn", 6)] {
+    open_notes(tab, "Bo")
+    if is_chosen { choose(tab, roll.label, chart.pupils[id - 1].name) }
+    tab.type(roll.label, text)
+    tab.press("enter")
+    if tab.is_visible("Save") { tab.click("Save") }
+    notes = saved_school(tab).open_class().chart.pupils[0].notes
+    expect notes.keep_from + notes.helpers == [id]
+    tab.click("Undo")
+  }
 }
 
 type Classmate = bo | cy | dev
