@@ -2,9 +2,11 @@
 import text_search
 import widgets/combobox { Option }
 import widgets/dialog
+import ../rules/chart { Chart }
 import ../rules/floor { Side }
 import ../rules/merging { Unpicked, save_form }
 import ../rules/pupil { Height, Pupil }
+import ../rules/roster { namesake }
 import ../rules/wording
 import ../store
 import ./desks_field { DesksField }
@@ -95,12 +97,35 @@ view ClassmatesField(
     <combobox.MultiSelect
       id={id}
       chosen={@others.filter(other => @ids.has(other.id)).map(option_for)}
-      options={@others.filter(other => text_search.contains(other.name, @search)).map(option_for)}
+      options={options_for(store.chart, pupil, @search, @ids)}
       no_options="Nobody else has that name."
       on.search={@search = value}
       on.change={@ids = value.filter_map(option => option.value.to_int())}
     />
   </div>
+}
+
+// Enter takes the first option, so that's whoever's whole name has been typed.
+fn options_for(chart: Chart, pupil: Pupil, search: Str, chosen: [Int]) -> List<Option> {
+  named = namesake(chart, search, except: pupil.id)
+  rest = chart.pupils
+    .filter(other => {
+      other.id != pupil.id
+        and named?.id != other.id
+        and not chosen.has(other.id)
+        and text_search.contains(other.name, search)
+    })
+    .map(option_for)
+
+  first = named else return rest
+
+  // MultiSelect hides those who are chosen, which would leave Enter to take somebody else. An
+  // option with no id stays in the list, and adds nobody.
+  if chosen.has(first.id) and not rest.is_empty() {
+    return [Option { value: "chosen already", label: first.name }] + rest
+  }
+
+  [option_for(first)] + rest
 }
 
 fn option_for(pupil: Pupil) -> Option { Option { value: "{pupil.id}", label: pupil.name } }
