@@ -1,7 +1,9 @@
-import test_tabs { css }
+import test_tabs { BoundingBox, BrowserTab, css, role }
 import ../driver { desk_of, open_with }
 import ../rules/helpers { chart_of, desk_at }
 import ../rules/pupil { Notes }
+import ../rules/room { Style }
+import ../rules/school { Class }
 
 with test_tabs
 
@@ -77,4 +79,53 @@ test "a pupil with no helper beside them has one badge, and a line to each" {
     expect tab.count(css(".line.faded")) == faded
     tab.press("escape")
   }
+}
+
+const repeat_badges = ".plan .need-badge.repeat"
+
+// The names that have an old-partner badge anywhere within their card's padding.
+fn names_under_badges(tab: BrowserTab) -> List<Text> {
+  unit = tab.bounding_boxes(css(".desk-button"))[0].width / 100.0
+  (names, badges) = (tab.texts(css(".moving .name")), tab.bounding_boxes(css(repeat_badges)))
+  var covered = List<Text>()
+  for i, card in tab.bounding_boxes(css(".moving .name")) {
+    letters = BoundingBox {
+      x: card.x + 4.0 * unit,
+      y: card.y + 3.0 * unit,
+      width: card.width - 8.0 * unit,
+      height: card.height - 6.0 * unit,
+    }
+
+    if badges.any(badge => badge.overlaps(letters)) { covered.push(names[i]) }
+  }
+
+  covered
+}
+
+test "no badge hides an initial when a chart is brought back" {
+  (style, pairings) = each((Style.fours, 18), (Style.sixes, 18), (Style.pairs, 6), (Style.rows, 8))
+  tab = open_with(Class("Otters").chart)
+  tab.resize(1366, 768)
+  for control in ["Room", role(:button, style.label), "Pupils"] { tab.click(control) }
+  tab.paste(
+    "Names, one on each line",
+    "Muhammad A.\nMuhammad K.\nChristopher B.\nChristopher D.\nAnn\nBo\nCy\nDev\nEli\nFay\nGus\nHal",
+  )
+  for control in [
+    "Add 12 pupils",
+    "Seating",
+    "Start the next chart",
+    "Remember and shuffle",
+    "History",
+    "Bring back Chart 1",
+  ] {
+    tab.click(control)
+  }
+
+  expect tab.is_visible("0 new pairings out of {pairings}")
+  for shown in [repeat_badges, "path.repeat", ".partners li"] {
+    expect tab.count(css(shown)) == pairings
+  }
+
+  expect names_under_badges(tab) == []
 }
