@@ -1,8 +1,10 @@
 import test_tabs { BoundingBox, BrowserTab, css, role }
 import ../driver { desk_of, open_with }
+import ../rules/chart { Chart }
 import ../rules/helpers { chart_of, desk_at }
 import ../rules/pupil { Notes }
-import ../rules/room { Style }
+import ../rules/room { Room, Style }
+import ../rules/roster { enroll }
 import ../rules/school { Class }
 
 with test_tabs
@@ -128,4 +130,23 @@ test "no badge hides an initial when a chart is brought back" {
   }
 
   expect names_under_badges(tab) == []
+}
+
+test "every old pairing has a badge to itself, clear of names of one, two or three lines" {
+  (style, name) = (each(Style.all), each("Maximiliana", "Christopher ", "Ana Beatriz Costa"))
+  var chart = Chart(Room { style, columns: 4, rows: 6 })
+  enroll(edit chart, List.filled_by(24, n => "{name}{n}"))
+  tab = open_with(chart, [chart])
+  expect names_under_badges(tab) == []
+
+  badges = tab.bounding_boxes(css(repeat_badges))
+  expect badges.size == tab.count(css(".partners li"))
+  expect badges.all(badge => badges.count(other => other.overlaps(badge)) == 1)
+}
+
+test "a name that fills its whole desk is drawn over the old-partner lines and badges" {
+  chart = chart_of(:fours, ["{"Ann".repeat(50)} Bo", "Cy Di"])
+  tab = open_with(chart, [chart])
+  expect tab.count(css(".plan .repeat")) == 12
+  expect tab.count(css(".moving ~ .repeat, .moving ~ * .repeat")) == 0
 }
