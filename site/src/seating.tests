@@ -171,7 +171,7 @@ test "old partners are counted, listed and joined on the plan" {
   tab = open_with(chart, [earlier, earlier])
   expect tab.is_visible("2 new pairings out of 3")
   expect tab.texts(css(".partners li")) == ["Ann and Bo sat together in 2 earlier charts."]
-  expect tab.attribute(css("path.repeat"), "d") == "M118 144 L218 144"
+  expect tab.attribute(css("path.repeat"), "d") == "M118 144 L168 132 L218 144"
 }
 
 test "the next charts have new partners until everyone has met" {

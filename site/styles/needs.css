@@ -48,9 +48,11 @@
 .problems .need-badge { display: grid; flex: none; place-items: center; width: 1.65rem; height: 1.65rem }
 
 .repeat { --need: #6f6a60 }
-path.repeat { stroke: var(--wood-ink); stroke-width: 2; stroke-dasharray: 4 4 }
-.plan .need-badge.repeat { box-shadow: none; font-size: calc(12 * var(--unit)) }
+path.repeat { fill: none; stroke: var(--wood-ink); stroke-width: 2; stroke-dasharray: 4 4 }
 .partners .problems { max-height: 10rem }
+
+/* It's over the furniture, and under the numbers and marks on a desk's edge. */
+.plan .need-badge.repeat { z-index: -1; box-shadow: none; font-size: calc(12 * var(--unit)) }
 
 .help .protected { --need: #8a6100 }
 .help { width: 36rem }

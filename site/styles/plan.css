@@ -3,12 +3,13 @@
   --unit: calc(100cqw / var(--across));
   container-type: inline-size;
   position: relative;
+  isolation: isolate;
   width: min(100%, var(--plan-height, 80vh) * var(--across) / var(--down));
   aspect-ratio: var(--across) / var(--down);
   margin-inline: auto;
 }
 
-.plan > svg { position: absolute; inset: 0; width: 100%; height: 100%; overflow: visible }
+.plan > svg { position: absolute; inset: 0; z-index: -1; width: 100%; height: 100%; overflow: visible }
 
 .plan text {
   font-size: 13px;

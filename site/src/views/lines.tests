@@ -133,7 +133,7 @@ test "no badge hides an initial when a chart is brought back" {
 }
 
 test "every old pairing has a badge to itself, clear of names of one, two or three lines" {
-  (style, name) = (each(Style.all), each("Maximiliana", "Christopher ", "Ana Beatriz Costa"))
+  (style, name) = (each(Style.all), each("Maximiliana", "Christopher ", "Ann Christina Li"))
   var chart = Chart(Room { style, columns: 4, rows: 6 })
   enroll(edit chart, List.filled_by(24, n => "{name}{n}"))
   tab = open_with(chart, [chart])

@@ -32,6 +32,11 @@ pub view SeatingPlan() {
     }
     for desk in @room.desks() key desk { <DeskButton desk={desk}/> }
 
+    // These go under the names, in case one fills its whole desk.
+    for pair in seating.repeats key (pair.first.desk, pair.second.desk) {
+      <RepeatBadge room={@room} pair={pair}/>
+    }
+
     // The names are apart from the desks' buttons, so that they can slide from one to another.
     for pupil in store.chart.pupils {
       <NameCard
@@ -45,9 +50,6 @@ pub view SeatingPlan() {
         <TagIcons notes={pupil.notes}/>
         if pupil.is_pinned { <span class="pin"><Icon name={icons.pin}/></span> }
       </NameCard>
-    }
-    for pair in seating.repeats key (pair.first.desk, pair.second.desk) {
-      <RepeatBadge room={@room} pair={pair}/>
     }
     for problem in seating.problems key problem_key(problem) {
       <ProblemBadge room={@room} problem={problem} class.faded={seating.is_faded(problem)}/>
