@@ -1,4 +1,4 @@
-import test_tabs { css, open_tab, role }
+import test_tabs { BrowserTab, css, open_tab, role }
 import ../driver { choose, desk_of, open_notes, open_school, open_with, saved_school, seated }
 import ../rules/helpers { as_earlier, chart_of, desk_at }
 import ../rules/pupil { Notes }
@@ -124,4 +124,61 @@ test "a support plan is undone, saved and backed up like any other note" {
     expect browser.texts(css("td small")) == ["Sit with Bo", "2 suitable desks", "Protected"]
     expect saved_school(browser).open_class().chart == chart
   }
+}
+
+fn otters_class() -> Class {
+  Class { name: "Otters", chart: chart_of(:pairs, ["Ann Bo Cy Dev"]) }
+}
+
+fn wrens_class() -> Class { Class { name: "Wrens", chart: chart_of(:pairs, ["Eli -"]) } }
+
+fn ask_to_delete(tab: BrowserTab) {
+  for control in ["Class: Otters", "Delete this class…"] { tab.click(control) }
+}
+
+// The first tab is asking whether to delete the Otters, which the second has open too.
+fn two_tabs() -> (BrowserTab, BrowserTab) {
+  (tab, other) = (open_school(School { classes: [otters_class(), wrens_class()] }), open_tab("/"))
+  ask_to_delete(tab)
+  (tab, other)
+}
+
+const not_deleted = "Otters was changed in another tab, so it wasn’t deleted here."
+
+test "Delete says why it kept a class that another tab has changed, and can be asked again" {
+  (tab, other) = two_tabs()
+  for name in ["Ann", "Cy"] { other.click(desk_of(name)) }
+  tab.click("Delete")
+  expect tab.is_visible(not_deleted) and seated(tab) == "Cy Bo Ann Dev"
+  expect saved_school(tab).classes.size == 2
+  ask_to_delete(tab)
+  tab.click("Delete")
+  expect saved_school(tab).classes == [wrens_class()]
+}
+
+test "another tab's change to another class doesn't stop Delete" {
+  (tab, other) = two_tabs()
+  for control in ["Class: Otters", role(:menuitemradio, "Wrens"), "Pupils"] { other.click(control) }
+  other.type("Names, one on each line", "Fay")
+  other.click("Add pupil")
+  tab.click("Delete")
+  expect saved_school(tab).classes
+    == [Class { name: "Wrens", chart: chart_of(:pairs, ["Eli Fay"]) }]
+  expect not tab.is_visible(not_deleted)
+}
+
+test "Delete says so, by the name in its question, if another tab renamed or deleted the class" {
+  (tab, other) = two_tabs()
+  if each(true, false) {
+    for control in ["Class: Otters", "Rename this class…"] { other.click(control) }
+    other.type("Class name", "Seals")
+    other.click("Rename")
+  } else {
+    ask_to_delete(other)
+    other.click("Delete")
+  }
+
+  theirs = saved_school(other)
+  tab.click("Delete")
+  expect tab.is_visible(not_deleted) and saved_school(tab) == theirs
 }
