@@ -1,3 +1,4 @@
+import json
 import test_tabs { BrowserTab, css, open_tab, role }
 import ../driver { choose, desk_of, open_notes, open_school, open_with, saved_school, seated }
 import ../rules/helpers { as_earlier, chart_of, desk_at }
@@ -181,4 +182,38 @@ test "Delete says so, by the name in its question, if another tab renamed or del
   theirs = saved_school(other)
   tab.click("Delete")
   expect tab.is_visible(not_deleted) and saved_school(tab) == theirs
+}
+
+type Meddling = swap | rename | file_chart | delete | add_class
+
+// The first class and the last are exact copies, so the one that's asked about can be mistaken.
+test "Delete takes just the class that was asked about, or else takes none and says why" {
+  (asked, meddled) = each((0, 0), (0, 1), (0, 2), (2, 0), (2, 1), (2, 2))
+  meddling = each(Meddling.all)
+  var classes: List<Class> = [otters_class(), wrens_class(), otters_class()]
+  tab = open_school(School { classes, open: asked })
+  ask_to_delete(tab)
+
+  match meddling {
+    :swap => classes[meddled].chart.swap(desk_at(0, 0), desk_at(0, 1))
+    :rename => classes[meddled].name = "Seals"
+    :file_chart => classes[meddled].earlier = as_earlier([classes[meddled].chart])
+    :delete => _ = classes.remove(meddled)
+    :add_class => classes.push(Class("Larks"))
+  }
+
+  tab.store(:unsent, "seat-shuffle", json.encode(School { classes }), is_heard: each(true, false))
+  tab.click("Delete")
+
+  is_changed = meddled == asked and meddling != :add_class
+  if not is_changed {
+    _ = classes.remove(asked - Int(meddling == :delete and meddled < asked))
+  }
+
+  expect saved_school(tab).classes == classes
+  expect tab.is_visible(not_deleted) == is_changed
+
+  // Either way, the tab has caught up.
+  tab.click(css(".class-menu"))
+  expect tab.texts(role(:menuitemradio)) == classes.map(class => class.name)
 }
