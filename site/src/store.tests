@@ -179,7 +179,7 @@ test "nothing comes back if another tab has just forgotten the chart, or deleted
   is_deleted = each(true, false)
   (tab, theirs) = bring_back_after(edited => {
     if is_deleted {
-      edited.remove(copy edited.classes[0])
+      edited.remove(0)
     } else {
       _ = edited.classes[0].earlier.remove(1)
     }

@@ -2,7 +2,7 @@
 import ./chart { Chart, helpers_are_welcome }
 import ./pupil { Notes, Pupil }
 import ./roster { Mistake, differ, namesake, tidy }
-import ./school { School }
+import ./school { Class, School, is_removed }
 
 // Where the class that's open in `seen` is now, or none if it's gone. Classes have no ids, but
 // they keep their order, and no one change alters both a name and a chart.
@@ -18,6 +18,48 @@ pub fn find_open_class(seen: School, newest: School) -> Size? {
   if newest.classes.find(class) is some(position) { return position }
   if seen.classes.count(other => other.name == class.name) > 1 { return none }
   newest.classes.find_where(other => other.name == class.name)
+}
+
+pub type ChangedElsewhere {}
+
+// Deletes the class that was open in `seen`, unless it's been changed or deleted since.
+pub fn delete_seen(edit school: School, seen: School) {
+  spec doomed = seen.open_class()
+  claim if fails {
+    identical(school, old school)
+  } else {
+    any i, class in old school.classes { class == doomed and is_removed(i, old school.classes, school.classes) }
+  }
+
+  // No change to another class stops it, unless that's an exact copy.
+  claim if old school.classes.count_of(doomed) >= seen.classes.count_of(doomed) { succeeds }
+
+  // An exact copy is never taken in place of a class that has been changed or deleted.
+  spec before = seen.classes[..seen.open]
+  spec after = seen.classes[seen.open + 1..]
+  claim if old school.classes == before + after { fails }
+  claim every changed: Class {
+    if changed != doomed and old school.classes == before + [changed] + after { fails }
+  }
+
+  school.remove(find_unchanged(seen, school.classes) else fail ChangedElsewhere {})
+}
+
+// Only its place tells a class from an exact copy. If it may be the one that went, it's not found.
+fn find_unchanged(seen: School, newest: [Class]) -> Size? {
+  class = seen.open_class()
+  if newest.size >= seen.classes.size and newest[seen.open] == class { return seen.open }
+  if newest == without(seen.classes, seen.open) { return none }
+  for gone in 0..seen.classes.size {
+    if newest == without(seen.classes, gone) { return seen.open - Int(gone < seen.open) }
+  }
+
+  if newest.count(it => it == class) < seen.classes.count(it => it == class) { return none }
+  newest.find(class)
+}
+
+fn without(classes: [Class], position: Size) -> List<Class> {
+  classes[..position] + classes[position + 1..]
 }
 
 // The text that's left in a form's two lists of classmates.

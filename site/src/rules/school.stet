@@ -87,21 +87,23 @@ pub fn School.add(edit self, class: Class) {
 }
 
 // There's always a class to show, so the last one is replaced by an empty one.
-pub fn School.remove(edit self, class: Class) {
-  // Only that class goes, and if it has an exact copy, the copy stays.
-  claim if old @classes == [class] {
-    @classes == [Class("My class")]
-  } else {
-    every other: Class {
-      @classes.count_of(other) == max(old @classes.count_of(other) - Int(other == class), 0)
-    }
-  }
+pub fn School.remove(edit self, position: Size) {
+  proved require position < @classes.size
+  claim is_removed(position, old @classes, @classes)
 
-  position = @classes.find(class) else return
   var kept = @classes
   _ = kept.remove(position)
   if kept.is_empty() { kept.push(Class("My class")) }
   self = School { classes: kept }
+}
+
+// Only that class has gone, and if it has an exact copy, the copy stays.
+pub spec fn is_removed(position: Int, before: [Class], after: [Class]) -> Bool {
+  if before.size == 1 {
+    after == [Class("My class")]
+  } else {
+    after == before[..position] + before[position + 1..]
+  }
 }
 
 // Adding pupils never gets a class this far, or from here to the end of the Ints.

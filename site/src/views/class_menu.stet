@@ -2,6 +2,8 @@
 import icons { Icon }
 import widgets/dialog
 import widgets/menus
+import widgets/toasts
+import ../rules/merging { delete_seen }
 import ../rules/school { Class }
 import ../screens
 import ../store
@@ -28,14 +30,17 @@ fn rename(name: Str) { store.change(class => class.name = name) }
 action delete_class() {
   skip if running
 
-  doomed = copy store.class
+  (seen, name) = (copy store.school, copy store.class.name)
   is_sure = await dialog.confirm(
-    "Delete {doomed.name}?",
+    "Delete {name}?",
     detail: "Its pupils, notes and earlier charts go with it.",
     accept: "Delete",
     is_destructive: true,
   )
-  if is_sure { store.change_school(school => school.remove(doomed)) }
+  if not is_sure { return }
+  store.change_school(school => delete_seen(edit school, seen)) catch _ {
+    toasts.show("{name} was changed in another tab, so it wasn’t deleted here.")
+  }
 }
 
 pub view ClassMenu() {
