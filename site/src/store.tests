@@ -178,11 +178,7 @@ test "a chart isn't brought back past a pin that another tab has just set" {
 test "nothing comes back if another tab has just forgotten the chart, or deleted its class" {
   is_deleted = each(true, false)
   (tab, theirs) = bring_back_after(edited => {
-    if is_deleted {
-      edited.remove(0)
-    } else {
-      _ = edited.classes[0].earlier.remove(1)
-    }
+    if is_deleted { edited.remove(0) } else { _ = edited.classes[0].earlier.remove(1) }
   })
 
   expect saved_school(tab) == theirs and tab.is_visible("Bring back Chart 1")

@@ -28,7 +28,9 @@ pub fn delete_seen(edit school: School, seen: School) {
   claim if fails {
     identical(school, old school)
   } else {
-    any i, class in old school.classes { class == doomed and is_removed(i, old school.classes, school.classes) }
+    any i, class in old school.classes {
+      class == doomed and is_removed(i, old school.classes, school.classes)
+    }
   }
 
   // No change to another class stops it, unless that's an exact copy.
