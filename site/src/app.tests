@@ -1,7 +1,7 @@
 import json
 import test_tabs { css, open_tab, role }
 import ./driver { desk_in, desk_of, open_with, saved_school, seated }
-import ./rules/helpers { as_earlier, chart_of, desk_at }
+import ./rules/fixtures { as_earlier, chart_of, desk_at, first_backup }
 import ./rules/history { Seat }
 import ./rules/school { Class, School }
 
@@ -56,8 +56,6 @@ test "the page says so if what was saved can't be read" {
   tab.store(:unsent, "seat-shuffle", `{"classes":[]}`)
   expect tab.has_text(css("main"), "Your saved classes couldn’t be read.")
 }
-
-const first_backup: Str = embed "rules/first_backup.json"
 
 test "a class that the first version saved opens with no support plans" {
   tab = open_tab("/")

@@ -2,7 +2,7 @@
 import json
 import test_tabs { BrowserTab, css, open_tab, role }
 import ./rules/chart { Chart }
-import ./rules/helpers { as_earlier }
+import ./rules/fixtures { as_earlier }
 import ./rules/school { Class, School }
 
 pub fn open_with(chart: Chart, earlier: [Chart] = []) -> BrowserTab {

@@ -1,7 +1,7 @@
 import test_tabs { BrowserTab, css, role }
 import ./driver { as_drawn, desk_in, desk_of, open_notes, open_with, seated }
 import ./rules/chart { Chart }
-import ./rules/helpers { chart_of, desk_at, reseated }
+import ./rules/fixtures { chart_of, desk_at, empty_row, otters, reseated }
 import ./rules/pupil { Notes }
 import ./rules/room { Style }
 
@@ -84,8 +84,8 @@ test "a pupil who needs the front is brought up from the far end of a table of 6
 }
 
 test "two who are kept apart get a line on the diagonal, and are moved out of reach" {
-  empty = "- - - - - -"
-  tab = open_with(chart_of(:pairs, ["Ann:chatty - - - - -", "- Bo:chatty:1 - - - -", empty, empty]))
+  rows = ["Ann:chatty - - - - -", "- Bo:chatty:1 - - - -", empty_row, empty_row]
+  tab = open_with(chart_of(:pairs, rows))
   expect tab.texts(css(".needs li")) == ["Ann and Bo should be kept apart."]
   expect tab.attribute(css("g[data-need=distance] path"), "d") == "M118 224 Q204 264 218 356"
   expect tab.is_visible("Nobody has a partner")
@@ -99,8 +99,7 @@ test "two who are kept apart get a line on the diagonal, and are moved out of re
 }
 
 test "a partner at the weaker ear is mended by a swap, the suggestion or a shuffle" {
-  empty = "- - - - - -"
-  tab = open_with(chart_of(:pairs, ["Bo Ann:right_ear - - - -", empty, empty, empty]))
+  tab = open_with(otters(front_row: "Bo Ann:right_ear - - - -").chart)
   expect tab.texts(css(".needs li")) == ["Ann’s weaker left ear is toward Bo."]
   expect tab.is_visible("That leaves 0 broken needs.")
   tab.click(desk_of("Ann"))
@@ -283,8 +282,7 @@ test "a protected pupil is no worse off for having someone else in their way" {
 
 // Ann is protected, and only her own desk suits her.
 fn with_one_suitable_desk(style: Style) -> Chart {
-  empty = "- - - - - -"
-  var chart = chart_of(style, ["Ann Bo:chatty Cy Dev - -", empty, empty, empty])
+  var chart = chart_of(style, ["Ann Bo:chatty Cy Dev - -", empty_row, empty_row, empty_row])
   chart.describe(1, "Ann", Notes { is_protected: true, suitable_desks: [desk_at(0, 0)] })
   chart
 }

@@ -1,16 +1,15 @@
 import json
 import test_tabs { BrowserTab, open_tab, role }
 import ./driver { desk_of, open_school, saved_school, seated }
-import ./rules/helpers { as_earlier, chart_of, reseated }
+import ./rules/fixtures { as_earlier, chart_of, otters, reseated, wrens }
 import ./rules/history
 import ./rules/pupil { Notes }
 
 with test_tabs
 
+// The Otters are open. They're pinned, so that a shuffle moves nobody.
 fn two_classes() -> School {
-  wrens = Class { name: "Wrens", chart: chart_of(:pairs, ["Di Ed"]) }
-  otters = Class { name: "Otters", chart: chart_of(:rows, ["Ann:pinned Bo:pinned Cy:pinned"]) }
-  School { classes: [wrens, otters], open: 1 }
+  School { classes: [wrens(), otters(front_row: "Ann:pinned Bo:pinned Cy:pinned - - -")], open: 1 }
 }
 
 test "half-typed notes outlast another tab's change" {
@@ -66,21 +65,20 @@ type Elsewhere =
   | several
 
 fn changed(elsewhere: Elsewhere) -> School {
-  [wrens, unchanged] = two_classes().classes else panic("there are two")
-  var otters = unchanged
+  var edited = two_classes().open_class()
   match elsewhere {
-    :rename_otters => otters.name = "Seals"
+    :rename_otters => edited.name = "Seals"
     :note_ann | :several =>
-      otters.chart.describe(1, "Anna", Notes { is_chatty: true, keep_from: [2] })
-    :remove_cy => otters.chart.remove(3)
+      edited.chart.describe(1, "Anna", Notes { is_chatty: true, keep_from: [2] })
+    :remove_cy => edited.chart.remove(3)
     :open_wrens | :delete_wrens | :add_class => {}
   }
 
   match elsewhere {
-    :open_wrens => School { classes: [wrens, otters] }
-    :delete_wrens => School { classes: [otters] }
-    :add_class | :several => School { classes: [wrens, otters, Class("Larks")], open: 2 }
-    else => School { classes: [wrens, otters], open: 1 }
+    :open_wrens => School { classes: [wrens(), edited] }
+    :delete_wrens => School { classes: [edited] }
+    :add_class | :several => School { classes: [wrens(), edited, Class("Larks")], open: 2 }
+    else => School { classes: [wrens(), edited], open: 1 }
   }
 }
 
@@ -94,18 +92,18 @@ test "a form does what it would have done if it had been opened after another ta
 
   found = saved_school(tab)
   var expected = School { ..changed(elsewhere), open: Int(elsewhere != :delete_wrens) }
-  edit otters = expected.open_class()
+  edit edited = expected.open_class()
   match errand {
     :note_ann => {
-      ann = copy otters.chart.pupils[0]
+      ann = copy edited.chart.pupils[0]
       var notes = Notes { ..ann.notes, remark: "Has asthma." }
       if elsewhere != :remove_cy { notes.keep_from.push(3) }
-      otters.chart.describe(1, ann.name, notes)
+      edited.chart.describe(1, ann.name, notes)
     }
-    :rename_class => otters.name = "Owls"
+    :rename_class => edited.name = "Owls"
     :file_chart => {
       today = found.open_class().earlier[0].ended
-      otters.earlier.push(history.remember(otters.chart, "Autumn", today))
+      edited.earlier.push(history.remember(edited.chart, "Autumn", today))
     }
   }
 
@@ -140,7 +138,7 @@ test "work goes on while the storage is full, and is saved once there's room" {
   tab.set_storage_full(false)
   for control in [desk_of("Bo"), "Unpin"] { tab.click(control) }
   expect saved_school(tab).open_class()
-    == Class { name: "Owls", chart: chart_of(:rows, ["Ann Bo Cy:pinned"]) }
+    == Class { ..otters(front_row: "Ann Bo Cy:pinned - - -"), name: "Owls" }
 }
 
 // Opens History for the Otters, whose Chart 2 has them as "Cy Ann Bo". Another tab then makes a
@@ -148,8 +146,8 @@ test "work goes on while the storage is full, and is saved once there's room" {
 fn bring_back_after(make_change: fn(edit School)) -> (BrowserTab, School) {
   present = chart_of(:rows, ["Ann Bo Cy -"])
   earlier = as_earlier(["BAC", "CAB", "CBA"].map(order => reseated(present, order)))
-  otters = Class { name: "Otters", chart: present, earlier }
-  var theirs = School { classes: [otters, Class { ..otters, name: "Otters (restored)" }] }
+  original = Class { name: "Otters", chart: present, earlier }
+  var theirs = School { classes: [original, Class { ..original, name: "Otters (restored)" }] }
   tab = open_school(theirs)
   tab.click("History")
   make_change(edit theirs)

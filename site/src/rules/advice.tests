@@ -1,4 +1,4 @@
-import ./helpers {
+import ./fixtures {
   after_each_swap, chart_of, desk_at, partnerships_among, partnerships_in, random_chart, rows_of,
   sparse_chart, with_support,
 }

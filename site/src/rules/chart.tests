@@ -1,5 +1,5 @@
 import random
-import ./helpers { as_earlier, chart_of, desk_at, random_chart, rows_of, with_support }
+import ./fixtures { as_earlier, chart_of, desk_at, random_chart, rows_of, with_support }
 import ./room { Door, Style }
 
 test "a swap exchanges two pupils, or moves one to an empty desk" {

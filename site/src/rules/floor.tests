@@ -1,7 +1,4 @@
-import ./helpers { random_chart }
-import ./room { Position }
-
-fn desk_at(row: Position, column: Position) -> Desk { Desk { row, column } }
+import ./fixtures { desk_at, random_chart }
 
 fn looked_past(room: Room, desk: Desk) -> List<Desk> {
   room.desks().filter(other => is_in_sight_line(room, desk, other))

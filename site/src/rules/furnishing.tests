@@ -1,4 +1,4 @@
-import ./helpers { chart_of, desk_at, random_chart, rows_of }
+import ./fixtures { chart_of, desk_at, random_chart, rows_of }
 
 test "a new style has whole groups, and moves nobody" (seed: u16, style: Style) {
   before = random_chart(seed)

@@ -1,4 +1,4 @@
-import ./helpers { chart_of, desk_at, partnerships_in }
+import ./fixtures { chart_of, desk_at, partnerships_in }
 
 fn repeated(chart: Chart, earlier: [Chart]) -> List<Text> {
   partnerships_in(earlier).repeats(chart).map(it => "{it.first.name} {it.second.name} {it.times}")

@@ -1,4 +1,4 @@
-import ./helpers { chart_of, desk_at }
+import ./fixtures { chart_of, desk_at }
 import ./room { Desk }
 import ./school { Class }
 

@@ -1,4 +1,4 @@
-import ./helpers { chart_of, desk_at, random_chart, sparse_chart, with_support }
+import ./fixtures { chart_of, desk_at, empty_row, random_chart, sparse_chart, with_support }
 import ./recount { count_protected, recount }
 import ./room { Style }
 
@@ -29,9 +29,8 @@ test "the far end of a table of 6 isn't the front" {
 }
 
 test "the far end is the front once a row before it is taken away across the whole room" {
-  empty = "- - - - - -"
-  var chart =
-    chart_of(:sixes, [empty, empty, "Ann:front - - - - -", "Bo:front - - - - -", empty, empty])
+  (ann, bo) = ("Ann:front - - - - -", "Bo:front - - - - -")
+  var chart = chart_of(:sixes, [empty_row, empty_row, ann, bo, empty_row, empty_row])
   row = each(0, 1)
   gaps = chart.room.desks().filter(desk => desk.row == row)
   chart.refurnish(Room { ..chart.room, gaps: gaps[..5] })
@@ -57,11 +56,11 @@ test "a pupil's only partner mustn't be on their weaker side" {
 
 test "a partner at the better ear makes up for it, unless they're across an aisle" {
   for (rows, expected) in [
-    (["Bo Ann:right_ear Cy - - -", "- - - - - -"], ""),
+    (["Bo Ann:right_ear Cy - - -", empty_row], ""),
     (["Bo Ann:right_ear - - - -", "- - - - - Cy"], "partner_side Ann Bo"),
     (["Bo Ann:right_ear - - - -", "- Cy Di - - -"], "partner_side Ann Bo"),
-    (["- Bo Ann:right_ear Cy - -", "- - - - - -"], "partner_side Ann Bo"),
-    (["- - Bo Ann:right_ear - -", "- - - - - -"], ""),
+    (["- Bo Ann:right_ear Cy - -", empty_row], "partner_side Ann Bo"),
+    (["- - Bo Ann:right_ear - -", empty_row], ""),
   ] {
     expect found(chart_of(:rows, rows, aisles: [2])).join(", ") == expected
   }

@@ -1,6 +1,6 @@
 import ./floor
 import ./frame { Frame }
-import ./helpers { chart_of }
+import ./fixtures { chart_of }
 import ./room { Door }
 
 // The names in the order that they're read off the paper.

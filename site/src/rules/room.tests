@@ -1,4 +1,4 @@
-import ./helpers { desk_at }
+import ./fixtures { desk_at }
 
 // Draws the room as seen from one desk, which is *. L and R are its elbows, T is the rest of its
 // table, and I is in line with it.

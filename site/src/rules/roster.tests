@@ -1,4 +1,4 @@
-import ./helpers { chart_of, desk_at, rows_of }
+import ./fixtures { chart_of, desk_at, rows_of }
 
 test "a pasted list has a name on each line that isn't blank" {
   expect names_in(" Ann\tLee \r\n\n\u{a0}\nSmith, Bo") == ["Ann Lee", "Smith, Bo"]

@@ -1,10 +1,7 @@
-import ./helpers { as_earlier, chart_of, random_chart, with_support }
+import ./fixtures { as_earlier, chart_of, first_backup, random_chart, with_support }
 import ./needs { problems }
 import ./roster { enroll }
 import ./pupil { Notes }
-
-// The first version of the page wrote this.
-const first_backup: Str = embed "first_backup.json"
 
 test "a backup from the first version is read whole" {
   chart = chart_of(:pairs, ["Ann:pinned Bo:left"])

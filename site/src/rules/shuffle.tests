@@ -1,7 +1,7 @@
 import ./advice
-import ./helpers {
-  after_each_swap, chart_of, desk_at, partnerships_among, partnerships_in, random_chart, reseated,
-  sparse_chart, with_support,
+import ./fixtures {
+  after_each_swap, chart_of, desk_at, empty_row, partnerships_among, partnerships_in, random_chart,
+  reseated, sparse_chart, with_support,
 }
 import ./pupil { Notes }
 import ./recount { count_protected, count_unpartnered, recount, sets_back_protected }
@@ -31,7 +31,7 @@ const class_of_28: List<Str> = [
   "M:left_ear N:right_ear O P:right_ear Q:left_ear R",
   "S:chatty T:chatty U:left V W:tall X:short",
   "Y:front Z:front a:front b:front - -",
-  "- - - - - -",
+  empty_row,
 ]
 
 test "in each style, a class of 28 has every need met, and nobody is left alone for it" {

@@ -1,7 +1,7 @@
 import json
 import test_tabs { BrowserTab, css, open_tab, role }
 import ../driver { choose, desk_of, open_notes, open_school, open_with, saved_school, seated }
-import ../rules/helpers { as_earlier, chart_of, desk_at }
+import ../rules/fixtures { as_earlier, chart_of, desk_at, empty_row, otters, wrens }
 import ../rules/pupil { Notes }
 import ../rules/room { Desk }
 import ../rules/school { School }
@@ -48,14 +48,14 @@ test "a class can't have a name that doesn't show" {
 
 test "only the open class is renamed, changed, printed and deleted" {
   (first, second) = (chart_of(:pairs, ["Ann Bo"]), chart_of(:pairs, ["Cy:left Di"]))
-  otters = Class { name: "Otters", chart: first, earlier: as_earlier([first]) }
-  wrens = Class { name: "Wrens", chart: second, earlier: as_earlier([second, second]) }
-  tab = open_school(School { classes: [otters, wrens], open: 1 })
+  closed = Class { name: "Otters", chart: first, earlier: as_earlier([first]) }
+  opened = Class { name: "Wrens", chart: second, earlier: as_earlier([second, second]) }
+  tab = open_school(School { classes: [closed, opened], open: 1 })
   tab.click("Class: Wrens")
   tab.click("Rename this class…")
   tab.type("Class name", "Owls")
   tab.click("Rename")
-  expect saved_school(tab).classes == [otters, Class { ..wrens, name: "Owls" }]
+  expect saved_school(tab).classes == [closed, Class { ..opened, name: "Owls" }]
 
   tab.click(desk_of("Cy"))
   tab.click(desk_of("Di"))
@@ -65,7 +65,7 @@ test "only the open class is renamed, changed, printed and deleted" {
 
   for control in ["Class: Owls", "Delete this class…", "Delete"] { tab.click(control) }
 
-  expect saved_school(tab).classes == [otters]
+  expect saved_school(tab).classes == [closed]
 }
 
 test "a backup brings a class to another browser, once, and a damaged one is refused" {
@@ -127,19 +127,13 @@ test "a support plan is undone, saved and backed up like any other note" {
   }
 }
 
-fn otters_class() -> Class {
-  Class { name: "Otters", chart: chart_of(:pairs, ["Ann Bo Cy Dev"]) }
-}
-
-fn wrens_class() -> Class { Class { name: "Wrens", chart: chart_of(:pairs, ["Eli -"]) } }
-
 fn ask_to_delete(tab: BrowserTab) {
   for control in ["Class: Otters", "Delete this class…"] { tab.click(control) }
 }
 
 // The first tab is asking whether to delete the Otters, which the second has open too.
 fn two_tabs() -> (BrowserTab, BrowserTab) {
-  (tab, other) = (open_school(School { classes: [otters_class(), wrens_class()] }), open_tab("/"))
+  (tab, other) = (open_school(School { classes: [otters(), wrens()] }), open_tab("/"))
   ask_to_delete(tab)
   (tab, other)
 }
@@ -150,11 +144,12 @@ test "Delete says why it kept a class that another tab has changed, and can be a
   (tab, other) = two_tabs()
   for name in ["Ann", "Cy"] { other.click(desk_of(name)) }
   tab.click("Delete")
-  expect tab.is_visible(not_deleted) and seated(tab) == "Cy Bo Ann Dev"
+  expect tab.is_visible(not_deleted)
+  expect seated(tab) == ["Cy Bo Ann Dev - -", empty_row, empty_row, empty_row].join(" ")
   expect saved_school(tab).classes.size == 2
   ask_to_delete(tab)
   tab.click("Delete")
-  expect saved_school(tab).classes == [wrens_class()]
+  expect saved_school(tab).classes == [wrens()]
 }
 
 test "another tab's change to another class doesn't stop Delete" {
@@ -190,7 +185,7 @@ type Meddling = swap | rename | file_chart | delete | add_class
 test "Delete takes just the class that was asked about, or else takes none and says why" {
   (asked, meddled) = each((0, 0), (0, 1), (0, 2), (2, 0), (2, 1), (2, 2))
   meddling = each(Meddling.all)
-  var classes: List<Class> = [otters_class(), wrens_class(), otters_class()]
+  var classes: List<Class> = [otters(), wrens(), otters()]
   tab = open_school(School { classes, open: asked })
   ask_to_delete(tab)
 

@@ -1,13 +1,11 @@
 import test_tabs { BrowserTab, css }
 import ../driver { desk_of, open_notes, open_with, saved_school, seated }
-import ../rules/helpers { chart_of, desk_at }
+import ../rules/fixtures { desk_at, otters }
 
 with test_tabs
 
-const empty = "- - - - - -"
-
 fn with_two_marks() -> BrowserTab {
-  tab = open_with(chart_of(:pairs, ["Ann - - - - -", empty, empty, empty]))
+  tab = open_with(otters(front_row: "Ann - - - - -").chart)
   open_notes(tab, "Ann")
   for control in ["row 1, seat 6", "row 4, seat 6", "Save"] { tab.click(control) }
 

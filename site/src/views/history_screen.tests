@@ -4,7 +4,7 @@ import ../driver {
   as_drawn, choose, desk_in, desk_of, open_notes, open_school, open_with, saved_school, seated,
 }
 import ../rules/chart { Chart }
-import ../rules/helpers { as_earlier, chart_of, desk_at }
+import ../rules/fixtures { as_earlier, chart_of, desk_at, empty_row, otters, rows_of }
 import ../rules/room { Room }
 import ../rules/roster { enroll }
 import ../rules/school { Class, School }
@@ -52,8 +52,7 @@ test "an earlier chart is drawn as it was, with its date" {
   expect tab.is_visible("Until Sep 1, 2026")
 }
 
-const empty_row = "- - - - - -"
-const first_seats: List<Str> = ["Ann Bo Cy Dev - -", empty_row, empty_row, empty_row]
+const first_seats = rows_of(otters().chart).join(" ")
 
 fn file_as(tab: BrowserTab, title: Str) {
   tab.click("Start the next chart")
@@ -61,9 +60,9 @@ fn file_as(tab: BrowserTab, title: Str) {
   tab.click("Remember and shuffle")
 }
 
-// The class sat in these rows in Chart 1, and has been shuffled since.
-fn after_chart_1(rows: [Str] = first_seats) -> BrowserTab {
-  tab = open_with(chart_of(:pairs, rows, aisles: [2]))
+// The class sat like this in Chart 1, and has been shuffled since.
+fn after_chart_1(chart: Chart = otters().chart) -> BrowserTab {
+  tab = open_with(chart)
   file_as(tab, "Chart 1")
   tab
 }
@@ -92,7 +91,7 @@ test "a chart that's brought back still counts, and is undone, redone and saved"
   move(tab, "Ann", 4, 6)
   (seats, before) = (seated(tab), saved_school(tab))
   ask_for(tab, "Chart 1")
-  expect seated(tab) == first_seats.join(" ") and tab.is_visible("Chart 1 is back.")
+  expect seated(tab) == first_seats and tab.is_visible("Chart 1 is back.")
   expect tab.texts(css(".partners li")) == [
     "Ann and Bo sat together in 1 earlier chart.",
     "Cy and Dev sat together in 1 earlier chart.",
@@ -102,7 +101,7 @@ test "a chart that's brought back still counts, and is undone, redone and saved"
   expect seated(tab) == seats and seats.ends_with("Ann") and saved_school(tab) == before
   tab.click("Redo")
   tab.reload()
-  expect seated(tab) == first_seats.join(" ")
+  expect seated(tab) == first_seats
 }
 
 test "the desks come back and are printed, but the door stays where it is" {
@@ -111,7 +110,7 @@ test "the desks come back and are printed, but the door stays where it is" {
   tab.type("Where the door is", "Back wall, on the left")
   before = saved_school(tab)
   ask_for(tab, "Chart 1")
-  expect seated(tab) == first_seats.join(" ")
+  expect seated(tab) == first_seats
   tab.click("Room")
   expect tab.is_visible("24 desks for 4 pupils") and tab.is_visible("Pairs across")
   expect tab.texts(css("output")) == ["3", "4"]
@@ -139,7 +138,7 @@ test "those who have left stay gone, and newcomers are seated and named in the o
 }
 
 test "a chart with too few desks is refused until the class fits it" {
-  tab = after_chart_1(rows: ["Ann Bo Cy Dev"])
+  tab = after_chart_1(chart: chart_of(:pairs, ["Ann Bo Cy Dev"]))
   add_pupil(tab, "Eli")
   before = saved_school(tab)
   ask_for(tab, "Chart 1")
@@ -177,7 +176,7 @@ test "bringing back the chart that's already there adds nothing to undo" {
   tab.click("Seating")
   expect seated(tab) == [empty_row, "Dev Cy Bo Ann - -", empty_row, empty_row].join(" ")
   tab.click("Undo")
-  expect seated(tab) == first_seats.join(" ") and titles(tab) == ["Spring", "Chart 1"]
+  expect seated(tab) == first_seats and titles(tab) == ["Spring", "Chart 1"]
 }
 
 test "a chart that would move pinned pupils is refused until they're unpinned" {
@@ -196,12 +195,12 @@ test "a chart that would move pinned pupils is refused until they're unpinned" {
 }
 
 test "on a phone, a double click far down History shows the plan, and is one step to undo" {
-  chart = chart_of(:pairs, first_seats)
+  chart = otters().chart
   tab = open_with(chart.swapped(desk_at(0, 0), desk_at(3, 5)), [chart, chart, chart])
   tab.resize(375, 500)
   tab.click("History")
   tab.double_click("Bring back Chart 1")
-  expect seated(tab) == first_seats.join(" ") and tab.bounding_box(css(".top-bar")).y == 0.0
+  expect seated(tab) == first_seats and tab.bounding_box(css(".top-bar")).y == 0.0
   expect tab.is_visible("Click two desks to swap their pupils.")
   tab.press("ctrl+z")
   expect seated(tab).ends_with("Ann") and tab.is_disabled("Undo")
@@ -256,11 +255,11 @@ test "on a phone, a double click forgets one chart, and a later click forgets th
 
 // Two of these charts are alike in everything, and a third has their title.
 fn with_lookalikes() -> School {
-  chart = chart_of(:pairs, first_seats)
+  chart = otters().chart
   [first, second] = as_earlier([chart, chart]) else panic("there are two")
   namesake = copy as_earlier([chart.swapped(desk_at(0, 0), desk_at(3, 5))])[0]
   earlier: List<EarlierChart> = [first, first, second, namesake]
-  School { classes: [Class { name: "Otters", chart, earlier }] }
+  School { classes: [Class { ..otters(), earlier }] }
 }
 
 fn forget_button(position: Int) -> Text {

@@ -1,7 +1,7 @@
 import test_tabs { BoundingBox, BrowserTab, css, role }
 import ../driver { desk_of, open_with }
 import ../rules/chart { Chart }
-import ../rules/helpers { chart_of, desk_at }
+import ../rules/fixtures { chart_of, desk_at }
 import ../rules/pupil { Notes }
 import ../rules/room { Room, Style }
 import ../rules/roster { enroll }

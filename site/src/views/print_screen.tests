@@ -2,7 +2,7 @@ import test_tabs { BrowserTab, css, role }
 import unicode
 import ../driver { as_drawn, desk_of, open_notes, open_with }
 import ../rules/chart { Chart }
-import ../rules/helpers { chart_of, desk_at }
+import ../rules/fixtures { chart_of, desk_at }
 import ../rules/pupil { Notes }
 
 with test_tabs

@@ -2,7 +2,7 @@ import json
 import test_tabs { BrowserTab, css, role }
 import ../driver { choose, desk_of, open_notes, open_with, saved_school, seated }
 import ../rules/chart { Chart }
-import ../rules/helpers { chart_of }
+import ../rules/fixtures { chart_of, empty_row, otters }
 import ../rules/roster { enroll }
 
 with test_tabs
@@ -49,10 +49,8 @@ test "a form that's refused or canceled changes nothing, and isn't carried to th
   expect not tab.is_checked(role(:checkbox, "Chatty"))
 }
 
-const empty = "- - - - - -"
-
 test "helpers are named in the order they joined, and are needed one way until they leave" {
-  tab = open_with(chart_of(:pairs, ["- Ann Bo - - -", "- Cy - - - -", empty, empty]))
+  tab = open_with(chart_of(:pairs, ["- Ann Bo - - -", "- Cy - - - -", empty_row, empty_row]))
   open_notes(tab, "Ann")
   for name in ["Cy", "Bo"] { choose(tab, "Sit with one of", name) }
   tab.click("Save")
@@ -126,10 +124,6 @@ test "on a phone, the largest room's form fits, and a refusal shows without scro
   expect not tab.overflows_horizontally(role(:dialog))
 }
 
-fn otters(front_row: Str = "Ann Bo Cy Dev - -") -> Chart {
-  chart_of(:pairs, [front_row, empty, empty, empty], aisles: [2])
-}
-
 fn notes_on(name: Str, chart: Chart) -> BrowserTab {
   tab = open_with(chart)
   tab.resize(1366, 768)
@@ -147,7 +141,7 @@ type Leaving = by_click | by_tab | by_saving
 
 test "a whole name that's typed and not picked is saved, as one step to undo" {
   leaving = each(Leaving.all)
-  tab = notes_on("Ann", otters())
+  tab = notes_on("Ann", otters().chart)
   if leaving == :by_saving { tab.click("Protect their needs") }
   for (list, text) in [("Keep apart from", "Bo"), ("Sit with one of", " dev ")] {
     tab.type(list, text)
@@ -161,11 +155,11 @@ test "a whole name that's typed and not picked is saved, as one step to undo" {
   expect tab.texts(css(".needs li"))
     == ["Ann needs to sit with Dev. Protected", "Ann and Bo should be kept apart. Protected"]
   tab.click("Undo")
-  expect saved_school(tab).open_class().chart == otters() and tab.is_disabled("Undo")
+  expect saved_school(tab).open_class().chart == otters().chart and tab.is_disabled("Undo")
 }
 
 test "text that's no classmate's whole name stops the Save, unless it's blank" {
-  tab = notes_on("Ann", otters())
+  tab = notes_on("Ann", otters().chart)
   tab.click("Chatty")
   tab.type("Keep apart from", "Boo")
   tab.press("enter")
@@ -175,16 +169,16 @@ test "text that's no classmate's whole name stops the Save, unless it's blank" {
     expect refusals(tab).is_empty()
     tab.click("Save")
     expect refusals(tab) == [nobody_called(text)] and tab.value("Keep apart from") == text
-    expect tab.is_checked("Chatty") and saved_school(tab).open_class().chart == otters()
+    expect tab.is_checked("Chatty") and saved_school(tab).open_class().chart == otters().chart
   }
 
   tab.type("Keep apart from", " ")
   tab.click("Save")
-  expect saved_school(tab).open_class().chart == otters(front_row: "Ann:chatty Bo Cy Dev - -")
+  expect saved_school(tab).open_class().chart == otters(front_row: "Ann:chatty Bo Cy Dev - -").chart
 }
 
 test "one name typed in both lists is refused, and is gone after Cancel" {
-  tab = notes_on("Ann", otters())
+  tab = notes_on("Ann", otters().chart)
   for list in ["Sit with one of", "Keep apart from"] { tab.type(list, "Bo") }
   tab.click("Save")
   expect refusals(tab) == ["Ann and Bo can’t both sit together and be kept apart."]
@@ -192,11 +186,11 @@ test "one name typed in both lists is refused, and is gone after Cancel" {
   expect tab.value("Keep apart from") == "" and tab.value("Sit with one of") == ""
   tab.click("Save")
   expect not tab.is_visible(role(:dialog)) and tab.is_disabled("Undo")
-  expect saved_school(tab).open_class().chart == otters()
+  expect saved_school(tab).open_class().chart == otters().chart
 }
 
 test "the upper list's text is quoted first, and a name that's chosen already adds nothing" {
-  chart = otters(front_row: "Ann:with4 Bo:1 Cy Dev - -")
+  chart = otters(front_row: "Ann:with4 Bo:1 Cy Dev - -").chart
   tab = notes_on("Ann", chart)
   for (list, text) in [("Sit with one of", "Deb"), ("Keep apart from", " Boo ")] {
     tab.type(list, text)
@@ -216,19 +210,20 @@ test "the upper list's text is quoted first, and a name that's chosen already ad
 fn offered(tab: BrowserTab) -> List<Text> { tab.texts(css("[role=option]")) }
 
 test "a whole name comes first in the list, and part of one keeps the class's order" {
-  tab = notes_on("Bo", otters(front_row: "Hannah Cy Ann Bo - -"))
+  tab = notes_on("Bo", otters(front_row: "Hannah Cy Ann Bo - -").chart)
   tab.type("Keep apart from", "ann")
   expect offered(tab) == ["Ann", "Hannah"]
   tab.press("enter")
   tab.click("Save")
-  expect saved_school(tab).open_class().chart == otters(front_row: "Hannah Cy Ann Bo:3 - -")
+  expect saved_school(tab).open_class().chart == otters(front_row: "Hannah Cy Ann Bo:3 - -").chart
 
   open_notes(tab, "Cy")
   tab.type("Sit with one of", "an")
   expect offered(tab) == ["Hannah", "Ann"]
   for control in [role(:option, "Hannah"), "Save"] { tab.click(control) }
   expect not tab.is_visible(role(:dialog))
-  expect saved_school(tab).open_class().chart == otters(front_row: "Hannah Cy:with1 Ann Bo:3 - -")
+  expect saved_school(tab).open_class().chart
+    == otters(front_row: "Hannah Cy:with1 Ann Bo:3 - -").chart
 }
 
 table Roll | label: Str        | id: Str {
@@ -239,7 +234,7 @@ table Roll | label: Str        | id: Str {
 test "a whole name and Enter choose that classmate and no other, even one who's chosen already" {
   set_time_limit(120s)
   (roll, is_chosen) = (each(Roll.all), each(false, true))
-  var chart = otters(front_row: "Bo Hannah Zoë - - -")
+  var chart = otters(front_row: "Bo Hannah Zoë - - -").chart
   enroll(edit chart, ["Mary Anne", "Mary Ann", "Ann", "Zoe"])
   tab = open_with(chart)
   for (text, id) in [("ANN", 6), ("zoe", 7), ("zoë", 3), (" mary  ann", 5), ("A\u{200e}nn", 6)] {
@@ -270,14 +265,14 @@ table Entry | text: Str     | means: Classmate? {
 type Step = write(Roll, Entry) | pick(Roll, Classmate) | unpick(Roll, Classmate)
 type Steps = List<Step> where it.size <= 6
 
-fn Classmate.label(self) -> Text { otters().pupils[Int(self) + 1].name }
+fn Classmate.label(self) -> Text { otters().chart.pupils[Int(self) + 1].name }
 
 test "Save keeps all that the form shows, or else stays open and says why" (
   steps: Steps,
   by_enter: Bool,
 ) {
   set_time_limit(240s)
-  tab = notes_on("Ann", otters())
+  tab = notes_on("Ann", otters().chart)
   tab.type("Private remark", "Has asthma.")
   var chosen = Set<(Roll, Classmate)>(), left = [Entry.blank, :blank]
   for step in steps {
@@ -325,6 +320,6 @@ test "Save keeps all that the form shows, or else stays open and says why" (
     return
   }
 
-  expect saved == otters() and Roll.all.map(roll => tab.value(roll.label)) == shown
+  expect saved == otters().chart and Roll.all.map(roll => tab.value(roll.label)) == shown
   expect tab.value("Private remark") == "Has asthma."
 }

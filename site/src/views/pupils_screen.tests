@@ -1,7 +1,7 @@
 import json
 import test_tabs { css, role }
 import ../driver { open_with, saved_school, seated }
-import ../rules/helpers { chart_of }
+import ../rules/fixtures { chart_of }
 
 with test_tabs
 

@@ -2,7 +2,7 @@ import json
 import test_tabs { BrowserTab, css, open_tab, role }
 import ../driver { desk_in, desk_of, open_school, open_with, saved_school, seated }
 import ../rules/chart { Chart }
-import ../rules/helpers { chart_of }
+import ../rules/fixtures { chart_of }
 import ../rules/school { Class, School }
 
 with test_tabs

@@ -1,3 +1,4 @@
+// The charts and classes that the tests share. ../driver.tests has the steps for the page.
 import random
 import time
 import ./chart { Chart }
@@ -5,6 +6,13 @@ import ./floor { Side }
 import ./history { EarlierChart, Partnerships }
 import ./pupil { Height, Notes }
 import ./room { Desk, Door, Position, Room, Span, Style }
+import ./school { Class }
+
+// The first version of the page wrote this.
+pub const first_backup: Str = embed "first_backup.json"
+
+// A new class's room has four rows as long as this.
+pub const empty_row = "- - - - - -"
 
 pub fn desk_at(row: Position, column: Position) -> Desk { Desk { row, column } }
 
@@ -38,6 +46,15 @@ fn notes_of(words: [Str]) -> Notes {
     is_protected: words.has("protected"),
   }
 }
+
+// A new class, with only its front row in use.
+pub fn otters(front_row: Str = "Ann Bo Cy Dev - -") -> Class {
+  rows = [front_row, empty_row, empty_row, empty_row]
+  Class { name: "Otters", chart: chart_of(:pairs, rows, aisles: [2]) }
+}
+
+// A second class, for tests that need two.
+pub fn wrens() -> Class { Class { name: "Wrens", chart: chart_of(:pairs, ["Eli -"]) } }
 
 // Seats pupils whose names are single letters in this order, from the first desk on.
 pub fn reseated(chart: Chart, order: Str) -> Chart {
