@@ -1,6 +1,8 @@
 import json
 import test_tabs { css, open_tab, role }
-import ./driver { desk_in, desk_of, open_with, saved_school, seated }
+import ./driver {
+  desk_in, desk_of, open_with, save_text_elsewhere, saved_school, seated, switch_class,
+}
 import ./rules/fixtures { as_earlier, chart_of, desk_at, first_backup }
 import ./rules/history { Seat }
 import ./rules/school { Class, School }
@@ -53,13 +55,13 @@ test "another tab's change drops a half-made swap, and can't be undone from here
 
 test "the page says so if what was saved can't be read" {
   tab = open_tab("/")
-  tab.store(:unsent, "seat-shuffle", `{"classes":[]}`)
+  save_text_elsewhere(tab, `{"classes":[]}`)
   expect tab.has_text(css("main"), "Your saved classes couldn’t be read.")
 }
 
 test "a class that the first version saved opens with no support plans" {
   tab = open_tab("/")
-  tab.store(:unsent, "seat-shuffle", first_backup)
+  save_text_elsewhere(tab, first_backup)
   tab.reload()
   tab.click("Pupils")
   expect tab.texts(css(".pupil-name")) == ["Ann", "Bo"]
@@ -70,7 +72,7 @@ test "a wrongly seated earlier chart doesn't hide the saved classes" {
   chart = chart_of(:pairs, ["Ann Bo"])
   tab = open_with(chart, [chart])
   text = json.encode(saved_school(tab))
-  tab.store(:unsent, "seat-shuffle", text.replace(`"pupil_id":2`, `"pupil_id":1`))
+  save_text_elsewhere(tab, text.replace(`"pupil_id":2`, `"pupil_id":1`))
   tab.reload()
   expect seated(tab) == "Ann Bo"
 }
@@ -93,9 +95,8 @@ test "whatever seats an earlier chart was saved with, only the wrong ones are lo
   right_seats = as_json(otters.earlier[0].seats)
 
   tab = open_tab("/")
-  tab.store(:unsent, "seat-shuffle", text.replace(right_seats, as_json(seats)))
-  tab.click("Class: Wrens")
-  tab.click(role(:menuitemradio, "Otters"))
+  save_text_elsewhere(tab, text.replace(right_seats, as_json(seats)))
+  switch_class(tab, "Wrens", "Otters")
 
   classes = saved_school(tab).classes
   kept = classes[1].earlier[0].seats

@@ -1,5 +1,5 @@
 import test_tabs { BrowserTab, css, role }
-import ./driver { as_drawn, desk_in, desk_of, open_notes, open_with, seated }
+import ./driver { add_pupils, as_drawn, desk_in, desk_of, open_notes, open_with, seated }
 import ./rules/chart { Chart }
 import ./rules/fixtures { chart_of, desk_at, empty_row, otters, reseated }
 import ./rules/pupil { Notes }
@@ -156,8 +156,8 @@ test "a pupil stays pinned through new notes, new classmates, a new room and a s
     tab.click(control)
   }
 
-  tab.type("Names, one on each line", "Ed\nFlo")
-  for control in ["Add 2 pupils", "Room", "Rows: more", "Seating", "Shuffle"] { tab.click(control) }
+  add_pupils(tab, ["Ed", "Flo"])
+  for control in ["Room", "Rows: more", "Seating", "Shuffle"] { tab.click(control) }
 
   tab.reload()
   expect tab.name_of(desk_of("Di")) == "Di, row 2, seat 2, pinned"

@@ -1,6 +1,8 @@
-import json
 import test_tabs { BrowserTab, open_tab, role }
-import ./driver { desk_of, open_school, saved_school, seated }
+import ./driver {
+  choose, desk_of, open_notes, open_school, save_elsewhere, saved_school, seated, switch_class,
+  use_class_menu,
+}
 import ./rules/fixtures { as_earlier, chart_of, otters, reseated, wrens }
 import ./rules/history
 import ./rules/pupil { Notes }
@@ -14,7 +16,7 @@ fn two_classes() -> School {
 
 test "half-typed notes outlast another tab's change" {
   (tab, other) = (open_school(two_classes()), open_tab("/"))
-  for control in [desk_of("Ann"), "Notes"] { tab.click(control) }
+  open_notes(tab, "Ann")
   tab.type("Private remark", "Has asthma.")
   for control in [desk_of("Bo"), "Unpin"] { other.click(control) }
   expect tab.value("Private remark") == "Has asthma."
@@ -23,8 +25,7 @@ test "half-typed notes outlast another tab's change" {
 test "the next chart is started for this tab's class, though another tab opens its own" {
   (tab, other) = (open_school(two_classes()), open_tab("/"))
   tab.click("Start the next chart")
-  other.click("Class: Otters")
-  other.click(role(:menuitemradio, "Wrens"))
+  switch_class(other, "Otters", "Wrens")
   tab.click("Remember and shuffle")
   expect saved_school(tab).classes.map(class => class.earlier.size) == [0, 1]
   expect other.is_visible("Class: Wrens")
@@ -36,14 +37,13 @@ type Errand = note_ann | rename_class | file_chart
 fn begin(tab: BrowserTab, errand: Errand) -> Text {
   match errand {
     :note_ann => {
-      for control in [desk_of("Ann"), "Notes"] { tab.click(control) }
-      tab.type("Keep apart from", "Cy")
-      tab.click(role(:option, "Cy"))
+      open_notes(tab, "Ann")
+      choose(tab, "Keep apart from", "Cy")
       tab.type("Private remark", "Has asthma.")
       "Save"
     }
     :rename_class => {
-      for control in ["Class: Otters", "Rename this class…"] { tab.click(control) }
+      use_class_menu(tab, "Otters", "Rename this class…")
       tab.type("Class name", "Owls")
       "Rename"
     }
@@ -87,7 +87,7 @@ test "a form does what it would have done if it had been opened after another ta
   (errand, elsewhere) = (each(Errand.all), each(Elsewhere.all))
   tab = open_school(two_classes())
   button = begin(tab, errand)
-  tab.store(:unsent, "seat-shuffle", json.encode(changed(elsewhere)), is_heard: each(true, false))
+  save_elsewhere(tab, changed(elsewhere), is_heard: each(true, false))
   tab.click(button)
 
   found = saved_school(tab)
@@ -114,7 +114,7 @@ test "a form for a class that another tab has deleted changes no other class" {
   tab = open_school(two_classes())
   button = begin(tab, each(Errand.all))
   (remaining, is_heard) = (School { classes: two_classes().classes[..1] }, each(true, false))
-  tab.store(:unsent, "seat-shuffle", json.encode(remaining), is_heard: is_heard)
+  save_elsewhere(tab, remaining, is_heard: is_heard)
   if not is_heard { tab.click(button) }
   expect saved_school(tab) == remaining and not tab.is_visible(role(:dialog))
   expect tab.is_visible("Class: Wrens")
@@ -123,7 +123,7 @@ test "a form for a class that another tab has deleted changes no other class" {
 test "a change that's only noticed while saving isn't erased by Undo" {
   tab = open_school(two_classes())
   for control in [desk_of("Ann"), "Unpin"] { tab.click(control) }
-  tab.store(:unsent, "seat-shuffle", json.encode(changed(:add_class)), is_heard: false)
+  save_elsewhere(tab, changed(:add_class), is_heard: false)
   for control in [desk_of("Bo"), "Unpin"] { tab.click(control) }
   for _ in 0..2 { tab.press("ctrl+z") }
   expect saved_school(tab).classes.size == 3
@@ -151,7 +151,7 @@ fn bring_back_after(make_change: fn(edit School)) -> (BrowserTab, School) {
   tab = open_school(theirs)
   tab.click("History")
   make_change(edit theirs)
-  tab.store(:unsent, "seat-shuffle", json.encode(theirs), is_heard: false)
+  save_elsewhere(tab, theirs, is_heard: false)
   tab.click("Bring back Chart 2")
   (tab, theirs)
 }

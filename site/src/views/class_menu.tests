@@ -1,6 +1,8 @@
-import json
-import test_tabs { BrowserTab, css, open_tab, role }
-import ../driver { choose, desk_of, open_notes, open_school, open_with, saved_school, seated }
+import test_tabs { BrowserTab, css, open_tab }
+import ../driver {
+  add_pupils, choose, desk_of, listed_classes, names_field, open_notes, open_school, open_with,
+  save_elsewhere, saved_chart, saved_school, seated, switch_class, use_class_menu,
+}
 import ../rules/fixtures { as_earlier, chart_of, desk_at, empty_row, otters, wrens }
 import ../rules/pupil { Notes }
 import ../rules/room { Desk }
@@ -13,24 +15,21 @@ test "a teacher starts her own class, and the sample is still there" {
   tab.click("Start your own class")
   tab.type("Class name", "Otters")
   tab.click("Create")
-  tab.type("Names, one on each line", "Ann\nBo")
+  tab.type(names_field, "Ann\nBo")
   tab.click("Add 2 pupils")
   tab.click("Seating")
   expect seated(tab).starts_with("Ann Bo - -")
-  tab.click("Class: Otters")
-  tab.click(role(:menuitemradio, "Sample class"))
+  switch_class(tab, "Otters", "Sample class")
   expect seated(tab).starts_with("Amara Ben")
 }
 
 test "a class is renamed, and deleting the last one leaves an empty one" {
   tab = open_with(chart_of(:pairs, ["Ann Bo"]))
-  tab.click("Class: Class 4")
-  tab.click("Rename this class…")
+  use_class_menu(tab, "Class 4", "Rename this class…")
   tab.type("Class name", "Otters")
   tab.click("Rename")
   for answer in ["Cancel", "Delete"] {
-    tab.click("Class: Otters")
-    tab.click("Delete this class…")
+    use_class_menu(tab, "Otters", "Delete this class…")
     tab.click(answer)
   }
 
@@ -51,8 +50,7 @@ test "only the open class is renamed, changed, printed and deleted" {
   closed = Class { name: "Otters", chart: first, earlier: as_earlier([first]) }
   opened = Class { name: "Wrens", chart: second, earlier: as_earlier([second, second]) }
   tab = open_school(School { classes: [closed, opened], open: 1 })
-  tab.click("Class: Wrens")
-  tab.click("Rename this class…")
+  use_class_menu(tab, "Wrens", "Rename this class…")
   tab.type("Class name", "Owls")
   tab.click("Rename")
   expect saved_school(tab).classes == [closed, Class { ..opened, name: "Owls" }]
@@ -63,24 +61,22 @@ test "only the open class is renamed, changed, printed and deleted" {
   expect tab.texts(css(".previews h2")) == ["Owls", "Owls"]
   expect tab.texts(css(".previews .name")) == ["Cy", "Di", "Cy", "Di"]
 
-  for control in ["Class: Owls", "Delete this class…", "Delete"] { tab.click(control) }
-
+  use_class_menu(tab, "Owls", "Delete this class…")
+  tab.click("Delete")
   expect saved_school(tab).classes == [closed]
 }
 
 test "a backup brings a class to another browser, once, and a damaged one is refused" {
   chart = chart_of(:pairs, ["Ann Bo:left"])
   tab = open_with(chart, [chart])
-  tab.click("Class: Class 4")
-  tab.click("Back up or restore…")
+  use_class_menu(tab, "Class 4", "Back up or restore…")
   tab.click("Download a backup")
   backup = tab.downloads()[0].text()
   sharing_a_desk = backup.replace(`"column":1`, `"column":0`)
   sharing_a_name = backup.replace(`"Bo"`, `"Ann"`)
 
   home = open_tab("/", browser: "home")
-  home.click("Class: Sample class")
-  home.click("Back up or restore…")
+  use_class_menu(home, "Sample class", "Back up or restore…")
   for (text, outcome) in [
     (sharing_a_desk, "That file isn’t a Seat Shuffle backup, so nothing was changed."),
     (sharing_a_name, "That file isn’t a Seat Shuffle backup, so nothing was changed."),
@@ -106,15 +102,14 @@ test "a support plan is undone, saved and backed up like any other note" {
     tab.click(control)
   }
 
-  expect saved_school(tab).open_class().chart == chart
+  expect saved_chart(tab) == chart
   tab.click("Redo")
   tab.reload()
-  for control in ["Class: Class 4", "Back up or restore…", "Download a backup"] {
-    tab.click(control)
-  }
+  use_class_menu(tab, "Class 4", "Back up or restore…")
+  tab.click("Download a backup")
 
   home = open_tab("/", browser: "home")
-  for control in ["Class: Sample class", "Back up or restore…"] { home.click(control) }
+  use_class_menu(home, "Sample class", "Back up or restore…")
   home.add_file("backup.json", "application/json", tab.downloads()[0].text().bytes)
   home.type(css("input[type=file]"), "backup.json")
 
@@ -123,13 +118,11 @@ test "a support plan is undone, saved and backed up like any other note" {
   for browser in [tab, home] {
     for control in ["Close", "Pupils"] { browser.click(control) }
     expect browser.texts(css("td small")) == ["Sit with Bo", "2 suitable desks", "Protected"]
-    expect saved_school(browser).open_class().chart == chart
+    expect saved_chart(browser) == chart
   }
 }
 
-fn ask_to_delete(tab: BrowserTab) {
-  for control in ["Class: Otters", "Delete this class…"] { tab.click(control) }
-}
+fn ask_to_delete(tab: BrowserTab) { use_class_menu(tab, "Otters", "Delete this class…") }
 
 // The first tab is asking whether to delete the Otters, which the second has open too.
 fn two_tabs() -> (BrowserTab, BrowserTab) {
@@ -154,9 +147,8 @@ test "Delete says why it kept a class that another tab has changed, and can be a
 
 test "another tab's change to another class doesn't stop Delete" {
   (tab, other) = two_tabs()
-  for control in ["Class: Otters", role(:menuitemradio, "Wrens"), "Pupils"] { other.click(control) }
-  other.type("Names, one on each line", "Fay")
-  other.click("Add pupil")
+  switch_class(other, "Otters", "Wrens")
+  add_pupils(other, ["Fay"])
   tab.click("Delete")
   expect saved_school(tab).classes
     == [Class { name: "Wrens", chart: chart_of(:pairs, ["Eli Fay"]) }]
@@ -166,7 +158,7 @@ test "another tab's change to another class doesn't stop Delete" {
 test "Delete says so, by the name in its question, if another tab renamed or deleted the class" {
   (tab, other) = two_tabs()
   if each(true, false) {
-    for control in ["Class: Otters", "Rename this class…"] { other.click(control) }
+    use_class_menu(other, "Otters", "Rename this class…")
     other.type("Class name", "Seals")
     other.click("Rename")
   } else {
@@ -197,7 +189,7 @@ test "Delete takes just the class that was asked about, or else takes none and s
     :add_class => classes.push(Class("Larks"))
   }
 
-  tab.store(:unsent, "seat-shuffle", json.encode(School { classes }), is_heard: each(true, false))
+  save_elsewhere(tab, School { classes }, is_heard: each(true, false))
   tab.click("Delete")
 
   is_changed = meddled == asked and meddling != :add_class
@@ -209,6 +201,5 @@ test "Delete takes just the class that was asked about, or else takes none and s
   expect tab.is_visible(not_deleted) == is_changed
 
   // Either way, the tab has caught up.
-  tab.click(css(".class-menu"))
-  expect tab.texts(role(:menuitemradio)) == classes.map(class => class.name)
+  expect listed_classes(tab) == classes.map(class => class.name)
 }

@@ -1,5 +1,5 @@
 import test_tabs { BrowserTab, css }
-import ../driver { desk_of, open_notes, open_with, saved_school, seated }
+import ../driver { desk_of, open_notes, open_with, saved_chart, seated }
 import ../rules/fixtures { desk_at, otters }
 
 with test_tabs
@@ -12,9 +12,7 @@ fn with_two_marks() -> BrowserTab {
   tab
 }
 
-fn saved_marks(tab: BrowserTab) -> List<Desk> {
-  saved_school(tab).open_class().chart.pupils[0].notes.suitable_desks
-}
+fn saved_marks(tab: BrowserTab) -> List<Desk> { saved_chart(tab).pupils[0].notes.suitable_desks }
 
 test "a mark outlasts its desk, and a Save while that's gone" {
   tab = with_two_marks()

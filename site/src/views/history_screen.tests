@@ -1,7 +1,7 @@
-import json
 import test_tabs { BrowserTab, css, open_tab, role, wait }
 import ../driver {
-  as_drawn, choose, desk_in, desk_of, open_notes, open_school, open_with, saved_school, seated,
+  add_pupils, as_drawn, choose, desk_in, desk_of, open_notes, open_school, open_with,
+  save_elsewhere, saved_chart, saved_school, seated,
 }
 import ../rules/chart { Chart }
 import ../rules/fixtures { as_earlier, chart_of, desk_at, empty_row, otters, rows_of }
@@ -75,12 +75,6 @@ fn move(tab: BrowserTab, name: Str, row: Int, seat: Int) {
   for control in [desk_of(name), desk_in(row, seat)] { tab.click(control) }
 }
 
-fn add_pupil(tab: BrowserTab, name: Str) {
-  tab.click("Pupils")
-  tab.type("Names, one on each line", name)
-  tab.click("Add pupil")
-}
-
 fn titles(tab: BrowserTab) -> List<Text> {
   tab.click("History")
   tab.texts(css(".history h3"))
@@ -114,7 +108,7 @@ test "the desks come back and are printed, but the door stays where it is" {
   tab.click("Room")
   expect tab.is_visible("24 desks for 4 pupils") and tab.is_visible("Pairs across")
   expect tab.texts(css("output")) == ["3", "4"]
-  expect saved_school(tab).open_class().chart.room.door == :back_left
+  expect saved_chart(tab).room.door == :back_left
 
   tab.set_printing(true)
   expect as_drawn(tab, css(".paper [data-from=teacher] .spot")) == "Dev Cy Bo Ann"
@@ -128,18 +122,18 @@ test "the desks come back and are printed, but the door stays where it is" {
 test "those who have left stay gone, and newcomers are seated and named in the order they joined" {
   tab = after_chart_1()
   for control in ["Pupils", "Remove Bo"] { tab.click(control) }
-  for name in ["Fay", "Eli"] { add_pupil(tab, name) }
+  for name in ["Fay", "Eli"] { add_pupils(tab, [name]) }
   ask_for(tab, "Chart 1")
   expect seated(tab).starts_with("Ann Fay Cy Dev Eli -")
   expect tab.is_visible("Chart 1 is back. Fay and Eli weren’t in it.")
-  add_pupil(tab, "Gus")
+  add_pupils(tab, ["Gus"])
   ask_for(tab, "Chart 1")
   expect tab.is_visible("Chart 1 is back. Fay, Eli and Gus weren’t in it.")
 }
 
 test "a chart with too few desks is refused until the class fits it" {
   tab = after_chart_1(chart: chart_of(:pairs, ["Ann Bo Cy Dev"]))
-  add_pupil(tab, "Eli")
+  add_pupils(tab, ["Eli"])
   before = saved_school(tab)
   ask_for(tab, "Chart 1")
   expect tab.is_visible("Chart 1 has too few desks for this class.")
@@ -307,7 +301,7 @@ test "Forget takes the chart that was shown, whichever one another tab has just 
   tab.click("History")
   var newest = copy school
   _ = newest.classes[0].earlier.remove(theirs)
-  tab.store(:unsent, "seat-shuffle", json.encode(newest), is_heard: false)
+  save_elsewhere(tab, newest, is_heard: false)
   tab.click(forget_button(position))
 
   earlier = school.classes[0].earlier

@@ -1,5 +1,5 @@
 import test_tabs { BoundingBox, BrowserTab, css, role }
-import ../driver { desk_of, open_with }
+import ../driver { add_pupils, desk_of, open_with }
 import ../rules/chart { Chart }
 import ../rules/fixtures { chart_of, desk_at }
 import ../rules/pupil { Notes }
@@ -108,21 +108,11 @@ test "no badge hides an initial when a chart is brought back" {
   (style, pairings) = each((Style.fours, 18), (Style.sixes, 18), (Style.pairs, 6), (Style.rows, 8))
   tab = open_with(Class("Otters").chart)
   tab.resize(1366, 768)
-  for control in ["Room", role(:button, style.label), "Pupils"] { tab.click(control) }
-  tab.paste(
-    "Names, one on each line",
-    "Muhammad A.\nMuhammad K.\nChristopher B.\nChristopher D.\nAnn\nBo\nCy\nDev\nEli\nFay\nGus\nHal",
-  )
-  for control in [
-    "Add 12 pupils",
-    "Seating",
-    "Start the next chart",
-    "Remember and shuffle",
-    "History",
-    "Bring back Chart 1",
-  ] {
-    tab.click(control)
-  }
+  for control in ["Room", role(:button, style.label)] { tab.click(control) }
+  add_pupils(tab, ["Muhammad A.", "Muhammad K.", "Christopher B.", "Christopher D."])
+  add_pupils(tab, ["Ann", "Bo", "Cy", "Dev", "Eli", "Fay", "Gus", "Hal"])
+  for control in ["Seating", "Start the next chart", "Remember and shuffle"] { tab.click(control) }
+  for control in ["History", "Bring back Chart 1"] { tab.click(control) }
 
   expect tab.is_visible("0 new pairings out of {pairings}")
   for shown in [repeat_badges, "path.repeat", ".partners li"] {

@@ -26,8 +26,7 @@ test "both sheets have the latest seats, each the right way round" {
 
 test "printing gives names only, even while a pupil's notes are open" {
   tab = open_with(chart_of(:pairs, ["Ann:chatty:pinned Bo:chatty:left"]))
-  tab.click(desk_of("Bo"))
-  tab.click("Notes")
+  open_notes(tab, "Bo")
   tab.type("Private remark", "Has asthma.")
   expect tab.is_visible(role(:dialog)) and tab.is_visible(css(".needs"))
   tab.set_printing(true)

@@ -1,6 +1,7 @@
-import json
 import test_tabs { BrowserTab, css, role }
-import ../driver { choose, desk_of, open_notes, open_with, saved_school, seated }
+import ../driver {
+  choose, open_notes, open_with, refusals, save_elsewhere, saved_chart, saved_school,
+}
 import ../rules/chart { Chart }
 import ../rules/fixtures { chart_of, empty_row, otters }
 import ../rules/roster { enroll }
@@ -9,8 +10,7 @@ with test_tabs
 
 test "a pupil's notes are edited from their desk, and show in the list" {
   tab = open_with(chart_of(:rows, ["Ann Bo Cy"]))
-  tab.click(desk_of("Bo"))
-  tab.click("Notes")
+  open_notes(tab, "Bo")
   tab.type("Name", "Bob")
   tab.click("Left-handed")
   tab.type("Keep apart from", "c")
@@ -25,14 +25,12 @@ test "a pupil's notes are edited from their desk, and show in the list" {
 
 test "each field of the form sets its own note, and the rest are kept" {
   tab = open_with(chart_of(:rows, ["Ann:left:chatty:pinned"]))
-  tab.click(desk_of("Ann"))
-  tab.click("Notes")
+  open_notes(tab, "Ann")
   tab.type("Height", "Short")
   tab.type("Hears better", "On the right")
   tab.click("Needs the front")
   tab.click("Save")
-  expect saved_school(tab).open_class().chart
-    == chart_of(:rows, ["Ann:left:chatty:pinned:short:right_ear:front"])
+  expect saved_chart(tab) == chart_of(:rows, ["Ann:left:chatty:pinned:short:right_ear:front"])
 }
 
 test "a form that's refused or canceled changes nothing, and isn't carried to the next pupil" {
@@ -76,20 +74,18 @@ test "a Save that keeps a pupil from their helper is refused whole, unless it dr
   tab.click("Chatty")
   choose(tab, "Keep apart from", "Ann")
   tab.click("Save")
-  expect tab.texts(css("dialog .danger"))
-    == ["Bo and Ann can’t both sit together and be kept apart."]
+  expect refusals(tab) == ["Bo and Ann can’t both sit together and be kept apart."]
   for control in ["Cancel", "Let go"] { tab.click(control) }
-  expect saved_school(tab).open_class().chart == chart and tab.is_disabled("Undo")
+  expect saved_chart(tab) == chart and tab.is_disabled("Undo")
 
   open_notes(tab, "Ann")
   choose(tab, "Keep apart from", "Bo")
   tab.click("Save")
-  expect tab.texts(css("dialog .danger"))
-    == ["Ann and Bo can’t both sit together and be kept apart."]
+  expect refusals(tab) == ["Ann and Bo can’t both sit together and be kept apart."]
   tab.press_in("Sit with one of", "backspace")
-  expect tab.count(css("dialog .danger")) == 0
+  expect refusals(tab).is_empty()
   tab.click("Save")
-  expect saved_school(tab).open_class().chart == chart_of(:pairs, ["Ann Bo:1"])
+  expect saved_chart(tab) == chart_of(:pairs, ["Ann Bo:1"])
 }
 
 test "a Save is refused if another tab wrote the other note, heard of or not" {
@@ -104,10 +100,9 @@ test "a Save is refused if another tab wrote the other note, heard of or not" {
 
   var newest = saved_school(tab)
   newest.open_class().chart = chart_of(:pairs, [elsewhere])
-  tab.store(:unsent, "seat-shuffle", json.encode(newest), is_heard: each(true, false))
+  save_elsewhere(tab, newest, is_heard: each(true, false))
   tab.click("Save")
-  expect tab.texts(css("dialog .danger"))
-    == ["Bo and Ann can’t both sit together and be kept apart."]
+  expect refusals(tab) == ["Bo and Ann can’t both sit together and be kept apart."]
   expect saved_school(tab) == newest
 }
 
@@ -131,8 +126,6 @@ fn notes_on(name: Str, chart: Chart) -> BrowserTab {
   tab
 }
 
-fn refusals(tab: BrowserTab) -> List<Text> { tab.texts(css("dialog .danger")) }
-
 fn nobody_called(text: Str) -> Text {
   "Nobody else in this class is called “{text}”. Pick from the list, or clear the field."
 }
@@ -155,7 +148,7 @@ test "a whole name that's typed and not picked is saved, as one step to undo" {
   expect tab.texts(css(".needs li"))
     == ["Ann needs to sit with Dev. Protected", "Ann and Bo should be kept apart. Protected"]
   tab.click("Undo")
-  expect saved_school(tab).open_class().chart == otters().chart and tab.is_disabled("Undo")
+  expect saved_chart(tab) == otters().chart and tab.is_disabled("Undo")
 }
 
 test "text that's no classmate's whole name stops the Save, unless it's blank" {
@@ -169,12 +162,12 @@ test "text that's no classmate's whole name stops the Save, unless it's blank" {
     expect refusals(tab).is_empty()
     tab.click("Save")
     expect refusals(tab) == [nobody_called(text)] and tab.value("Keep apart from") == text
-    expect tab.is_checked("Chatty") and saved_school(tab).open_class().chart == otters().chart
+    expect tab.is_checked("Chatty") and saved_chart(tab) == otters().chart
   }
 
   tab.type("Keep apart from", " ")
   tab.click("Save")
-  expect saved_school(tab).open_class().chart == otters(front_row: "Ann:chatty Bo Cy Dev - -").chart
+  expect saved_chart(tab) == otters(front_row: "Ann:chatty Bo Cy Dev - -").chart
 }
 
 test "one name typed in both lists is refused, and is gone after Cancel" {
@@ -186,7 +179,7 @@ test "one name typed in both lists is refused, and is gone after Cancel" {
   expect tab.value("Keep apart from") == "" and tab.value("Sit with one of") == ""
   tab.click("Save")
   expect not tab.is_visible(role(:dialog)) and tab.is_disabled("Undo")
-  expect saved_school(tab).open_class().chart == otters().chart
+  expect saved_chart(tab) == otters().chart
 }
 
 test "the upper list's text is quoted first, and a name that's chosen already adds nothing" {
@@ -204,7 +197,7 @@ test "the upper list's text is quoted first, and a name that's chosen already ad
   tab.type("Sit with one of", "Dev")
   tab.press("enter")
   expect not tab.is_visible(role(:dialog)) and tab.is_disabled("Undo")
-  expect saved_school(tab).open_class().chart == chart
+  expect saved_chart(tab) == chart
 }
 
 fn offered(tab: BrowserTab) -> List<Text> { tab.texts(css("[role=option]")) }
@@ -215,15 +208,14 @@ test "a whole name comes first in the list, and part of one keeps the class's or
   expect offered(tab) == ["Ann", "Hannah"]
   tab.press("enter")
   tab.click("Save")
-  expect saved_school(tab).open_class().chart == otters(front_row: "Hannah Cy Ann Bo:3 - -").chart
+  expect saved_chart(tab) == otters(front_row: "Hannah Cy Ann Bo:3 - -").chart
 
   open_notes(tab, "Cy")
   tab.type("Sit with one of", "an")
   expect offered(tab) == ["Hannah", "Ann"]
   for control in [role(:option, "Hannah"), "Save"] { tab.click(control) }
   expect not tab.is_visible(role(:dialog))
-  expect saved_school(tab).open_class().chart
-    == otters(front_row: "Hannah Cy:with1 Ann Bo:3 - -").chart
+  expect saved_chart(tab) == otters(front_row: "Hannah Cy:with1 Ann Bo:3 - -").chart
 }
 
 table Roll | label: Str        | id: Str {
@@ -243,7 +235,7 @@ test "a whole name and Enter choose that classmate and no other, even one who's 
     tab.type(roll.label, text)
     tab.press("enter")
     if tab.is_visible("Save") { tab.click("Save") }
-    notes = saved_school(tab).open_class().chart.pupils[0].notes
+    notes = saved_chart(tab).pupils[0].notes
     expect notes.keep_from + notes.helpers == [id]
     tab.click("Undo")
   }
@@ -304,7 +296,7 @@ test "Save keeps all that the form shows, or else stays open and says why" (
 
   wrong = left.first_where(entry => entry != :blank and entry.means is none)
   clash = Classmate.all.first_where(who => Roll.all.all(roll => chosen.has((roll, who))))
-  saved = saved_school(tab).open_class().chart
+  saved = saved_chart(tab)
   if wrong is some(entry) {
     expect refusals(tab) == [nobody_called(entry.text)]
   } else if clash is some(who) {

@@ -1,11 +1,8 @@
-import json
-import test_tabs { css, role }
-import ../driver { open_with, saved_school, seated }
+import test_tabs { css }
+import ../driver { names_field, open_with, save_elsewhere, saved_chart, saved_school, seated }
 import ../rules/fixtures { chart_of }
 
 with test_tabs
-
-const names_field = "Names, one on each line"
 
 test "a pasted list is seated, with more desks if it needs them" {
   tab = open_with(chart_of(:pairs, ["- -"]))
@@ -78,8 +75,7 @@ test "each note in the list can be cleared, and that changes nothing else" {
   ]
   for (control, choice, notes) in steps {
     if choice is some(option) { tab.type(control, option) } else { tab.click(control) }
-    expect saved_school(tab).open_class().chart.pupils
-      == [Pupil { ..chart.pupils[0], notes }, chart.pupils[1]]
+    expect saved_chart(tab).pupils == [Pupil { ..chart.pupils[0], notes }, chart.pupils[1]]
     tab.click("Undo")
   }
 }
@@ -112,7 +108,7 @@ test "a tick in a row that's out of date doesn't undo another tab's notes" {
 
   var newest = saved_school(tab)
   newest.open_class().chart = chart_of(:pairs, [elsewhere])
-  tab.store(:unsent, "seat-shuffle", json.encode(newest), is_heard: false)
+  save_elsewhere(tab, newest, is_heard: false)
   tab.click("Bo is chatty")
-  expect saved_school(tab).open_class().chart == chart_of(:pairs, [expected])
+  expect saved_chart(tab) == chart_of(:pairs, [expected])
 }

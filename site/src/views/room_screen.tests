@@ -1,6 +1,8 @@
-import json
 import test_tabs { BrowserTab, css, open_tab, role }
-import ../driver { desk_in, desk_of, open_school, open_with, saved_school, seated }
+import ../driver {
+  desk_in, desk_of, open_school, open_with, save_elsewhere, saved_chart, saved_school, seated,
+  switch_class,
+}
 import ../rules/chart { Chart }
 import ../rules/fixtures { chart_of }
 import ../rules/school { Class, School }
@@ -70,7 +72,7 @@ test "an empty room loses no desks to a run of styles" {
 test "a full room gains no desks from a run of styles" {
   tab = open_with(rows_of_five())
   expect try_styles(tab, [:pairs, :sixes, :rows]) == "24 36 20"
-  expect saved_school(tab).open_class().chart == rows_of_five()
+  expect saved_chart(tab) == rows_of_five()
 }
 
 test "a pupil who's moved to one of a style's new desks stays there" {
@@ -88,11 +90,6 @@ fn open_in_a_run() -> BrowserTab {
   tab = open_school(School { classes: [otters, Class("Wrens")] })
   expect try_styles(tab, [:sixes]) == "6"
   tab
-}
-
-fn switch_class(tab: BrowserTab, from: Str, to: Str) {
-  tab.click("Class: {from}")
-  tab.click(role(:menuitemradio, to))
 }
 
 type Ending = move_door | unpin | undo | redo | visit_class | reload | other_tab
@@ -148,14 +145,14 @@ test "another tab's save ends a run, whether or not it has been heard" {
   var school = saved_school(tab)
   (widened, expected) = each((0, "16 12"), (1, "8 6"))
   furnishing.alter(edit school.classes[widened].chart, :widen(1))
-  tab.store(:unsent, "seat-shuffle", json.encode(school), is_heard: each(true, false))
+  save_elsewhere(tab, school, is_heard: each(true, false))
   expect try_styles(tab, [:fours, :sixes]) == expected and saved_school(tab) == school
 }
 
 test "a style for a class that another tab has just deleted changes no other class" {
   tab = open_in_a_run()
   remaining = School { classes: [Class("Wrens")] }
-  tab.store(:unsent, "seat-shuffle", json.encode(remaining), is_heard: false)
+  save_elsewhere(tab, remaining, is_heard: false)
   expect try_styles(tab, [:rows]) == "24" and saved_school(tab) == remaining
   expect try_styles(tab, [:sixes, :pairs]) == "36 24"
 }
@@ -167,5 +164,5 @@ test "a run goes on while the storage is full, and loses no unsaved work" {
   expect try_styles(tab, [:fours, :rows]) == "16 12"
   tab.set_storage_full(false)
   expect try_styles(tab, [:fours, :sixes]) == "16 12"
-  expect saved_school(tab).open_class().chart.room.desks().size == 12
+  expect saved_chart(tab).room.desks().size == 12
 }
