@@ -15,6 +15,34 @@ test "a first visit shows the sample class at its desks" {
   expect tab.texts(css("main .name"))[..3] == ["Amara", "Ben", "Chloe"]
 }
 
+// This is the example in README.md.
+test "two suggestions leave the sample class with one broken need, and it's printed like that" {
+  tab = open_tab("/")
+  expect tab.is_visible("5 broken needs") and tab.is_visible("11 new pairings out of 12")
+  expect tab.texts(css(".needs li")) == [
+    "Finn’s weaker left ear is toward the board.",
+    "Finn’s weaker left ear is toward Elif.",
+    "Priya can’t see past Jonah.",
+    "Tariq writes left-handed and bumps Sam.",
+    "Grace and Hugo are both chatty.",
+  ]
+  expect tab.texts(css(".partners li")) == ["Wren and Yusuf sat together in 1 earlier chart."]
+  for (swap, left) in [("Finn and Grace", "2 broken needs"), ("Tariq and Wren", "1 broken need")] {
+    expect tab.is_visible("Swap {swap}") and tab.is_visible("That leaves {left}.")
+    tab.click("Do it")
+  }
+
+  expect tab.texts(css(".needs li")) == ["Priya can’t see past Jonah."]
+  expect tab.count(css(".suggestion")) == 0
+
+  for control in ["Print", "Print both charts"] { tab.click(control) }
+  expect tab.texts(css(".previews h2")) == ["Sample class", "Sample class"]
+  expect tab.count(css(".previews .name")) == 48
+
+  for control in ["Seating", "Undo", "Undo"] { tab.click(control) }
+  expect tab.is_visible("5 broken needs")
+}
+
 test "a change can be undone and redone, and outlasts a reload" {
   tab = open_with(chart_of(:pairs, ["Ann Bo"]))
   expect tab.is_disabled("Undo")

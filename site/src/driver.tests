@@ -57,11 +57,28 @@ pub fn add_pupils(tab: BrowserTab, names: [Text]) {
   tab.click(if names.size == 1 { "Add pupil" } else { "Add {names.size} pupils" })
 }
 
+pub fn create_class(tab: BrowserTab, open: Str, name: Str) {
+  use_class_menu(tab, open, "New class…")
+  tab.type("Class name", name)
+  tab.click("Create")
+}
+
+// Makes the Otters on a first visit, as a teacher would, and leaves Seating showing.
+pub fn start_otters() -> BrowserTab {
+  tab = open_tab("/")
+  create_class(tab, "Sample class", "Otters")
+  add_pupils(tab, ["Ann", "Bo", "Cy", "Dev"])
+  tab.click("Seating")
+  tab
+}
+
 pub fn desk_of(name: Str) -> Text { css(".desk-button[aria-label^='{name},']") }
 
 pub fn desk_in(row: Int, seat: Int) -> Text {
   css(".desk-button[aria-label*='row {row}, seat {seat}']")
 }
+
+pub fn tip_on(tab: BrowserTab, name: Str) -> Text? { tab.attribute(desk_of(name), "data-tip") }
 
 // Opens a pupil's notes from the seating plan.
 pub fn open_notes(tab: BrowserTab, name: Str) {

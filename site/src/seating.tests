@@ -1,5 +1,8 @@
 import test_tabs { BrowserTab, css, role }
-import ./driver { add_pupils, as_drawn, desk_in, desk_of, open_notes, open_with, seated }
+import ./driver {
+  add_pupils, as_drawn, choose, desk_in, desk_of, open_notes, open_with, seated, start_otters,
+  tip_on,
+}
 import ./rules/chart { Chart }
 import ./rules/fixtures { chart_of, desk_at, empty_row, otters, reseated }
 import ./rules/pupil { Notes }
@@ -59,6 +62,19 @@ test "a picked pupil's neighbors are marked, and not the pupil across the aisle"
   tab.click(desk_of("Bo"))
   expect tab.count(css(".neighbor")) == 2
   expect tab.count(css(".neighbor[aria-label^=Ann], .neighbor[aria-label^=Flo]")) == 2
+}
+
+test "a desk's tip has its pupil's notes, but not the remark" {
+  tab = start_otters()
+  open_notes(tab, "Ann")
+  tab.type("Height", "Short")
+  for box in ["Left-handed", "Protect their needs"] { tab.click(box) }
+  choose(tab, "Keep apart from", "Cy")
+  choose(tab, "Sit with one of", "Bo")
+  tab.type("Private remark", "Has asthma.")
+  tab.click("Save")
+  expect tip_on(tab, "Ann") == "Short · Left-handed · Kept apart · Needs a helper · Protected"
+  expect tip_on(tab, "Cy") == "Kept apart" and tip_on(tab, "Bo") is none
 }
 
 test "a suggestion says what it will do, marks its desks and then does that" {

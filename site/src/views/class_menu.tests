@@ -1,7 +1,8 @@
 import test_tabs { BrowserTab, css, open_tab }
 import ../driver {
-  add_pupils, choose, desk_of, listed_classes, names_field, open_notes, open_school, open_with,
-  save_elsewhere, saved_chart, saved_school, seated, switch_class, use_class_menu,
+  add_pupils, choose, create_class, desk_of, listed_classes, names_field, open_notes, open_school,
+  open_with, save_elsewhere, saved_chart, saved_school, seated, start_otters, switch_class,
+  use_class_menu,
 }
 import ../rules/fixtures { as_earlier, chart_of, desk_at, empty_row, otters, wrens }
 import ../rules/pupil { Notes }
@@ -123,6 +124,29 @@ test "a support plan is undone, saved and backed up like any other note" {
 }
 
 fn ask_to_delete(tab: BrowserTab) { use_class_menu(tab, "Otters", "Delete this class…") }
+
+test "deleting a class opens the first, and Undo opens it again in its old place" {
+  tab = start_otters()
+  create_class(tab, "Otters", "Wrens")
+  switch_class(tab, "Wrens", "Otters")
+  ask_to_delete(tab)
+  tab.click("Delete")
+  expect tab.is_visible("Class: Sample class")
+  tab.click("Undo")
+  expect tab.is_visible("Class: Otters")
+  expect listed_classes(tab) == ["Sample class", "Otters", "Wrens"]
+}
+
+test "the form for a new class stays open while another tab deletes the open one" {
+  (tab, other) = (start_otters(), open_tab("/"))
+  use_class_menu(tab, "Otters", "New class…")
+  tab.type("Class name", "Wrens")
+  ask_to_delete(other)
+  other.click("Delete")
+  expect tab.value("Class name") == "Wrens"
+  tab.click("Create")
+  expect tab.is_visible("Class: Wrens") and listed_classes(tab) == ["Sample class", "Wrens"]
+}
 
 // The first tab is asking whether to delete the Otters, which the second has open too.
 fn two_tabs() -> (BrowserTab, BrowserTab) {

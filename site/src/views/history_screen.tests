@@ -1,7 +1,7 @@
 import test_tabs { BrowserTab, css, open_tab, role, wait }
 import ../driver {
   add_pupils, as_drawn, choose, desk_in, desk_of, open_notes, open_school, open_with,
-  save_elsewhere, saved_chart, saved_school, seated,
+  save_elsewhere, saved_chart, saved_school, seated, start_otters,
 }
 import ../rules/chart { Chart }
 import ../rules/fixtures { as_earlier, chart_of, desk_at, empty_row, otters, rows_of }
@@ -129,6 +129,23 @@ test "those who have left stay gone, and newcomers are seated and named in the o
   add_pupils(tab, ["Gus"])
   ask_for(tab, "Chart 1")
   expect tab.is_visible("Chart 1 is back. Fay, Eli and Gus weren’t in it.")
+}
+
+test "a class whose pupils have all left keeps its earlier chart, which can come back" {
+  tab = start_otters()
+  for control in ["Start the next chart", "Remember and shuffle", "Pupils"] { tab.click(control) }
+  for name in ["Ann", "Bo", "Cy", "Dev"] {
+    tab.click("Remove {name}")
+    wait(1s)  // The next row's button is now in the same place.
+  }
+
+  expect titles(tab) == ["Chart 1"] and tab.is_visible("The class has no pupils.")
+  expect tab.count(css(".history .name")) == 0
+  tab.click("Bring back Chart 1")
+  expect tab.is_visible("Chart 1 is back.") and tab.is_visible("No pupils yet")
+  tab.click("Print")
+  expect tab.texts(css(".previews h2")) == ["Otters", "Otters"]
+  expect tab.count(css(".previews .name")) == 0
 }
 
 test "a chart with too few desks is refused until the class fits it" {

@@ -1,6 +1,6 @@
 import test_tabs { BrowserTab, css, role }
 import ../driver {
-  choose, open_notes, open_with, refusals, save_elsewhere, saved_chart, saved_school,
+  choose, open_notes, open_with, refusals, save_elsewhere, saved_chart, saved_school, start_otters,
 }
 import ../rules/chart { Chart }
 import ../rules/fixtures { chart_of, empty_row, otters }
@@ -168,6 +168,24 @@ test "text that's no classmate's whole name stops the Save, unless it's blank" {
   tab.type("Keep apart from", " ")
   tab.click("Save")
   expect saved_chart(tab) == otters(front_row: "Ann:chatty Bo Cy Dev - -").chart
+}
+
+test "one Escape leaves the form open, with the name that was typed" {
+  tab = start_otters()
+  open_notes(tab, "Ann")
+  tab.type("Keep apart from", "Bo")
+  tab.press("escape")
+  expect tab.is_visible(role(:dialog)) and tab.value("Keep apart from") == "Bo"
+  tab.click("Save")
+  expect tab.texts(css(".needs li")) == ["Ann and Bo should be kept apart."]
+}
+
+test "a second Escape closes the form, and saves nothing" {
+  tab = start_otters()
+  open_notes(tab, "Ann")
+  tab.type("Keep apart from", "Boo")
+  for _ in 0..2 { tab.press("escape") }
+  expect not tab.is_visible(role(:dialog)) and saved_chart(tab) == otters().chart
 }
 
 test "one name typed in both lists is refused, and is gone after Cancel" {

@@ -1,5 +1,8 @@
-import test_tabs { css }
-import ../driver { names_field, open_with, save_elsewhere, saved_chart, saved_school, seated }
+import test_tabs { css, open_tab }
+import ../driver {
+  add_pupils, names_field, open_with, save_elsewhere, saved_chart, saved_school, seated,
+  start_otters, tip_on,
+}
 import ../rules/fixtures { chart_of }
 
 with test_tabs
@@ -27,6 +30,31 @@ test "a list with a mistake adds nobody, and stays to be corrected" {
   tab.click("Add 2 pupils")
   expect tab.is_visible("Two pupils would be called ann. Add an initial to tell them apart.")
   expect tab.is_visible("1 pupil") and tab.value(names_field) == "Bo\nann"
+}
+
+test "a pasted list can fill the largest room, and no more" {
+  set_time_limit(120s)
+  (count, message, heading) = each(
+    (141, "The room can’t hold that many desks.", "24 desks for 4 pupils"),
+    (140, "The room was full, so it has 120 more desks now.", "144 desks for 144 pupils"),
+  )
+  tab = start_otters()
+  add_pupils(tab, List.filled_by(count, n => "P{n}"))
+  expect tab.is_visible(message)
+  tab.click("Room")
+  expect tab.is_visible(heading)
+}
+
+test "a search narrows the list but not its heading, and outlasts a tick" {
+  tab = open_tab("/")
+  tab.click("Pupils")
+  tab.type("Find a pupil", "ar")
+  expect tab.texts(css("td strong")) == ["Amara", "Oscar", "Tariq"] and tab.is_visible("24 pupils")
+  tab.click("Tariq is chatty")
+  expect tab.texts(css("td strong")) == ["Amara", "Oscar", "Tariq"]
+  tab.click("Seating")
+  expect tip_on(tab, "Tariq") == "Left-handed · Chatty"
+  expect tip_on(tab, "Amara") == "Needs the front"
 }
 
 test "each note in the list counts on the chart" {
