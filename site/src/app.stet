@@ -6,6 +6,7 @@ import widgets/tabs
 import widgets/toasts
 import widgets/tooltips
 import ./rules/chart { Chart }
+import ./rules/reading
 import ./screens { Screen }
 import ./seating
 import ./store
@@ -19,9 +20,11 @@ import ./views/room_screen { RoomScreen }
 import ./views/seating_screen { SeatingScreen }
 
 // These cover every handler on every screen, including any that's added later. The page sends
-// nothing anywhere, and only `toggle_pin` sets or clears a pin.
+// nothing anywhere, only `toggle_pin` sets or clears a pin, and only reading a backup replaces
+// notes unchecked.
 claim never uses network
 claim never uses Chart.set_pinned except [seating.toggle_pin]
+claim never uses Chart.replace_notes except [reading.read_backup]
 
 type Shortcut = undo | redo | pin | let_go
 

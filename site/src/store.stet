@@ -4,8 +4,8 @@ import storage
 import extra/undo
 import ./rules/furnishing
 import ./rules/merging { find_open_class }
+import ./rules/reading { read_saved }
 import ./rules/room { Desk, Room, Style }
-import ./rules/salvage { read_saved }
 import ./rules/sample { sample_class }
 import ./rules/school { Class, School }
 

@@ -209,73 +209,14 @@ pub fn Chart.describe(edit self, id: Int, name: Str, notes: Notes) {
   }
 }
 
-// Whoever a pupil is kept from is in the class, and is kept from them too.
-pub spec fn avoidance_is_mutual(chart: Chart) -> Bool {
-  every pupil in chart.pupils {
-    every id in pupil.notes.keep_from {
-      any other in chart.pupils { other.id == id and other.notes.keep_from.has(pupil.id) }
-    }
-  }
-}
-
-// Two pupils are kept apart if either has the note. A note about nobody in the class is dropped.
-pub fn Chart.make_avoidance_mutual(edit self) {
-  claim avoidance_is_mutual(self)
+// Gives each pupil the notes at their position. Unlike `describe`, this checks none against
+// another, so it's only for mending a backup.
+pub fn Chart.replace_notes(edit self, notes: [Notes]) {
+  proved require notes.size == @pupils.size
   claim keeps_roll(old self, self) and @room == old @room
+  claim every i, pupil in old @pupils { @pupils[i] == Pupil { ..pupil, notes: notes[i] } }
 
-  classmates = copy @pupils
-  for edit pupil in @pupils { pupil.notes.keep_from = avoided_by(pupil, classmates) }
-}
-
-fn avoided_by(pupil: Pupil, classmates: [Pupil]) -> List<Int> {
-  claim every id: Int {
-    result.has(id) == any other in classmates {
-      other.id == id and (pupil.notes.keep_from.has(id) or other.notes.keep_from.has(pupil.id))
-    }
-  }
-
-  own = pupil.notes.keep_from.filter(id => classmates.any(other => other.id == id))
-  theirs = classmates.filter(other => other.notes.keep_from.has(pupil.id) and not own.has(other.id))
-  own + theirs.map(other => other.id)
-}
-
-pub spec fn helpers_are_classmates(chart: Chart) -> Bool {
-  every pupil in chart.pupils {
-    every id in pupil.notes.helpers {
-      id != pupil.id and any other in chart.pupils { other.id == id }
-    }
-  }
-}
-
-// Drops each helper who isn't a classmate, or is kept apart from the pupil.
-pub fn Chart.drop_unfit_helpers(edit self) {
-  claim helpers_are_welcome(self) and helpers_are_classmates(self)
-  claim keeps_roll(old self, self) and @room == old @room
-  claim every i, pupil in old @pupils {
-    helpers = @pupils[i].notes.helpers
-    @pupils[i] == Pupil { ..pupil, notes: Notes { ..pupil.notes, helpers } } and every id: Int {
-      helpers.has(id) == (pupil.notes.helpers.has(id) and can_help(id, pupil, old @pupils))
-    }
-  }
-
-  classmates = copy @pupils
-  for edit pupil in @pupils { pupil.notes.helpers = fit_helpers(pupil, classmates) }
-}
-
-pub spec fn can_help(id: Int, pupil: Pupil, classmates: [Pupil]) -> Bool {
-  id != pupil.id
-    and not pupil.notes.keep_from.has(id)
-    and any other in classmates { other.id == id and not other.notes.keep_from.has(pupil.id) }
-}
-
-fn fit_helpers(pupil: Pupil, classmates: [Pupil]) -> List<Int> {
-  claim every id: Int {
-    result.has(id) == (pupil.notes.helpers.has(id) and can_help(id, pupil, classmates))
-  }
-
-  pupil.notes.helpers.filter(id => {
-    id != pupil.id and classmates.any(other => other.id == id and not pupil.is_kept_from(other))
-  })
+  for i in 0..@pupils.size { @pupils[i].notes = notes[i] }
 }
 
 // The one with this id is off both of a pupil's lists, and nothing else about them has changed.

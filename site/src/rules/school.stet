@@ -1,11 +1,7 @@
 // Everything that's saved: a teacher's classes, and which of them is open.
 import json { Json }
 import time
-import unicode
-import ./chart {
-  Chart, are_seated_as, avoidance_is_mutual, helpers_are_classmates, helpers_are_welcome,
-  keeps_pins,
-}
+import ./chart { Chart, are_seated_as, keeps_pins }
 import ./history { EarlierChart, Partnerships }
 import ./protection { spares_protected }
 import ./room { Room, stand_alike }
@@ -104,55 +100,6 @@ pub spec fn is_removed(position: Int, before: [Class], after: [Class]) -> Bool {
   } else {
     after == before[..position] + before[position + 1..]
   }
-}
-
-// Adding pupils never gets a class this far, or from here to the end of the Ints.
-const unreachable_id = 1 << 62
-
-// Reading a chart checks its seats. A file that was edited by hand could break these rules too.
-pub spec fn is_sound(class: Class) -> Bool {
-  class.chart.pupils.all_distinct(pupil => unicode.name_key(pupil.name))
-    and avoidance_is_mutual(class.chart)
-    and helpers_are_welcome(class.chart)
-    and helpers_are_classmates(class.chart)
-    and not class.chart.has_used(unreachable_id)
-    and every earlier in class.earlier {
-      every seat in earlier.seats { class.chart.has_used(seat.pupil_id) }
-    }
-}
-
-pub fn read_backup(text: Str) -> School? {
-  claim if result is some(backup) {
-    every class in backup.classes { is_sound(class) }
-  }
-
-  backup = try json.try_decode<School>(text)
-  var classes = List<Class>()
-  for class in backup.classes { classes.push(try checked(class)) }
-
-  School { classes, open: backup.open }
-}
-
-fn checked(class: Class) -> Class? {
-  claim if result is some(sound) { is_sound(sound) }
-
-  var chart = class.chart
-  chart.make_avoidance_mutual()
-  chart.drop_unfit_helpers()
-  if chart.has_used(unreachable_id) { return none }
-
-  // Names that only look the same are let through, since the page has written such backups.
-  names = chart.pupils.map(pupil => unicode.name_key(pupil.name))
-  for i, name in names {
-    if names[..i].has(name) { return none }
-  }
-
-  // A newcomer could be given such an id, and with it someone else's partners.
-  if class.earlier.any(it => it.seats.any(seat => not chart.has_used(seat.pupil_id))) {
-    return none
-  }
-
-  Class { ..class, chart }
 }
 
 // It's the same class, with its room, notes, pins and earlier charts, though its name may be

@@ -3,7 +3,7 @@ import browser
 import json
 import uploads
 import widgets/dialog
-import ../rules/school { read_backup }
+import ../rules/reading { read_backup }
 import ../store
 
 pub view BackupDialog(on.close) {
