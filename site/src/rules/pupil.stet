@@ -1,6 +1,6 @@
 // A pupil, and what their teacher has noted about them.
 import ./floor { Side }
-import ./room { Desk }
+import ./room { Desk, Room }
 
 pub table Height | label: Str | rank: Int {
   short          | "Short"    | 0
@@ -29,4 +29,22 @@ pub data Pupil { key id: Int, name: Text, notes: Notes, desk: Desk, is_pinned: B
 
 pub fn Pupil.is_kept_from(self, other: Pupil) -> Bool {
   @notes.keep_from.has(other.id) or other.notes.keep_from.has(@id)
+}
+
+pub fn free_desks(room: Room, pupils: [Pupil]) -> List<Desk> {
+  claim every desk in result {
+    room.has(desk) and every pupil in pupils { pupil.desk != desk }
+  }
+
+  // It takes a pupil for each desk to fill a room.
+  claim if result.is_empty() and pupils.size <= room.desks().size {
+    pupils.size == room.desks().size and every pupil in pupils { room.has(pupil.desk) }
+  }
+
+  free = room.desks().filter(desk => pupils.all(pupil => pupil.desk != desk))
+  proof if free.is_empty() {
+    pigeonhole(room.desks(), desk => desk, pupils.map(pupil => pupil.desk))
+  }
+
+  free
 }

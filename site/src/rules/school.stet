@@ -1,9 +1,10 @@
 // Everything that's saved: a teacher's classes, and which of them is open.
 import json { Json }
 import time
-import ./chart { Chart, are_seated_as, keeps_pins }
+import ./chart { Chart, keeps_pins }
 import ./history { EarlierChart, Partnerships }
 import ./protection { spares_protected }
+import ./reseating { are_seated_as }
 import ./room { Room, stand_alike }
 import ./shuffle { shuffled }
 
