@@ -22,10 +22,11 @@ pub type Chart { pub readonly room: Room, pub readonly pupils: List<Pupil>, next
 
 pub Chart is Json
 
-pub type Refusal = too_few_desks | pinned(name: Text)
+// Why the room can't be changed, or can't take another pupil. It names the first who's pinned.
+pub type RoomRefusal = too_few_desks | pinned(name: Text)
 
-// Why an earlier chart can't be brought back.
-pub type Obstacle = too_few_desks | pinned(names: List<Text>)
+// Why an earlier chart can't be brought back. It names everyone who'd have to be unpinned.
+pub type BringBackRefusal = too_few_desks | pinned(names: List<Text>)
 
 // The names of two pupils who would have to sit together, and also be kept apart.
 pub data Clash { name: Text, other: Text }
@@ -113,7 +114,7 @@ pub fn Chart.add(edit self, name: Str) -> Int {
 
   claim if succeeds { not (old self).has_used(result) and @has_used(result) }
 
-  desk = free_desks(@room, @pupils).first() else fail Refusal.too_few_desks
+  desk = free_desks(@room, @pupils).first() else fail RoomRefusal.too_few_desks
   @pupils.push(Pupil { id: @next_id, name, notes: Notes {}, desk })
   @next_id += 1
   proof everyone_fits(self)
@@ -245,9 +246,10 @@ pub fn Chart.refurnish(edit self, room: Room) {
   var seated = @pupils
   for i, pupil in @pupils {
     if room.has(pupil.desk) { continue }
-    if pupil.is_pinned { fail Refusal.pinned(pupil.name) }
+    if pupil.is_pinned { fail RoomRefusal.pinned(pupil.name) }
     free = free_desks(room, seated)
-    seated[i].desk = free.min_by(desk => steps(pupil.desk, desk)) else fail Refusal.too_few_desks
+    seated[i].desk =
+      free.min_by(desk => steps(pupil.desk, desk)) else fail RoomRefusal.too_few_desks
   }
 
   @room = room
@@ -275,9 +277,9 @@ pub fn Chart.bring_back(edit self, earlier: EarlierChart) {
 
   claim succeeds == (spares_pins and @pupils.size <= earlier.room.desks().size)
 
-  if @pupils.size > earlier.room.desks().size { fail Obstacle.too_few_desks }
+  if @pupils.size > earlier.room.desks().size { fail BringBackRefusal.too_few_desks }
   stuck = @pupils.filter(pupil => pupil.is_pinned and would_move(pupil, earlier, @pupils))
-  if not stuck.is_empty() { fail Obstacle.pinned(stuck.map(pupil => pupil.name)) }
+  if not stuck.is_empty() { fail BringBackRefusal.pinned(stuck.map(pupil => pupil.name)) }
 
   var seated = @pupils.map(pupil => Pupil { ..pupil, desk: earlier.desk_of(pupil) else pupil.desk })
   seat_newcomers(edit seated, earlier)

@@ -1,6 +1,6 @@
 // Puts problems, swaps and refusals into a teacher's words.
 import ./advice { Swap }
-import ./chart { Chart, Obstacle, Refusal }
+import ./chart { BringBackRefusal, Chart, RoomRefusal }
 import ./history { EarlierChart, Pair }
 import ./needs { Problem }
 import ./pupil { Pupil }
@@ -53,7 +53,7 @@ pub fn describe_marks(room: Room, marks: [Desk]) -> Text {
   if gone == 0 { desks } else { "{desks}, {gone} not in the room now" }
 }
 
-pub fn explain_refusal(refusal: Refusal) -> Text {
+pub fn explain_room_refusal(refusal: RoomRefusal) -> Text {
   match refusal {
     :too_few_desks => "There wouldn’t be a desk for everyone. Add some elsewhere first."
     :pinned(name) => "{name} is pinned to a desk that would go. Unpin them first."
@@ -67,8 +67,8 @@ pub fn describe_return(earlier: EarlierChart, chart: Chart) -> Text {
   "{earlier.title} is back. {listed(names, "and")} {verb} in it."
 }
 
-pub fn explain_obstacle(title: Str, obstacle: Obstacle) -> Text {
-  match obstacle {
+pub fn explain_bring_back_refusal(title: Str, refusal: BringBackRefusal) -> Text {
+  match refusal {
     :too_few_desks => "{title} has too few desks for this class."
     :pinned(names) => {
       verb = if names.size == 1 { "is" } else { "are" }

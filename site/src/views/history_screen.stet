@@ -102,8 +102,8 @@ fn forget(earlier: EarlierChart, position: Int) {
 
 fn bring_back(earlier: EarlierChart) {
   if not is_still_there(earlier) { return }
-  store.change(class => class.bring_back(earlier)) catch obstacle {
-    return toasts.show(wording.explain_obstacle(earlier.title, obstacle))
+  store.change(class => class.bring_back(earlier)) catch refusal {
+    return toasts.show(wording.explain_bring_back_refusal(earlier.title, refusal))
   }
 
   screens.show(:seating)

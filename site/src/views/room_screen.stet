@@ -14,12 +14,12 @@ live frame = Frame(@room)
 
 fn alter(alteration: Alteration) {
   store.change(class => furnishing.alter(edit class.chart, alteration)) catch refusal {
-    toasts.show(wording.explain_refusal(refusal))
+    toasts.show(wording.explain_room_refusal(refusal))
   }
 }
 
 fn try_style(style: Style) {
-  store.try_style(style) catch refusal { toasts.show(wording.explain_refusal(refusal)) }
+  store.try_style(style) catch refusal { toasts.show(wording.explain_room_refusal(refusal)) }
 }
 
 pub view RoomScreen() {
