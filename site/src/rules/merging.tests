@@ -1,4 +1,5 @@
 import ./fixtures { chart_of, desk_at }
+import ./notes_form { Unpicked, save_form }
 import ./room { Desk }
 import ./school { Class }
 
@@ -44,17 +45,6 @@ test "a form doesn't bring back a helper who left while it was open" {
   chart.remove(2)
   save_form(edit chart, opened, "Ann", Notes { helpers: [2, 3] }, Unpicked {})
   expect chart.pupils[0].notes.helpers == [3]
-}
-
-test "a typed name is matched against the class as another tab has left it" {
-  opened = copy chart_of(:rows, ["Ann:2 Bo Cy"]).pupils[0]
-  var chart = chart_of(:rows, ["Ann Bo Cyrus"])
-  expect save_form(edit chart, opened, "Ann", opened.notes, Unpicked {
-    helpers: "Cy",
-  }) fails Mistake.nobody_called("Cy")
-
-  save_form(edit chart, opened, "Ann", opened.notes, Unpicked { keep_from: "Bo", helpers: "Cyrus" })
-  expect chart == chart_of(:rows, ["Ann:with3 Bo:1 Cyrus"])
 }
 
 test "a deleted class isn't mistaken for another with its name" {

@@ -4,7 +4,7 @@ import widgets/combobox { Option }
 import widgets/dialog
 import ../rules/chart { Chart }
 import ../rules/floor { Side }
-import ../rules/merging { Unpicked, save_form }
+import ../rules/notes_form { Unpicked, save_form }
 import ../rules/pupil { Height, Pupil }
 import ../rules/roster { namesake }
 import ../rules/wording
