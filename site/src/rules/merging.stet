@@ -3,8 +3,11 @@ import ./chart { Chart, helpers_are_welcome }
 import ./pupil { Notes, Pupil }
 import ./school { Class, School, is_removed }
 
-// Where the class that's open in `seen` is now, or none if it's gone. Classes have no ids, but
-// they keep their order, and no one change alters both a name and a chart.
+// Where the class that's open in `seen` is now, however it has changed, or none if it's gone.
+// Classes have no ids, but they keep their order, and no one change alters both a name and a chart.
+//
+// This is for carrying on with work. `find_unchanged` would lose the class at the other tab's
+// slightest change to it, and an open form with it.
 pub fn find_open_class(seen: School, newest: School) -> Size? {
   claim if result is some(position) { position < newest.classes.size }
 
@@ -17,6 +20,27 @@ pub fn find_open_class(seen: School, newest: School) -> Size? {
   if newest.classes.find(class) is some(position) { return position }
   if seen.classes.count(other => other.name == class.name) > 1 { return none }
   newest.classes.find_where(other => other.name == class.name)
+}
+
+// Where the class that's open in `seen` is now, but only if it's just as it was. Only its place
+// tells it from an exact copy, so if it may be the one that went, it's not found.
+//
+// This is for deleting. `find_open_class` would settle for a class with changes that the teacher
+// hasn't seen, or for an exact copy of one that has gone.
+fn find_unchanged(seen: School, newest: [Class]) -> Size? {
+  class = seen.open_class()
+  if newest.size >= seen.classes.size and newest[seen.open] == class { return seen.open }
+  if newest == without(seen.classes, seen.open) { return none }
+  for gone in 0..seen.classes.size {
+    if newest == without(seen.classes, gone) { return seen.open - Int(gone < seen.open) }
+  }
+
+  if newest.count(it => it == class) < seen.classes.count(it => it == class) { return none }
+  newest.find(class)
+}
+
+fn without(classes: [Class], position: Size) -> List<Class> {
+  classes[..position] + classes[position + 1..]
 }
 
 pub type ChangedElsewhere {}
@@ -44,23 +68,6 @@ pub fn delete_seen(edit school: School, seen: School) {
   }
 
   school.remove(find_unchanged(seen, school.classes) else fail ChangedElsewhere {})
-}
-
-// Only its place tells a class from an exact copy. If it may be the one that went, it's not found.
-fn find_unchanged(seen: School, newest: [Class]) -> Size? {
-  class = seen.open_class()
-  if newest.size >= seen.classes.size and newest[seen.open] == class { return seen.open }
-  if newest == without(seen.classes, seen.open) { return none }
-  for gone in 0..seen.classes.size {
-    if newest == without(seen.classes, gone) { return seen.open - Int(gone < seen.open) }
-  }
-
-  if newest.count(it => it == class) < seen.classes.count(it => it == class) { return none }
-  newest.find(class)
-}
-
-fn without(classes: [Class], position: Size) -> List<Class> {
-  classes[..position] + classes[position + 1..]
 }
 
 // Saves a note that's set in the class list, whose row may be out of date.
