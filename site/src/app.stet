@@ -11,8 +11,9 @@ import ./screens { Screen }
 import ./seating
 import ./store
 import ./views/class_menu { ClassDialogs, ClassMenu }
+import ./views/forget_button { stop_selection_after_forget }
 import ./views/help_dialog { HelpDialog }
-import ./views/history_screen { HistoryScreen, hear_press }
+import ./views/history_screen { HistoryScreen }
 import ./views/print_screen { PrintScreen, Sheets }
 import ./views/pupil_dialog { PupilDialog }
 import ./views/pupils_screen { PupilsScreen }
@@ -49,9 +50,10 @@ fn run(shortcut: Shortcut) {
 view Page() {
   var listener = shortcuts.Listener()
 
+  // The second half of a double click on "Forget" can land anywhere, so it's caught here.
   <div
     on.keydown={if @listener.press(event, commands) is some(shortcut) { run(shortcut) }}
-    on.mousedown={hear_press(event)}
+    on.mousedown={stop_selection_after_forget(event)}
   >
     <div class="app">
       <TopBar/>

@@ -11,6 +11,7 @@ import ../rules/wording
 import ../screens
 import ../seating
 import ../store
+import ./forget_button { ForgetButton }
 import ./plan { NameCard, Plan }
 
 data Row { id: Int, name: Text, met: Int, partners: Text }
@@ -85,16 +86,7 @@ fn is_still_there(earlier: EarlierChart) -> Bool {
   store.catch_up() and store.class.earlier.has(earlier)
 }
 
-var was_forget_pressed = false
-
-// The rest of a double click on Forget would select whatever word has come under the pointer.
-pub fn hear_press(press: PointerEvent) {
-  if press.click_count == 1 { @was_forget_pressed = false }
-  if @was_forget_pressed { press.prevent_default() }
-}
-
 fn forget(earlier: EarlierChart, position: Int) {
-  @was_forget_pressed = true
   if not is_still_there(earlier) { return }
   store.change(class => class.forget(earlier, position))
   toasts.show("{earlier.title} no longer counts. Undo brings it back.")
@@ -121,16 +113,7 @@ view EarlierCard(chart: EarlierChart, position: Int) {
         <button class="small" aria-label="Bring back {chart.title}" on.click={bring_back(chart)}>
           <Icon name={icons.rotate_ccw}/>"Bring back"
         </button>
-        // Charts have no ids, so this card goes on to show the next one. The key gives it a new
-        // button then, and the page drops the rest of a double click that lands on a new control.
-        <button
-          key={store.class.earlier.size}
-          class="ghost small"
-          aria-label="Forget {chart.title}"
-          on.click={forget(chart, position)}
-        >
-          <Icon name={icons.trash_2}/>"Forget"
-        </button>
+        <ForgetButton title={chart.title} on.forget={forget(chart, position)}/>
       </div>
     </header>
     <Plan room={chart.room} frame={frame}>
