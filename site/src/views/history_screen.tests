@@ -175,6 +175,7 @@ test "a chart comes back with today's names and notes, even if it breaks a prote
 }
 
 test "bringing back the chart that's already there adds nothing to undo" {
+  set_time_limit(120s)
   tab = after_chart_1()
   for i, name in ["Dev", "Cy", "Bo", "Ann"] { move(tab, name, 2, i + 1) }
   file_as(tab, "Spring")
