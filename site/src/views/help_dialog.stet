@@ -2,7 +2,7 @@
 import icons { Icon }
 import widgets/dialog
 import ../rules/needs { Need }
-import ./lines { icon_for }
+import ./need_icons { icon_for }
 
 table how_checked(need: Need) -> (Str, Str) {
   :front        => ("The front", "That’s the first row of desks, or of tables, but not the far end of a table of 6.")

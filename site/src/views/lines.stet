@@ -1,27 +1,14 @@
 // The line and the badge that show a problem on the plan.
 import icons { Icon }
 import ../rules/chart { Chart }
-import ../rules/floor { Point, desk_depth, desk_width }
+import ../rules/floor { Point }
 import ../rules/frame { Frame }
-import ../rules/history { Pair }
-import ../rules/needs { Need, Problem }
-import ../rules/room { Room, Wall }
+import ../rules/needs { Problem }
+import ../rules/room { Room }
+import ./need_icons { icon_for }
 import ./plan { Spot }
 
 const badge_size = Point { x: 25, y: 25 }
-const repeat_size = Point { x: 19, y: 19 }
-
-pub table icon_for(need: Need) -> icons.Drawing {
-  :front        => icons.presentation
-  :hearing      => icons.ear
-  :partner_side => icons.ear_off
-  :sight        => icons.eye_off
-  :elbows       => icons.hand
-  :helper       => icons.handshake
-  :desk         => icons.armchair
-  :quiet        => icons.message_circle
-  :distance     => icons.zap
-}
 
 // A line runs from a pupil's head, through its badge, to the other pupil or else to the board.
 type Route { from: Point, badge: Point, to: Point }
@@ -120,40 +107,5 @@ pub view ProblemBadge(room: Room, problem: Problem, ...Spot) {
     ...
   >
     <Icon name={icon_for(problem.need)}/>
-  </Spot>
-}
-
-// Names are in the middles of the desks, so an old pairing's badge is on a front or back edge.
-fn repeat_route(room: Room, pair: Pair) -> Route {
-  (a, b) = (pair.first.desk, pair.second.desk)
-  (near, far) = if (a.row, a.column) < (b.row, b.column) { (a, b) } else { (b, a) }
-  (start, end) = (floor.center(room, near), floor.center(room, far))
-
-  if near.row == far.row {
-    ends_table = room.has_tables() and (near.row + 1) % room.style.group_rows == 0
-    wall: Wall = if ends_table { :back } else { :front }
-    badge = start.toward(:right, desk_width / 2).toward(wall, desk_depth / 2)
-    return Route { from: start.toward(wall, 24), badge, to: end.toward(wall, 24) }
-  }
-
-  // The line is moved sideways, so that each pairing at a table crosses the edge at its own place.
-  shift = if far.row - near.row == 1 { 20 } else if near.column == far.column { 40 } else { 15 }
-  side = room.facing(far)
-  (from, to) = (start.toward(side, -shift), end.toward(side, -shift))
-  x = to.x - (to.x - from.x) * (desk_depth / 2) / (to.y - from.y)
-  Route { from, badge: Point { x, y: to.y - desk_depth / 2 }, to }
-}
-
-pub view RepeatLine(room: Room, pair: Pair) {
-  Route { from, badge, to } = repeat_route(room, pair)
-
-  <path class="repeat" d="M{from.x} {from.y} L{badge.x} {badge.y} L{to.x} {to.y}"/>
-}
-
-pub view RepeatBadge(room: Room, pair: Pair) {
-  at = repeat_route(room, pair).badge
-
-  <Spot class="need-badge repeat" frame={Frame(room)} at={at} size={repeat_size}>
-    <Icon name={icons.repeat}/>
   </Spot>
 }

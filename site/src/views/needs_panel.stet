@@ -5,7 +5,7 @@ import ../rules/needs
 import ../rules/wording
 import ../seating
 import ../store
-import ./lines { icon_for }
+import ./need_icons { icon_for }
 
 pub view NeedsPanel() {
   count = seating.problems.size

@@ -8,7 +8,8 @@ import ../rules/wording
 import ../seating
 import ../store
 import ./figure { Figure }
-import ./lines { ProblemBadge, ProblemLine, RepeatBadge, RepeatLine }
+import ./lines { ProblemBadge, ProblemLine }
+import ./old_pairings { RepeatBadge, RepeatLine }
 import ./plan { NameCard, Plan, Spot, desk_size }
 import ./tags { TagIcons, tags_for }
 
