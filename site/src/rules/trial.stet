@@ -34,8 +34,19 @@ pub fn Cost.plus(self, other: Cost) -> Cost {
   }
 }
 
-// How many of a pupil's own needs are broken, for each kind.
-type Tally = [Int; Need.all.size]
+fn Cost.minus(self, other: Cost) -> Cost {
+  Cost {
+    setbacks: @setbacks - other.setbacks,
+    protected: @protected - other.protected,
+    broken: @broken - other.broken,
+    alone: @alone - other.alone,
+    drawbacks: @drawbacks - other.drawbacks,
+  }
+}
+
+// How many of a pupil's own needs are broken, for each kind. `counted_by_others` is how many of
+// those are shared with another protected pupil, and put down to them.
+type Tally { by_kind: [Int; Need.all.size], counted_by_others: Int }
 
 type Link { seat: Size, relation: Relation, is_partner: Bool }
 
@@ -76,7 +87,7 @@ pub fn Trial.new(chart: Chart, past: Partnerships) -> Trial {
   var trial = Trial { desks, unpinned, seats, pupils: chart.pupils, times_together, concerns }
   trial.first_tallies = List.filled_by(chart.pupils.size, index => {
     at = desks.find(chart.pupils[index].desk) else panic("every pupil has a desk")
-    trial.tally(trial.seats[at], index).0
+    trial.tally(trial.seats[at], index)
   })
 
   trial
@@ -134,13 +145,7 @@ pub fn Trial.effect_of_swap(edit self, a: Size, b: Size) -> Cost {
   @swap(a, b)
   after = @cost_around(a, b)
   @swap(a, b)
-  Cost {
-    setbacks: after.setbacks - before.setbacks,
-    protected: after.protected - before.protected,
-    broken: after.broken - before.broken,
-    alone: after.alone - before.alone,
-    drawbacks: after.drawbacks - before.drawbacks,
-  }
+  after.minus(before)
 }
 
 fn Trial.cost_around(self, a: Size, b: Size) -> Cost {
@@ -153,7 +158,9 @@ fn Trial.cost_around(self, a: Size, b: Size) -> Cost {
   cost
 }
 
-// Adds a seat's cost, leaving out the needs that can't depend on who is at `a` and `b`.
+// Adds a seat's cost. This counts needs for the total, where only the change matters. So it leaves
+// out those that can't depend on who is at `a` and `b`, which is what makes it quick, and counts a
+// shared need for just one of its pupils.
 fn Trial.add_cost(self, at: Size, a: Size, b: Size, edit cost: Cost) {
   seat = @seats[at]
   index = seat.pupil else return
@@ -195,33 +202,39 @@ fn Trial.add_cost(self, at: Size, a: Size, b: Size, edit cost: Cost) {
 }
 
 fn Trial.add_protection(self, seat: Seat, index: Size, edit cost: Cost) {
-  (tally, counted_by_others) = @tally(seat, index)
-  cost.protected += tally.sum() - counted_by_others
-  for kind, count in tally { cost.setbacks += max(count - @first_tallies[index][kind], 0) }
+  tally = @tally(seat, index)
+  cost.protected += tally.by_kind.sum() - tally.counted_by_others
+  for kind, count in tally.by_kind {
+    cost.setbacks += max(count - @first_tallies[index].by_kind[kind], 0)
+  }
 }
 
-// Also returns how many of those needs are put down to another protected pupil, who shares them.
-fn Trial.tally(self, seat: Seat, index: Size) -> (Tally, Int) {
+// This counts needs for protection, where `add_cost`'s count won't do. A setback goes by how many
+// of each kind a pupil has in all, so none can be left out, and a shared need counts for both of
+// its pupils. That's slower, so a swap only does it for those who are protected.
+fn Trial.tally(self, seat: Seat, index: Size) -> Tally {
   pupil = @pupils[index]
-  var tally: Tally = [0; Need.all.size], counted_by_others = 0
+  var by_kind = [0; Need.all.size], counted_by_others = 0
   (is_helped, hears_partner) = (@is_helped(seat, pupil), @hears_partner(seat, pupil))
   for need in Need.all {
-    if need.is_broken_at(pupil.notes, seat.outlook, is_helped) { tally[Int(need)] += 1 }
+    if need.is_broken_at(pupil.notes, seat.outlook, is_helped) { by_kind[Int(need)] += 1 }
   }
 
   for link in seat.links {
     other = @pupils[@occupant(link.seat) else continue]
     for need in @concerns[index] {
       if need.is_broken_by(pupil, other, link.relation, hears_partner) {
-        tally[Int(need)] += 1
-      } else if need.is_shared() and need.is_broken_by(other, pupil, link.relation, false) {
-        tally[Int(need)] += 1
+        by_kind[Int(need)] += 1
+      } else if need.is_shared()
+          and need.is_broken_by(other, pupil, link.relation, hears_partner: false) {
+        // It's put down to the other pupil. No shared need depends on whom they can hear.
+        by_kind[Int(need)] += 1
         if other.notes.is_protected { counted_by_others += 1 }
       }
     }
   }
 
-  (tally, counted_by_others)
+  Tally { by_kind, counted_by_others }
 }
 
 fn Trial.hears_partner(self, seat: Seat, pupil: Pupil) -> Bool {
