@@ -35,10 +35,10 @@ pub fn suggest(chart: Chart, past: Partnerships) -> Advice {
 fn cheapest_swap(chart: Chart, past: Partnerships) -> Advice {
   var trial = Trial(chart, past)
   var best = Advice.nothing_helps, best_effect: Cost? = none
-  seats = copy trial.unpinned
-  for from in seats {
+  stations = copy trial.unpinned
+  for from in stations {
     if not trial.is_taken(from) { continue }
-    for to in seats {
+    for to in stations {
       if trial.is_taken(to) and to <= from { continue }
       effect = trial.effect_of_swap(from, to)
       if effect.broken >= 0 or (best_effect is some(least) and effect >= least) { continue }

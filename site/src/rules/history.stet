@@ -5,6 +5,7 @@ import ./chart { Chart }
 import ./pupil { Pupil }
 import ./room { Desk, Room }
 
+// Where one pupil sat in an earlier chart.
 pub data Seat { pupil_id: Int, desk: Desk }
 
 // It keeps its own room, so moving the desks later doesn't change who sat together.

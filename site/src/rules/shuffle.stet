@@ -71,8 +71,8 @@ fn seated_as(chart: Chart, found: Trial) -> Chart {
   claim keeps_pins(chart, result) and result.room == chart.room
 
   var seated = chart
-  for seat, desk in found.desks {
-    index = found.occupant(seat) else continue
+  for station, desk in found.desks {
+    index = found.occupant(station) else continue
     seated.swap(seated.pupils[index].desk, desk)
   }
 
@@ -141,9 +141,9 @@ fn attempt(
 // Makes each swap that helps, and returns whether there was one.
 fn improve(edit trial: Trial, edit change: Cost) -> Bool {
   var has_improved = false
-  seats = copy trial.unpinned
-  for i, a in seats {
-    for b in seats[..i] {
+  stations = copy trial.unpinned
+  for i, a in stations {
+    for b in stations[..i] {
       total = change.plus(trial.effect_of_swap(a, b))
       if standing(total) < standing(change) {
         trial.swap(a, b)
