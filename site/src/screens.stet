@@ -1,4 +1,4 @@
-// Which of the page's tabs is showing.
+// Which of the page's screens is showing.
 import icons
 import ./store
 

@@ -1,5 +1,6 @@
 // The changes that a teacher can make to her room.
 import ./chart { Chart, keeps_pins }
+import ./lists { toggle }
 import ./room { Desk, Door, Room, Span, Style }
 
 // `widen` and `deepen` count whole groups of desks, and a negative number takes some away.
@@ -16,7 +17,7 @@ pub fn alter(edit chart: Chart, alteration: Alteration) {
   claim keeps_pins(old chart, chart)
   claim if fails { identical(chart, old chart) }
   claim if succeeds {
-    chart.room == (altered(old chart, alteration) else old chart.room)
+    chart.room == (altered(old chart.room, alteration) else old chart.room)
   }
 
   // Nobody moves unless their desk has gone.
@@ -37,7 +38,7 @@ pub fn alter(edit chart: Chart, alteration: Alteration) {
       and (style != first.style or chart.room == first)
   }
 
-  room = altered(chart, alteration) else return
+  room = altered(chart.room, alteration) else return
   chart.refurnish(room)
 }
 
@@ -84,14 +85,14 @@ pub spec fn changes_only(alteration: Alteration, before: Room, after: Room) -> B
 }
 
 // It's none if the room would be too large, or have no desks.
-pub fn altered(chart: Chart, alteration: Alteration) -> Room? {
+pub fn altered(before: Room, alteration: Alteration) -> Room? {
   claim if result is some(after) and alteration is :widen(groups) | :deepen(groups) and groups > 0 {
-    extends(chart.room, after)
+    extends(before, after)
   }
 
-  claim if result is some(after) { changes_only(alteration, chart.room, after) }
+  claim if result is some(after) { changes_only(alteration, before, after) }
 
-  var room = chart.room
+  var room = before
   match alteration {
     :restyle(style, first) => restyle(edit room, style, first)
     :widen(groups) => room.columns = try Span.of(room.columns + groups * room.style.group_columns)
@@ -118,10 +119,6 @@ fn restyle(edit room: Room, style: Style, first: Room) {
 }
 
 fn in_whole_groups(span: Span, group: Span) -> Span { Span(span.ceil_div(group) * group) }
-
-pub fn toggle<T: Equal + Copy + Owned>(edit items: List<T>, item: T) {
-  if items.has(item) { items.retain(other => other != item) } else { items.push(item) }
-}
 
 // A run of styles has changed only the first room's style and size, and everyone is still at one
 // of its desks. That's true of any chart and its own room, which is how a run starts.

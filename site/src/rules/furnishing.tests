@@ -44,6 +44,6 @@ test "a room grows by whole tables, up to its limit" {
 
 test "the last desk can't be taken away" {
   chart = chart_of(:rows, ["-"])
-  expect altered(chart, :toggle_desk(desk_at(0, 0))) is none
-  expect altered(chart, :widen(-1)) is none
+  expect altered(chart.room, :toggle_desk(desk_at(0, 0))) is none
+  expect altered(chart.room, :widen(-1)) is none
 }

@@ -84,8 +84,13 @@ fn seat(edit chart: Chart, name: Str) {
   while is_full(chart) {
     invariant keeps_roll(old chart, chart) and chart.pupils == old chart.pupils
 
-    growth: Alteration = if altered(chart, :deepen(1)) is none { :widen(1) } else { :deepen(1) }
-    larger = altered(chart, growth) else fail Mistake.room_full
+    growth: Alteration = if altered(chart.room, :deepen(1)) is none {
+      :widen(1)
+    } else {
+      :deepen(1)
+    }
+
+    larger = altered(chart.room, growth) else fail Mistake.room_full
     chart.refurnish(larger)
   }
 

@@ -4,7 +4,7 @@ import ../rules/roster
 import ../rules/wording
 import ../store
 
-// This is outside the view, so that a half-typed list outlasts a look at another tab.
+// This is outside the view, so that a half-typed list outlasts a look at another screen.
 var typed = ""
 
 pub view AddPupils() {

@@ -2,7 +2,7 @@
 import icons { Icon }
 import ../rules/floor
 import ../rules/frame { Frame }
-import ../rules/furnishing { toggle }
+import ../rules/lists { toggle }
 import ../rules/room { Desk, Room }
 import ../rules/wording
 import ./plan { Plan, Spot, desk_size }

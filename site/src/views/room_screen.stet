@@ -152,7 +152,7 @@ view StepButton(label: Str, icon: icons.Drawing, alteration: Alteration) {
   <button
     class="icon"
     aria-label={label}
-    disabled={furnishing.altered(store.chart, alteration) is none}
+    disabled={furnishing.altered(@room, alteration) is none}
     on.click={alter(alteration)}
   >
     <Icon name={icon}/>
