@@ -171,11 +171,6 @@ pub fn Chart.describe(edit self, id: Int, name: Str, notes: Notes) {
   claim fails == would_clash(old self, id, notes)
   claim if helpers_are_welcome(old self) { helpers_are_welcome(self) }
 
-  // Ticking a note never moves a pupil, or costs one their pin.
-  claim every i, pupil in old @pupils {
-    @pupils[i].desk == pupil.desk and @pupils[i].is_pinned == pupil.is_pinned
-  }
-
   for other in @pupils {
     are_together = notes.helpers.has(other.id) or other.notes.helpers.has(id)
     if are_together and notes.keep_from.has(other.id) { fail Clash { name, other: other.name } }

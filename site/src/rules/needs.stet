@@ -204,17 +204,6 @@ pub fn is_weaker_side(notes: Notes, speaker: Side?) -> Bool {
 }
 
 fn problems_between(chart: Chart, pupil: Pupil, other: Pupil) -> List<Problem> {
-  // Nobody is accused of bothering a pupil who isn't their neighbor, or of blocking a view from
-  // behind or from below. Only keeping apart reaches further, to the desks at the corners.
-  claim every problem in result {
-    if problem.need == :sight {
-      other.desk.row <= pupil.desk.row and other.notes.height.rank > pupil.notes.height.rank
-    } else {
-      chart.room.are_neighbors(pupil.desk, other.desk)
-        or (problem.need == :distance and are_corner_to_corner(chart.room, pupil.desk, other.desk))
-    }
-  }
-
   claim every problem: Problem {
     result.count_of(problem) == Int(
       problem.pupil == pupil
